@@ -1,0 +1,79 @@
+// How the cards are divided into ranges. Nothing here touches a file.
+import ./cards { Card, all_cards, last_card }
+import ./ranges { FileNumber, Range, Reference, exposes }
+
+// The ranges are in order, and leave no gap and no overlap.
+pub type Layout { pub readonly ranges: List<Range> }
+  claim @ranges.size > 0
+  claim @ranges[0].span.first == 0 and @ranges[@ranges.size - 1].span.last == last_card
+  claim every at in 1..@ranges.size { @ranges[at - 1].span.last + 1 == @ranges[at].span.first }
+
+pub fn Layout.new() -> Layout { Layout { ranges: [Range(all_cards, [])] } }
+
+// Whether some range can see what `file` holds for `card`.
+pub spec fn Layout.exposes(self, file: FileNumber, card: Card) -> Bool {
+  any range in @ranges { exposes(range.references, file, card) }
+}
+
+// Returns the position of the card's range. Every card has one, and only one.
+pub fn Layout.find(self, card: Card) -> Size {
+  claim never panics
+  claim terminates
+  claim result < @ranges.size
+  claim every at, range in @ranges { range.span.has(card) == (at == result) }
+
+  var low = 0, high = @ranges.size - 1
+  while low < high {
+    invariant 0 <= low <= high < @ranges.size
+    invariant @ranges[low].span.first <= card <= @ranges[high].span.last
+
+    middle = low + (high - low) / 2
+    if card <= @ranges[middle].span.last { high = middle } else { low = middle + 1 }
+  }
+
+  prove every at in 0..low { @ranges[at].span.last < card } by { in_order(self, at, low) }
+  prove every at in low + 1..@ranges.size { card < @ranges[at].span.first } by {
+    in_order(self, low, at)
+  }
+
+  low
+}
+
+proof fn in_order(layout: Layout, earlier: Int, later: Int) {
+  require 0 <= earlier < later < layout.ranges.size
+  claim layout.ranges[earlier].span.last < layout.ranges[later].span.first
+}
+
+// Splits the range at position `at`, so that its upper half starts with `cut`.
+pub fn Layout.split(edit self, at: Size, cut: Card) {
+  require at < @ranges.size, @ranges[at].span.first < cut <= @ranges[at].span.last
+  claim @ranges.size == old @ranges.size + 1 and @ranges[at + 1].span.first == cut
+  claim every file: FileNumber, card: Card {
+    @exposes(file, card) == (old self).exposes(file, card)
+  }
+
+  (low, high) = @ranges[at].split(cut)
+  @ranges[at] = low
+  @ranges.insert(at + 1, high)
+}
+
+// Joins the range at position `at` with the next one.
+pub fn Layout.join(edit self, at: Size) {
+  require at + 1 < @ranges.size
+  claim @ranges.size == old @ranges.size - 1
+  claim @ranges[at].span.first == old @ranges[at].span.first
+  claim @ranges[at].span.last == old @ranges[at + 1].span.last
+  claim every file: FileNumber, card: Card {
+    @exposes(file, card) == (old self).exposes(file, card)
+  }
+
+  @ranges[at] = @ranges[at].join(@ranges[at + 1])
+  _ = @ranges.remove(at + 1)
+}
+
+pub fn Layout.set_references(edit self, at: Size, references: [Reference]) {
+  require at < @ranges.size
+  claim @ranges.size == old @ranges.size
+
+  @ranges[at] = Range(@ranges[at].span, references)
+}
