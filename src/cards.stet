@@ -4,6 +4,13 @@ pub const last_card: u64 = 9_999_999_999_999_999_999
 
 pub type Card = u64 where it <= last_card, "must be a card number of up to 19 digits"
 
+// What a member's record says. It's one line, so that a listing has a line for each member.
+pub type Details = Text
+  where not it.is_empty() and not it.has('\n') and not it.has('\r'), "must be one line of text"
+
+// A record with no details is a deletion, which hides the card's older records.
+pub data Record { card: Card, details: Details? }
+
 // The cards from `first` to `last`, including both.
 pub data Span { first: Card, last: Card } where first <= last
 

@@ -1,0 +1,120 @@
+// The immutable files that hold the records, in card order. Each has blocks of records, then an
+// index of the blocks, and last the index's offset.
+import bytes { Bytes }
+import io
+import ./cards { Card, Record, Span }
+import ./checksums { Damaged, Place }
+import ./ranges { FileNumber }
+
+const footer_bytes = 8
+
+// About what a record takes beside its details. It only decides where a block ends.
+const record_overhead = 10
+
+data Block { records: List<Record> }
+Block is Bytes { is_saved = true }
+
+data BlockEntry { span: Span, offset: Size, size: Size }
+
+data Index { blocks: List<BlockEntry>, has_deletions: Bool } where blocks.size > 0
+Index is Bytes { is_saved = true }
+
+pub type SortedFile { number: FileNumber, file: io.File, index: Index }
+
+pub fn name(number: FileNumber) -> Text { "{number.zero_pad(6)}.sorted" }
+
+// Saves the records that `next` gives, which have to be in card order, and returns the span from
+// the first to the last. If there are none, it makes no file.
+pub fn write<E>(
+  folder: Path,
+  number: FileNumber,
+  block_bytes: Size,
+  next: fn() -> Record? fails E | io.Error,
+) -> Span? {
+  var records = next_block(block_bytes, next)
+  if records.is_empty() { return none }
+
+  var blocks = List<BlockEntry>(), offset = 0, has_deletions = false
+  io.save_with("{folder}/{name(number)}", add => {
+    while not records.is_empty() {
+      span = Span { first: records[0].card, last: records[records.size - 1].card }
+      if records.any(record => record.details is none) { has_deletions = true }
+      block = Block { records: replace(edit records, next_block(block_bytes, next)) }
+      sealed = checksums.seal(bytes.encode(block), Place { file: number, offset })
+      add(sealed)
+      blocks.push(BlockEntry { span, offset, size: sealed.size })
+      offset += sealed.size
+    }
+
+    index = Index { blocks, has_deletions }
+    add(checksums.seal(bytes.encode(index), Place { file: number, offset }))
+    add(u64(offset).le_bytes())
+  })
+
+  span_of(blocks)
+}
+
+fn next_block<E>(block_bytes: Size, next: fn() -> Record? fails E) -> List<Record> {
+  var records = List<Record>(), size = 0
+  while next() is some(record) {
+    size += record_overhead + (record.details?.size else 0)
+    records.push(record)
+    if size >= block_bytes { break }
+  }
+
+  records
+}
+
+fn span_of(blocks: [BlockEntry]) -> Span {
+  Span { first: blocks[0].span.first, last: blocks[blocks.size - 1].span.last }
+}
+
+// Opens the file, and reads its index but none of its records.
+pub fn open(folder: Path, number: FileNumber) -> SortedFile {
+  file = io.open("{folder}/{name(number)}")
+  index = read_index(file, number) else fail Damaged { name: name(number) }
+  SortedFile { number, file, index }
+}
+
+fn read_index(file: io.File, number: FileNumber) -> Index? {
+  end = try Size.of(file.size() - footer_bytes)
+  footer = try file.read_exact(end, footer_bytes)
+  offset = try Size.of(try footer.le64(0))
+  sealed = try file.read_exact(offset, try Size.of(end - offset))
+  bytes.try_decode<Index>(try checksums.unseal(sealed, Place { file: number, offset }))
+}
+
+// Returns the positions of the first block that reaches into the span, and of the first one past
+// it.
+pub fn SortedFile.blocks_in(self, span: Span) -> (Size, Size) {
+  (
+    @index.blocks.partition_point(block => block.span.last < span.first),
+    @index.blocks.partition_point(block => block.span.first <= span.last),
+  )
+}
+
+// This is the only way to a file's records, so no caller can see past a clip.
+pub fn SortedFile.read_block(self, at: Size, clip: Span) -> List<Record> {
+  claim if succeeds {
+    every record in result { clip.has(record.card) }
+  }
+
+  block = @decode_block(@index.blocks[at]) else fail Damaged { name: name(@number) }
+  var records = take block.records
+  records.retain(record => clip.has(record.card))
+  records
+}
+
+fn SortedFile.decode_block(self, entry: BlockEntry) -> Block? {
+  sealed = try @file.read_exact(entry.offset, entry.size)
+  place = Place { file: @number, offset: entry.offset }
+  bytes.try_decode<Block>(try checksums.unseal(sealed, place))
+}
+
+pub fn SortedFile.get(self, card: Card) -> Record? {
+  only = Span { first: card, last: card }
+  (at, end) = @blocks_in(only)
+  if at == end { return none }
+  var found = @read_block(at, only)
+  found.pop()
+}
