@@ -1,0 +1,67 @@
+// The log has the writes that aren't in a sorted file yet, for all of the ranges. It's a series of
+// batches, each after a header that gives its size.
+import bytes { Bytes }
+import io
+import ./cards { Record }
+import ./checksums { Damaged, Place }
+import ./ranges { FileNumber }
+
+const header_bytes = 8 + checksums.size
+
+data Batch { records: List<Record> }
+Batch is Bytes { is_saved = true }
+
+// `size` is where the last whole batch ends. A crash may have left part of another after it.
+pub type WriteLog { folder: Path, number: FileNumber, pub readonly size: Size }
+
+pub fn name(number: FileNumber) -> Text { "{number.zero_pad(6)}.log" }
+
+pub fn create(folder: Path, number: FileNumber) -> WriteLog {
+  io.save("{folder}/{name(number)}", [])
+  WriteLog { folder, number, size: 0 }
+}
+
+// Passes each record to `replay`, oldest first.
+pub fn open(folder: Path, number: FileNumber, replay: fn(Record)) -> WriteLog {
+  contents = io.read("{folder}/{name(number)}")
+  var size = 0
+  while batch_at(contents, number, size) is some((encoded, end)) {
+    batch = bytes.try_decode<Batch>(encoded) else fail Damaged { name: name(number) }
+    for record in batch.records { replay(record) }
+    size = end
+  }
+
+  // A crash can only tear the last batch, so a bad one with a whole one after it is damage.
+  for offset in size + 1..contents.size {
+    if batch_at(contents, number, offset) is not none { fail Damaged { name: name(number) } }
+  }
+
+  WriteLog { folder, number, size }
+}
+
+// Returns the encoded batch and where it ends, if there's a whole one at this offset.
+fn batch_at(contents: [u8], number: FileNumber, offset: Size) -> ([u8], Size)? {
+  place = Place { file: number, offset }
+  start = offset + header_bytes
+  header = try checksums.unseal(try contents.slice(offset, start), place)
+  end = start + try Size.of(try header.le64(0))
+  (try checksums.unseal(try contents.slice(start, end), place), end)
+}
+
+// Adds all of the records or none, and returns once they would survive a power cut.
+pub fn WriteLog.append(edit self, take records: List<Record>) {
+  place = Place { file: @number, offset: @size }
+  body = checksums.seal(bytes.encode(Batch { records }), place)
+  header = checksums.seal(u64(body.size).le_bytes(), place)
+
+  var appender = io.open_appender("{@folder}/{name(@number)}")
+  appender.cut_to(@size)
+
+  // An earlier run may have been killed before it synced. Without this, a power cut could tear its
+  // batch and keep this one.
+  appender.file.sync()
+
+  appender.add(header + body)
+  appender.sync()
+  @size = appender.size
+}
