@@ -1,4 +1,5 @@
 // How the cards are divided into ranges. Nothing here touches a file.
+import bytes { Bytes }
 import ./cards { Card, all_cards, last_card }
 import ./ranges { FileNumber, Range, Reference, exposes }
 
@@ -7,6 +8,8 @@ pub type Layout { pub readonly ranges: List<Range> }
   claim @ranges.size > 0
   claim @ranges[0].span.first == 0 and @ranges[@ranges.size - 1].span.last == last_card
   claim every at in 1..@ranges.size { @ranges[at - 1].span.last + 1 == @ranges[at].span.first }
+
+pub Layout is Bytes
 
 pub fn Layout.new() -> Layout { Layout { ranges: [Range(all_cards, [])] } }
 

@@ -1,4 +1,5 @@
 // One range of cards, and its references to sorted files. Nothing here touches a file.
+import bytes { Bytes }
 import ./cards { Card, Span }
 
 // Files are numbered in the order that they're written, so of two records for the same card, the
@@ -11,6 +12,8 @@ pub data Reference { file: FileNumber, clip: Span }
 
 pub type Range { pub readonly span: Span, pub readonly references: List<Reference> }
   claim every reference in @references { @span.encloses(reference.clip) }
+
+pub Range is Bytes
 
 // Whether any of the references lets a reader see what `file` holds for `card`.
 pub spec fn exposes(references: [Reference], file: FileNumber, card: Card) -> Bool {
