@@ -6,6 +6,10 @@ pub const size = 4
 // A file of the store doesn't hold what was written to it.
 pub data Damaged { name: Text }
 
+pub Damaged is Shown {
+  fn text(self) -> Text { "the store's file {@name} is damaged" }
+}
+
 // Where some bytes belong. It's part of their checksum, so that bytes from another file or another
 // offset, which a power cut or a careless copy can leave, don't pass.
 pub data Place { file: Int = 0, offset: Size = 0 }

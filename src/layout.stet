@@ -80,3 +80,17 @@ pub fn Layout.set_references(edit self, at: Size, references: [Reference]) {
 
   @ranges[at] = Range(@ranges[at].span, references)
 }
+
+// Returns every file that a range refers to.
+pub fn Layout.files(self) -> Set<FileNumber> {
+  claim every range in @ranges {
+    every reference in range.references { result.has(reference.file) }
+  }
+
+  var files = Set<FileNumber>()
+  for range in @ranges {
+    for reference in range.references { files.add(reference.file) }
+  }
+
+  files
+}

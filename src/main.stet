@@ -4,37 +4,52 @@ import io
 import system
 import ./cards { Card, Details }
 import ./checksums { Damaged }
-import ./store { FolderProblem, Request }
+import ./store { FolderProblem, Request, Settings }
 
 // Keeps loyalty records in a folder, divided into ranges of card numbers.
-data Options { folder: cli.File, command: Command }
+data Options {
+  folder: cli.File,
+  flush_bytes: Size?,  // flush the log when it reaches this size, in place of 1 MiB
+  command: Command,
+}
 
 type Command =
   | init                               // make an empty store
   | put(card: Card, details: Details)  // write a card's record
   | get(card: Card)                    // print a card's record
   | delete(card: Card)                 // delete a card's record
+  | flush                              // move the log's writes into sorted files
 
 Options is cli.Cli { folder as "STORE", command as "COMMAND" }
 
 // The store is fine, but it doesn't have or can't do what was asked.
 type Refused { why: Text }
 
-fn run(folder: Path, command: Command) {
+fn run(folder: Path, settings: Settings, command: Command) {
   match command {
     :init => store.create(folder)
-    :put(card, details) => _ = serve(folder, [:put(card, details)])
-    :delete(card) => _ = serve(folder, [:delete(card)])
+    :put(card, details) => _ = serve(folder, settings, [:put(card, details)])
+    :delete(card) => _ = serve(folder, settings, [:delete(card)])
     :get(card) => {
-      answers = serve(folder, [:get(card)])
+      answers = serve(folder, settings, [:get(card)])
       Console.print(answers[0].details else fail Refused { why: "card {card} has no record" })
+    }
+    :flush => {
+      var members = store.open(folder, :change, settings)
+      members.flush()
     }
   }
 }
 
-fn serve(folder: Path, requests: [Request]) -> List<cards.Record> {
-  var members = store.open(folder, :change)
-  members.serve(requests)
+fn serve(folder: Path, settings: Settings, requests: [Request]) -> List<cards.Record> {
+  var members = store.open(folder, :change, settings)
+  answers = members.serve(requests)
+
+  // The requests are done, so this mustn't make them look as if they failed. A later run tries
+  // again.
+  members.maintain() catch e { io.print_error("loyalty: upkeep was put off: {e}") }
+
+  answers
 }
 
 fn report(exit_code: u8, message: Str) -> u8 {
@@ -43,12 +58,15 @@ fn report(exit_code: u8, message: Str) -> u8 {
 
 fn main() -> u8 {
   options = cli.read<Options>("loyalty") catch e { return cli.report(e) }
-  run(options.folder.path(), options.command) catch e {
+  var settings = Settings {}
+  if options.flush_bytes is some(size) { settings.flush_bytes = size }
+
+  run(options.folder.path(), settings, options.command) catch e {
     return match e {
       Refused(refused) => report(1, refused.why)
       FolderProblem(:not_empty) => report(1, "a new store needs an empty folder")
       FolderProblem(:no_store) => report(3, "there's no store in {options.folder}")
-      Damaged(file) => report(3, "the store's file {file.name} is damaged")
+      Damaged(file) => report(3, "{file}")
       io.Error(failure) => report(3, failure.unquoted())
     }
   }

@@ -21,6 +21,13 @@ fn failure(exit_code: Int, message: Str) -> CommandResult {
   CommandResult { exit_code, stderr: "loyalty: {message}\n" }
 }
 
+fn file_names() -> List<Text> {
+  scenarios.main_host()
+    .edit_disk(disk => disk.files.keys())
+    .filter_map(path => path.strip_prefix("db/").map(name => "{name}"))
+    .sorted()
+}
+
 fn damage(path: Str, at: Size) {
   var contents = read_file_bytes(path) else panic("{path} is missing")
   contents[at] ^= 1
@@ -75,11 +82,48 @@ test "whatever fails, a write is made whole or not at all" with scenarios {
   })
 }
 
+test "a newer file or the log hides what an older file has" with scenarios {
+  with_store(() => {
+    for command in ["put 1 Ada", "put 2 Bob", "put 3 Cy", "flush", "put 1 Di", "delete 2"] {
+      _ = db(command)
+    }
+
+    if each(false, true) { _ = db("flush") }
+    expect (db("get 1"), db("get 3")) == ("Di\n", "Cy\n")
+    expect run_command("db get 2").exit_code == 1
+  })
+}
+
+test "a full log is flushed, and the old one removed" with scenarios {
+  with_store(() => {
+    _ = db("--flush-bytes 60 put 1 Ada")
+    expect file_names() == ["000001.log", "manifest"]
+    _ = db("--flush-bytes 60 put 2 Bob")
+    expect file_names() == ["000002.sorted", "000003.log", "manifest"]
+  })
+}
+
+test "a damaged sorted file is reported" with scenarios {
+  with_store(() => {
+    _ = db("--flush-bytes 1 put 1 Ada")
+    damage("db/000002.sorted", 9)
+    expect run_command("db get 1") == failure(3, "the store's file 000002.sorted is damaged")
+  })
+}
+
+test "whatever fails, a flush loses nothing" with scenarios {
+  with_store(() => {
+    for command in ["put 1 Ada", "flush", "put 2 Bob", "delete 1"] { _ = db(command) }
+    check_all_or_nothing("db flush", reads: ["db get 1", "db get 2"])
+  })
+}
+
 table Concurrent | arguments: Str {
   put            | "db put 1 Bob"
   put_other      | "db put 2 Cy"
   delete         | "db delete 1"
   get            | "db get 1"
+  flush          | "db flush"
 }
 
 test "two commands at once act as if one ran after the other" (

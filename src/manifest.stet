@@ -14,6 +14,8 @@ Manifest is Bytes { is_saved = true }
 
 pub fn Manifest.new() -> Manifest { Manifest { layout: Layout(), log: 1, next_file: 2 } }
 
+pub fn Manifest.take_number(edit self) -> FileNumber { replace(edit @next_file, @next_file + 1) }
+
 // Decoding tests the claims on Layout and Range, so ranges with a gap or an overlap can't load.
 pub fn load(folder: Path) -> Manifest {
   sealed = io.read("{folder}/{name}")

@@ -2,8 +2,12 @@
 import file_trees
 import io
 import sorted { SortedMap }
-import ./cards { Card, Details, Record }
+import ./cards { Card, Details, Record, Span }
+import ./cleanup
+import ./file_cache { FileCache }
 import ./manifest { Manifest }
+import ./ranges { Reference }
+import ./sorted_files
 import ./write_log { WriteLog }
 
 pub type FolderProblem = no_store | not_empty
@@ -13,13 +17,20 @@ pub type Request = put(Card, Details) | delete(Card) | get(Card)
 // A store that's open to inspect lets others inspect it too, and mustn't be changed.
 pub type Access = inspect | change
 
+pub data Settings {
+  flush_bytes: Size = 1 << 20,  // Every run replays the log, so it's flushed at this size.
+  block_bytes: Size = 4096,
+}
+
 // After a call fails, drop the store and open it again, since the disk may be ahead of it.
 pub type Store {
   folder: Path,
+  settings: Settings,
   lock: io.Lock,
   manifest: Manifest,
   log: WriteLog,
   pending: SortedMap<Card, Record>,  // The newest record in the log for each card.
+  files: FileCache,
 }
 
 pub fn create(folder: Path) {
@@ -37,7 +48,7 @@ pub fn create(folder: Path) {
 }
 
 // Waits for any other run that's changing the store.
-pub fn open(folder: Path, access: Access) -> Store {
+pub fn open(folder: Path, access: Access, settings: Settings = Settings {}) -> Store {
   (lock, current) = {
     (io.lock("{folder}/", shared: access is :inspect), manifest.load(folder))
   } catch io.Error { reason: :missing, .. } {
@@ -50,7 +61,7 @@ pub fn open(folder: Path, access: Access) -> Store {
 
   var pending = SortedMap.new<Card, Record>()
   log = write_log.open(folder, current.log, record => { _ = pending.put(record.card, record) })
-  Store { folder, lock, manifest: current, log, pending }
+  Store { folder, settings, lock, manifest: current, log, pending, files: FileCache(folder) }
 }
 
 // Carries out the requests in order, and returns a record for each `get`. When it returns, all of
@@ -74,7 +85,63 @@ fn Store.write(edit self, record: Record, edit writes: List<Record>) {
   writes.push(record)
 }
 
-fn Store.newest_record(self, card: Card) -> Record {
+fn Store.newest_record(edit self, card: Card) -> Record {
   if @pending.get(card) is some(record) { return record }
+  layout = @manifest.layout
+  for number in layout.ranges[layout.find(card)].files_for(card) {
+    if @files.open(number).get(card) is some(record) { return record }
+  }
+
   Record { card, details: none }
+}
+
+// Does the upkeep that's due. Call it after `serve`.
+pub fn Store.maintain(edit self) {
+  if @log.size >= @settings.flush_bytes { @flush() }
+}
+
+// Moves the log's writes into a new sorted file for each range that has any.
+pub fn Store.flush(edit self) {
+  if not @pending.is_empty() {
+    var next = copy @manifest
+    for at, range in @manifest.layout.ranges {
+      if @write_pending(range.span, edit next) is some(added) {
+        next.layout.set_references(at, range.references + [added])
+      }
+    }
+
+    next.log = next.take_number()
+    log = write_log.create(@folder, next.log)
+    @commit(next)
+    @log = log
+    @pending.clear()
+  }
+
+  @remove_unused()
+}
+
+fn Store.write_pending(self, span: Span, edit next: Manifest) -> Reference? {
+  var entries = @pending.iter().at_least(span.first).at_most(span.last)
+  @write_file(edit next, () => entries.next()?.value)
+}
+
+// Returns a reference to the whole of a new file, or none if there are no records for one.
+fn Store.write_file<E>(
+  self,
+  edit next: Manifest,
+  records: fn() -> Record? fails E | io.Error,
+) -> Reference? {
+  clip = try sorted_files.write(@folder, next.next_file, @settings.block_bytes, records)
+  Reference { file: next.take_number(), clip }
+}
+
+// Every file that `next` names has to be durable already.
+fn Store.commit(edit self, take next: Manifest) {
+  manifest.save(@folder, next)
+  @manifest = next
+}
+
+fn Store.remove_unused(edit self) {
+  @files.close_all_but(@manifest.layout.files())
+  cleanup.remove_unused(@folder, @manifest)
 }
