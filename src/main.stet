@@ -2,7 +2,7 @@
 import cli
 import io
 import system
-import ./cards { Card, Details }
+import ./cards { Card, Details, Span, last_card }
 import ./checksums { Damaged }
 import ./store { FolderProblem, Request, Settings }
 
@@ -18,7 +18,13 @@ type Command =
   | put(card: Card, details: Details)  // write a card's record
   | get(card: Card)                    // print a card's record
   | delete(card: Card)                 // delete a card's record
+  | scan(Bounds)                       // list records in card order
   | flush                              // move the log's writes into sorted files
+
+data Bounds {
+  from: Card = 0,        // the first card to list
+  to: Card = last_card,  // the last card to list
+} where from <= to, "--from is above --to"
 
 Options is cli.Cli { folder as "STORE", command as "COMMAND" }
 
@@ -34,6 +40,10 @@ fn run(folder: Path, settings: Settings, command: Command) {
       answers = serve(folder, settings, [:get(card)])
       Console.print(answers[0].details else fail Refused { why: "card {card} has no record" })
     }
+    :scan(bounds) => io.with_stdout(print => {
+      span = Span { first: bounds.from, last: bounds.to }
+      store.open(folder, :inspect).scan(span, (card, details) => print("{card} {details}\n"))
+    })
     :flush => {
       var members = store.open(folder, :change, settings)
       members.flush()

@@ -94,6 +94,18 @@ test "a newer file or the log hides what an older file has" with scenarios {
   })
 }
 
+test "a scan lists the files' records and the log's in card order" with scenarios {
+  with_store(() => {
+    for command in ["put 30 Cy", "put 1 Ada", "put 4 Di", "flush", "put 2 Bob", "delete 4"] {
+      _ = db(command)
+    }
+
+    expect db("scan") == "1 Ada\n2 Bob\n30 Cy\n"
+    expect db("scan --from 2 --to 29") == "2 Bob\n"
+    expect run_command("db scan --from 2 --to 1").exit_code == 2
+  })
+}
+
 test "a full log is flushed, and the old one removed" with scenarios {
   with_store(() => {
     _ = db("--flush-bytes 60 put 1 Ada")
@@ -124,6 +136,7 @@ table Concurrent | arguments: Str {
   delete         | "db delete 1"
   get            | "db get 1"
   flush          | "db flush"
+  scan           | "db scan"
 }
 
 test "two commands at once act as if one ran after the other" (

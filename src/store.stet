@@ -6,7 +6,8 @@ import ./cards { Card, Details, Record, Span }
 import ./cleanup
 import ./file_cache { FileCache }
 import ./manifest { Manifest }
-import ./ranges { Reference }
+import ./merger { Merger }
+import ./ranges { Range, Reference }
 import ./sorted_files
 import ./write_log { WriteLog }
 
@@ -93,6 +94,25 @@ fn Store.newest_record(edit self, card: Card) -> Record {
   }
 
   Record { card, details: none }
+}
+
+// Visits the span's records in card order, as they were when the store was opened. It lets go of
+// the store first, so a slow reader holds nobody up. Its files stay readable even if they're
+// removed.
+pub fn Store.scan<E>(take self, span: Span, visit: fn(Card, Details) fails E) {
+  parts = @manifest.layout.ranges.filter_map(
+    range => Range(try range.span.overlap(span), range.references)
+  )
+  for part in parts { @files.open_all(part.references) }
+  _ = take @lock
+
+  for part in parts {
+    entries = @pending.iter().at_least(part.span.first).at_most(part.span.last)
+    var records = Merger(entries.map((_, record) => record), part.references, @files)
+    while records.next() is some(record) {
+      if record.details is some(details) { visit(record.card, details) }
+    }
+  }
 }
 
 // Does the upkeep that's due. Call it after `serve`.
