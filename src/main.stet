@@ -2,9 +2,13 @@
 import cli
 import io
 import system
-import ./cards { Card, Details, Span, last_card }
+import ./cards { Card, Details, Record, Span, last_card }
 import ./checksums { Damaged }
-import ./store { FolderProblem, Request, Settings }
+import ./request_lines { BadLine, each_request }
+import ./store { FolderProblem, Request, Settings, Store }
+
+// `run` syncs the log, and does the store's upkeep, after each group of this many requests.
+const group_size = 10_000
 
 // Keeps loyalty records in a folder, divided into ranges of card numbers.
 data Options {
@@ -18,6 +22,7 @@ type Command =
   | put(card: Card, details: Details)  // write a card's record
   | get(card: Card)                    // print a card's record
   | delete(card: Card)                 // delete a card's record
+  | run(file: cli.File?)               // carry out a put, get or delete from each line
   | scan(Bounds)                       // list records in card order
   | flush                              // move the log's writes into sorted files
 
@@ -34,11 +39,15 @@ type Refused { why: Text }
 fn run(folder: Path, settings: Settings, command: Command) {
   match command {
     :init => store.create(folder)
-    :put(card, details) => _ = serve(folder, settings, [:put(card, details)])
-    :delete(card) => _ = serve(folder, settings, [:delete(card)])
+    :put(card, details) => _ = serve(folder, settings, :put(card, details))
+    :delete(card) => _ = serve(folder, settings, :delete(card))
     :get(card) => {
-      answers = serve(folder, settings, [:get(card)])
+      answers = serve(folder, settings, :get(card))
       Console.print(answers[0].details else fail Refused { why: "card {card} has no record" })
+    }
+    :run(file) => {
+      input = io.reader_or_stdin(file?.path()).read_all()
+      io.write_stdout(serve_lines(folder, settings, input))
     }
     :scan(bounds) => io.with_stdout(print => {
       span = Span { first: bounds.from, last: bounds.to }
@@ -51,8 +60,11 @@ fn run(folder: Path, settings: Settings, command: Command) {
   }
 }
 
-fn serve(folder: Path, settings: Settings, requests: [Request]) -> List<cards.Record> {
-  var members = store.open(folder, :change, settings)
+fn serve(folder: Path, settings: Settings, request: Request) -> List<Record> {
+  serve_last(store.open(folder, :change, settings), [request])
+}
+
+fn serve_last(take members: Store, requests: [Request]) -> List<Record> {
   answers = members.serve(requests)
 
   // The requests are done, so this mustn't make them look as if they failed. A later run tries
@@ -60,6 +72,34 @@ fn serve(folder: Path, settings: Settings, requests: [Request]) -> List<cards.Re
   members.maintain() catch e { io.print_error("loyalty: upkeep was put off: {e}") }
 
   answers
+}
+
+// Returns a line for each `get`. The store isn't held while the input is read or the output is
+// printed, so the other end of a pipe may use it too.
+fn serve_lines(folder: Path, settings: Settings, input: [u8]) -> Text {
+  each_request(input, _ => {})  // A bad line is found before anything changes.
+
+  var members = store.open(folder, :change, settings), group = List<Request>(), output = ""
+  each_request(input, request => {
+    if group.size == group_size {
+      add_answers(edit output, members.serve(group))
+      members.maintain()
+      group.clear()
+    }
+
+    group.push(request)
+  })
+
+  add_answers(edit output, serve_last(members, group))
+  output
+}
+
+fn add_answers(edit output: Text, answers: [Record]) {
+  for answer in answers {
+    output.add("{answer.card}")
+    if answer.details is some(details) { output.add(" {details}") }
+    output.add("\n")
+  }
 }
 
 fn report(exit_code: u8, message: Str) -> u8 {
@@ -75,6 +115,8 @@ fn main() -> u8 {
     return match e {
       Refused(refused) => report(1, refused.why)
       FolderProblem(:not_empty) => report(1, "a new store needs an empty folder")
+      BadLine(line) =>
+        report(2, "line {line.number} isn't put CARD DETAILS, get CARD or delete CARD")
       FolderProblem(:no_store) => report(3, "there's no store in {options.folder}")
       Damaged(file) => report(3, "{file}")
       io.Error(failure) => report(3, failure.unquoted())

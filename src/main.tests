@@ -106,6 +106,31 @@ test "a scan lists the files' records and the log's in card order" with scenario
   })
 }
 
+test "run answers each get as of its own line" with scenarios {
+  with_store(() => {
+    expect db("run", input: "get 1\nput 1 Ada L\nget 1\ndelete 1\nget 1\n") == "1\n1 Ada L\n1\n"
+    write_file("requests", "put 2 Bob\nget 2")
+    expect db("run requests") == "2 Bob\n"
+    expect db("run") == ""
+  })
+}
+
+test "run changes nothing if a line is bad" with scenarios {
+  with_store(() => {
+    expect run_command("db run", input: "put 1 Ada\nput x Bob\n")
+      == failure(2, "line 2 isn't put CARD DETAILS, get CARD or delete CARD")
+    expect db("scan") == ""
+  })
+}
+
+test "whatever fails, a group of writes is made whole or not at all" with scenarios {
+  with_store(() => {
+    _ = db("put 1 Ada")
+    input = "delete 1\nput 2 {"Bob".repeat(400)}\nput 3 Cy\n"
+    check_all_or_nothing("db run", input: input, reads: ["db scan"])
+  })
+}
+
 test "a full log is flushed, and the old one removed" with scenarios {
   with_store(() => {
     _ = db("--flush-bytes 60 put 1 Ada")
