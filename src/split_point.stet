@@ -1,0 +1,120 @@
+// Chooses where to split a range. A cut is the first card of the upper half.
+import ./cards { Card, Span }
+
+// How many more of the sampled requests one half would have than the other.
+pub spec fn imbalance(sample: [Card], span: Span, cut: Card) -> Int {
+  lower = sample.count(card => span.first <= card < cut)
+  upper = sample.count(card => cut <= card <= span.last)
+  max(lower - upper, upper - lower)
+}
+
+pub spec fn is_most_even(sample: [Card], span: Span, cut: Card) -> Bool {
+  span.first < cut <= span.last and every other: Card {
+    if span.first < other <= span.last {
+      imbalance(sample, span, cut) <= imbalance(sample, span, other)
+    }
+  }
+}
+
+// Returns the cuts that divide the span's sampled requests most evenly. They all lie beside the
+// median card, whose own requests go to the half that has fewer without them.
+fn even_cuts(sample: [Card], span: Span) -> Span {
+  require span.first < span.last
+  claim every cut: Card { result.has(cut) == is_most_even(sample, span, cut) }
+
+  requests = sample.filter(card => span.has(card))
+  if requests.is_empty() { return Span { first: span.first + 1, last: span.last } }
+
+  middle = median(requests)
+  below = requests.filter(card => card < middle)
+  above = requests.filter(card => card > middle)
+  cuts = Span {
+    first: if below.size < above.size { middle + 1 } else { (below.max() else span.first) + 1 },
+    last: if above.size < below.size { middle } else { above.min() else span.last },
+  }
+
+  // A cut does best when its smaller half has all of `below`, or all of `above`.
+  spec least = requests.size - 2 * max(below.size, above.size)
+  prove every cut: Card {
+    if span.first < cut <= span.last {
+      imbalance(sample, span, cut) >= least
+        and cuts.has(cut) == (imbalance(sample, span, cut) == least)
+    }
+  } by {
+    imbalance_beside_median(sample, span, requests, middle, cut)
+    prove (below.count(card => card < cut) == below.size) == every card in below { card < cut }
+    prove (above.count(card => card >= cut) == above.size) == every card in above { card >= cut }
+    cases cut <= middle
+  }
+
+  prove span.first < cuts.first and cuts.last <= span.last
+  prove imbalance(sample, span, cuts.first) == least
+
+  cuts
+}
+
+proof fn imbalance_beside_median(
+  sample: [Card],
+  span: Span,
+  requests: [Card],
+  middle: Card,
+  cut: Card,
+) {
+  require requests == sample.filter(card => span.has(card)), span.first < cut <= span.last
+  require 2 * requests.count(card => card < middle) <= requests.size
+  require 2 * requests.count(card => card > middle) <= requests.size
+
+  spec below = requests.filter(card => card < middle)
+  spec above = requests.filter(card => card > middle)
+  spec smaller_half = if cut <= middle {
+    below.count(card => card < cut)
+  } else {
+    above.count(card => card >= cut)
+  }
+
+  claim imbalance(sample, span, cut) == requests.size - 2 * smaller_half
+
+  lower = requests.count(card => card < cut)
+  upper = requests.count(card => card >= cut)
+  prove lower + upper == requests.size
+  prove lower == sample.count(card => span.first <= card < cut)
+  prove upper == sample.count(card => cut <= card <= span.last)
+  if cut <= middle {
+    prove lower == below.count(card => card < cut)
+    prove lower <= requests.count(card => card < middle)
+  } else {
+    prove upper == above.count(card => card >= cut)
+    prove upper <= requests.count(card => card > middle)
+  }
+}
+
+fn median(requests: [Card]) -> Card {
+  require requests.size > 0
+  claim requests.has(result)
+  claim 2 * requests.count(card => card < result) <= requests.size
+  claim 2 * requests.count(card => card > result) <= requests.size
+
+  requests.sorted()[requests.size / 2]
+}
+
+// Of the cuts that divide the sampled requests most evenly, returns the one nearest the middle of
+// the range's data. `bytes_below` estimates the size of the lower half for a cut.
+pub fn choose(sample: [Card], span: Span, total_bytes: Int, bytes_below: fn(Card) -> Int) -> Card {
+  require span.first < span.last
+  claim is_most_even(sample, span, result)
+
+  cuts = even_cuts(sample, span)
+  var low = cuts.first, high = cuts.last
+
+  // If the files can't tell the cuts apart either, leave each half some room to grow.
+  if bytes_below(low) == bytes_below(high) { return low + (high - low) / 2 }
+
+  while low < high {
+    invariant cuts.first <= low <= high <= cuts.last
+
+    middle = low + (high - low) / 2
+    if 2 * bytes_below(middle) >= total_bytes { high = middle } else { low = middle + 1 }
+  }
+
+  low
+}

@@ -1,0 +1,36 @@
+const span = Span { first: 100, last: 199 }
+
+// Each of the span's cards has one byte.
+fn choose_with_even_data(sample: [Card]) -> Card {
+  choose(sample, span, 100, cut => Int(cut) - 100)
+}
+
+test "traffic decides before size does" {
+  expect choose_with_even_data([190, 191, 192, 193]) == 192
+}
+
+test "requests for other ranges don't count" {
+  expect choose_with_even_data([1, 2, 3, 99, 110, 111, 200]) == 111
+}
+
+test "size decides between cuts that divide the traffic equally well" {
+  expect choose_with_even_data([]) == 150
+  expect choose_with_even_data([110, 190]) == 150
+  expect choose_with_even_data([110, 130]) == 130
+  expect choose_with_even_data([170, 190]) == 171
+  expect choose_with_even_data([each(100, 120, 199)]) == 150
+}
+
+test "a very busy card goes with the lighter side" {
+  expect choose_with_even_data([110, 120, 120, 120, 120, 121, 122]) == 121
+  expect choose_with_even_data([118, 119, 120, 120, 120, 120, 130]) == 120
+}
+
+test "with no data, the cut is midway between the requests" {
+  expect choose([110, 130], span, 0, _ => 0) == 120
+}
+
+test "a range of two cards at the very end has one cut" {
+  last = cards.last_card
+  expect choose([last, last], Span { first: last - 1, last }, 0, _ => 0) == last
+}
