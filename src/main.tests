@@ -134,9 +134,30 @@ test "whatever fails, a group of writes is made whole or not at all" with scenar
 test "a full log is flushed, and the old one removed" with scenarios {
   with_store(() => {
     _ = db("--flush-bytes 60 put 1 Ada")
-    expect file_names() == ["000001.log", "manifest"]
+    expect file_names() == ["000001.log", "manifest", "traffic"]
     _ = db("--flush-bytes 60 put 2 Bob")
-    expect file_names() == ["000002.sorted", "000003.log", "manifest"]
+    expect file_names() == ["000002.sorted", "000003.log", "manifest", "traffic"]
+  })
+}
+
+test "a damaged sample is reported, and the records are still served" with scenarios {
+  with_store(() => {
+    _ = db("put 1 Ada")
+    damage("db/traffic", 5)
+    warning = "loyalty: the store's file traffic is damaged, so sampling starts again\n"
+    expect run_command("db get 1") == CommandResult { stdout: "Ada\n", stderr: warning }
+    expect db("get 1") == "Ada\n"
+  })
+}
+
+test "a full disk refuses writes, and still serves reads" with scenarios {
+  with_store(() => {
+    _ = db("put 1 Ada")
+    scenarios.main_host().edit_disk((edit disk) => disk.free_bytes = 0)
+    expect run_command("db put 1 Bob").exit_code == 3
+    read = run_command("db get 1")
+    expect (read.exit_code, read.stdout) == (0, "Ada\n")
+    expect read.stderr.starts_with("loyalty: upkeep was put off: ")
   })
 }
 

@@ -9,11 +9,18 @@ import ./manifest { Manifest }
 import ./merger { Merger }
 import ./ranges { Range, Reference }
 import ./sorted_files
+import ./traffic { Traffic }
 import ./write_log { WriteLog }
 
 pub type FolderProblem = no_store | not_empty
 
 pub type Request = put(Card, Details) | delete(Card) | get(Card)
+
+fn Request.card(self) -> Card {
+  match self {
+    :put(card, _) | :delete(card) | :get(card) => card
+  }
+}
 
 // A store that's open to inspect lets others inspect it too, and mustn't be changed.
 pub type Access = inspect | change
@@ -32,6 +39,7 @@ pub type Store {
   log: WriteLog,
   pending: SortedMap<Card, Record>,  // The newest record in the log for each card.
   files: FileCache,
+  traffic: Traffic,
 }
 
 pub fn create(folder: Path) {
@@ -62,7 +70,16 @@ pub fn open(folder: Path, access: Access, settings: Settings = Settings {}) -> S
 
   var pending = SortedMap.new<Card, Record>()
   log = write_log.open(folder, current.log, record => { _ = pending.put(record.card, record) })
-  Store { folder, settings, lock, manifest: current, log, pending, files: FileCache(folder) }
+  Store {
+    folder,
+    settings,
+    lock,
+    manifest: current,
+    log,
+    pending,
+    files: FileCache(folder),
+    traffic: traffic.load(folder),
+  }
 }
 
 // Carries out the requests in order, and returns a record for each `get`. When it returns, all of
@@ -70,6 +87,7 @@ pub fn open(folder: Path, access: Access, settings: Settings = Settings {}) -> S
 pub fn Store.serve(edit self, requests: [Request]) -> List<Record> {
   var answers = List<Record>(), writes = List<Record>()
   for request in requests {
+    @traffic.record(request.card())
     match request {
       :put(card, details) => @write(Record { card, details }, edit writes)
       :delete(card) => @write(Record { card, details: none }, edit writes)
@@ -118,6 +136,7 @@ pub fn Store.scan<E>(take self, span: Span, visit: fn(Card, Details) fails E) {
 // Does the upkeep that's due. Call it after `serve`.
 pub fn Store.maintain(edit self) {
   if @log.size >= @settings.flush_bytes { @flush() }
+  traffic.save(@folder, @traffic)
 }
 
 // Moves the log's writes into a new sorted file for each range that has any.

@@ -77,3 +77,15 @@ fn check_steps(steps: [Step], first: Member, last: Member) {
 test "every card reads as it was last written" (steps: List<Step>, first: Member, last: Member) {
   check_steps(steps, first, last)
 }
+
+test "puts, gets and deletes are sampled from one run to the next" {
+  create("db")
+  requests: List<Request> = [:put(1, "Ada"), :get(2), :delete(3)]
+  for request in requests {
+    var members = open("db", :change)
+    _ = members.serve([request])
+    members.maintain()
+  }
+
+  expect open("db", :inspect).traffic.sample == [1, 2, 3]
+}
