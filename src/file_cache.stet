@@ -21,6 +21,11 @@ pub fn FileCache.opened(self, number: FileNumber) -> read SortedFile {
   @files.get(number) else panic("the caller opens the file first")
 }
 
+// Estimates the size of what the reference shows. Its file has to be open.
+pub fn FileCache.estimate_bytes(self, reference: Reference) -> Int {
+  @opened(reference.file).estimate_bytes(reference.clip)
+}
+
 // The disk doesn't get a removed file's space back until it's closed.
 pub fn FileCache.close_all_but(edit self, kept: Set<FileNumber>) {
   @files.retain((number, _) => kept.has(number))

@@ -4,6 +4,7 @@ import io
 import system
 import ./cards { Card, Details, Record, Span, last_card }
 import ./checksums { Damaged }
+import ./overview
 import ./request_lines { BadLine, each_request }
 import ./store { FolderProblem, Request, Settings, Store }
 
@@ -24,6 +25,7 @@ type Command =
   | delete(card: Card)                 // delete a card's record
   | run(file: cli.File?)               // carry out a put, get or delete from each line
   | scan(Bounds)                       // list records in card order
+  | ranges                             // show the ranges, their sizes and the files that they share
   | flush                              // move the log's writes into sorted files
 
 data Bounds {
@@ -53,11 +55,17 @@ fn run(folder: Path, settings: Settings, command: Command) {
       span = Span { first: bounds.from, last: bounds.to }
       store.open(folder, :inspect).scan(span, (card, details) => print("{card} {details}\n"))
     })
+    :ranges => io.write_stdout(overview.text(summaries(folder)))
     :flush => {
       var members = store.open(folder, :change, settings)
       members.flush()
     }
   }
+}
+
+fn summaries(folder: Path) -> List<overview.RangeSummary> {
+  var members = store.open(folder, :inspect)
+  members.summaries()
 }
 
 fn serve(folder: Path, settings: Settings, request: Request) -> List<Record> {

@@ -131,6 +131,18 @@ test "whatever fails, a group of writes is made whole or not at all" with scenar
   })
 }
 
+test "a new store has one range, of every card" with scenarios {
+  with_store(() => {
+    expect db("ranges") == """
+      RANGE  CARDS                  TRAFFIC  SIZE  IN LOG  FILES
+          1  0-9999999999999999999        -   0 B       0  -
+
+      No files are shared.
+
+      """
+  })
+}
+
 test "a full log is flushed, and the old one removed" with scenarios {
   with_store(() => {
     _ = db("--flush-bytes 60 put 1 Ada")

@@ -93,6 +93,21 @@ pub fn SortedFile.blocks_in(self, span: Span) -> (Size, Size) {
   )
 }
 
+// Estimates the size of the span's records from the index alone. The estimates for the two halves
+// of a span add up to the whole's.
+pub fn SortedFile.estimate_bytes(self, span: Span) -> Int {
+  (first, end) = @blocks_in(span)
+  if first == end { return 0 }
+  @index.blocks[end - 1].estimate_offset(i128(span.last) + 1)
+    - @index.blocks[first].estimate_offset(span.first)
+}
+
+// Where the card's record would be in the file, if the block's cards were evenly spread.
+fn BlockEntry.estimate_offset(self, card: i128) -> Int {
+  width = i128(@span.last - @span.first) + 1
+  @offset + Int(@size * min(max(card - @span.first, 0), width) / width)
+}
+
 // This is the only way to a file's records, so no caller can see past a clip.
 pub fn SortedFile.read_block(self, at: Size, clip: Span) -> List<Record> {
   claim if succeeds {

@@ -55,3 +55,17 @@ test "a file under another's name is reported" {
   io.rename("000001.sorted", "000002.sorted")
   expect read_all(2, cards.all_cards) fails Damaged { name: "000002.sorted" }
 }
+
+test "the estimates of two halves add up, and follow the records" {
+  _ = write_all(members(1000), 256)
+  file = open(".", 1)
+  whole = file.estimate_bytes(cards.all_cards)
+  expect 9 * file.file.size() / 10 < whole < file.file.size()
+
+  for cut in 1..10_000 by 37 {
+    low = file.estimate_bytes(Span { first: 0, last: Card(cut - 1) })
+    high = file.estimate_bytes(Span { first: Card(cut), last: cards.last_card })
+    expect low + high == whole
+    expect (low - whole * cut / 10_000).abs() < whole / 100
+  }
+}

@@ -7,6 +7,7 @@ import ./cleanup
 import ./file_cache { FileCache }
 import ./manifest { Manifest }
 import ./merger { Merger }
+import ./overview { RangeSummary, SizedReference }
 import ./ranges { Range, Reference }
 import ./sorted_files
 import ./traffic { Traffic }
@@ -133,6 +134,23 @@ pub fn Store.scan<E>(take self, span: Span, visit: fn(Card, Details) fails E) {
   }
 }
 
+pub fn Store.summaries(edit self) -> List<RangeSummary> {
+  for range in @manifest.layout.ranges { @files.open_all(range.references) }
+  @manifest.layout.ranges.map(range => RangeSummary {
+    span: range.span,
+    sampled_requests: @traffic.count_in(range.span),
+    unflushed_records: @pending_in(range.span).count(),
+    references: range.references.map(reference => SizedReference {
+      reference,
+      estimated_bytes: @files.estimate_bytes(reference),
+    }),
+  })
+}
+
+fn Store.pending_in(self, span: Span) -> sorted.Iter<Card, Record> {
+  @pending.iter().at_least(span.first).at_most(span.last)
+}
+
 // Does the upkeep that's due. Call it after `serve`.
 pub fn Store.maintain(edit self) {
   if @log.size >= @settings.flush_bytes { @flush() }
@@ -160,7 +178,7 @@ pub fn Store.flush(edit self) {
 }
 
 fn Store.write_pending(self, span: Span, edit next: Manifest) -> Reference? {
-  var entries = @pending.iter().at_least(span.first).at_most(span.last)
+  var entries = @pending_in(span)
   @write_file(edit next, () => entries.next()?.value)
 }
 
