@@ -4,9 +4,9 @@ import io
 import system
 import ./cards { Card, Details, Record, Span, last_card }
 import ./checksums { Damaged }
-import ./overview
+import ./overview { span_text }
 import ./request_lines { BadLine, each_request }
-import ./store { FolderProblem, Request, Settings, Store }
+import ./store { Change, FolderProblem, Refusal, Request, Settings, Store }
 
 // `run` syncs the log, and does the store's upkeep, after each group of this many requests.
 const group_size = 10_000
@@ -19,14 +19,16 @@ data Options {
 }
 
 type Command =
-  | init                               // make an empty store
+  | init  // make an empty store
   | put(card: Card, details: Details)  // write a card's record
-  | get(card: Card)                    // print a card's record
-  | delete(card: Card)                 // delete a card's record
-  | run(file: cli.File?)               // carry out a put, get or delete from each line
-  | scan(Bounds)                       // list records in card order
-  | ranges                             // show the ranges, their sizes and the files that they share
-  | flush                              // move the log's writes into sorted files
+  | get(card: Card)  // print a card's record
+  | delete(card: Card)  // delete a card's record
+  | run(file: cli.File?)  // carry out a put, get or delete from each line
+  | scan(Bounds)  // list records in card order
+  | ranges  // show the ranges, their sizes and the files that they share
+  | split(card: Card)  // split the card's range, where its traffic divides most evenly
+  | join(card: Card)  // join the card's range with the next one
+  | flush  // move the log's writes into sorted files
 
 data Bounds {
   from: Card = 0,        // the first card to list
@@ -35,8 +37,7 @@ data Bounds {
 
 Options is cli.Cli { folder as "STORE", command as "COMMAND" }
 
-// The store is fine, but it doesn't have or can't do what was asked.
-type Refused { why: Text }
+type NoRecord { card: Card }
 
 fn run(folder: Path, settings: Settings, command: Command) {
   match command {
@@ -45,7 +46,7 @@ fn run(folder: Path, settings: Settings, command: Command) {
     :delete(card) => _ = serve(folder, settings, :delete(card))
     :get(card) => {
       answers = serve(folder, settings, :get(card))
-      Console.print(answers[0].details else fail Refused { why: "card {card} has no record" })
+      Console.print(answers[0].details else fail NoRecord { card })
     }
     :run(file) => {
       input = io.reader_or_stdin(file?.path()).read_all()
@@ -56,10 +57,24 @@ fn run(folder: Path, settings: Settings, command: Command) {
       store.open(folder, :inspect).scan(span, (card, details) => print("{card} {details}\n"))
     })
     :ranges => io.write_stdout(overview.text(summaries(folder)))
-    :flush => {
-      var members = store.open(folder, :change, settings)
+    :split(card) => reorganize(folder, settings, (edit members) => [members.split(card)])
+    :join(card) => reorganize(folder, settings, (edit members) => [members.join(card)])
+    :flush => reorganize(folder, settings, (edit members) => {
       members.flush()
-    }
+      []
+    })
+  }
+}
+
+fn reorganize<E>(folder: Path, settings: Settings, work: fn(edit Store) -> List<Change> fails E) {
+  var members = store.open(folder, :change, settings)
+  for change in work(edit members) { Console.print(change_text(change)) }
+}
+
+fn change_text(change: Change) -> Text {
+  match change {
+    :split(low, high) => "split into {span_text(low)} and {span_text(high)}"
+    :joined(low, high) => "joined {span_text(low)} and {span_text(high)}"
   }
 }
 
@@ -121,7 +136,9 @@ fn main() -> u8 {
 
   run(options.folder.path(), settings, options.command) catch e {
     return match e {
-      Refused(refused) => report(1, refused.why)
+      NoRecord(missing) => report(1, "card {missing.card} has no record")
+      Refusal(:only_one_card) => report(1, "a range of one card can't be split")
+      Refusal(:no_next_range) => report(1, "the last range has no next one to join")
       FolderProblem(:not_empty) => report(1, "a new store needs an empty folder")
       BadLine(line) =>
         report(2, "line {line.number} isn't put CARD DETAILS, get CARD or delete CARD")

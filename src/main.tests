@@ -188,6 +188,54 @@ test "whatever fails, a flush loses nothing" with scenarios {
   })
 }
 
+// Writes cards 1 to 8 to one file, and makes the last two busy.
+fn start_promotion() {
+  for card in 1..=8 { _ = db("put {card} old") }
+  _ = db("flush")
+  _ = db("run", input: "get 7\nget 8\n".repeat(6))
+}
+
+test "a split follows the traffic, and a join undoes it, with no file rewritten" with scenarios {
+  with_store(() => {
+    start_promotion()
+    (files, records, whole) = (file_names(), db("scan"), db("ranges"))
+
+    expect db("split 1") == "split into 0-7 and 8-9999999999999999999\n"
+    expect db("ranges") == """
+      RANGE  CARDS                  TRAFFIC  SIZE  IN LOG  FILES
+          1  0-7                        65%  46 B       0  2
+          2  8-9999999999999999999      35%   7 B       0  2
+
+      SHARED FILE    RANGE  CLIPPED TO  SIZE
+      000002.sorted      1  1-7         46 B
+      000002.sorted      2  8-8          7 B
+
+      """
+    expect (file_names(), db("scan")) == (files, records)
+
+    expect db("join 7") == "joined 0-7 and 8-9999999999999999999\n"
+    expect (file_names(), db("scan"), db("ranges")) == (files, records, whole)
+  })
+}
+
+test "one card can't be split, and the last range can't be joined" with scenarios {
+  with_store(() => {
+    _ = db("run", input: "get 0\nget 1\n")
+    expect db("split 0") == "split into 0-0 and 1-9999999999999999999\n"
+    expect run_command("db split 0") == failure(1, "a range of one card can't be split")
+    expect run_command("db join 1") == failure(1, "the last range has no next one to join")
+  })
+}
+
+test "whatever fails, a split or a join is made whole or not at all" with scenarios {
+  with_store(() => {
+    start_promotion()
+    _ = db("split 1")
+    _ = db("put 3 new")
+    check_all_or_nothing(each("db split 1", "db join 1"), reads: ["db ranges", "db scan"])
+  })
+}
+
 table Concurrent | arguments: Str {
   put            | "db put 1 Bob"
   put_other      | "db put 2 Cy"
@@ -195,6 +243,9 @@ table Concurrent | arguments: Str {
   get            | "db get 1"
   flush          | "db flush"
   scan           | "db scan"
+  split          | "db split 1"
+  join           | "db join 1"
+  ranges         | "db ranges"
 }
 
 test "two commands at once act as if one ran after the other" (
@@ -202,7 +253,7 @@ test "two commands at once act as if one ran after the other" (
   second: Concurrent,
 ) with scenarios {
   with_store(() => {
-    _ = db("put 1 Ada")
-    check_concurrent(first.arguments, second.arguments, reads: ["db get 1", "db get 2"])
+    for command in ["put 1 Ada", "put 5 Di", "flush", "split 1", "put 6 Ed"] { _ = db(command) }
+    check_concurrent(first.arguments, second.arguments, reads: ["db ranges", "db scan"])
   })
 }

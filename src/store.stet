@@ -8,12 +8,17 @@ import ./file_cache { FileCache }
 import ./manifest { Manifest }
 import ./merger { Merger }
 import ./overview { RangeSummary, SizedReference }
-import ./ranges { Range, Reference }
+import ./ranges { FileNumber, Range, Reference }
 import ./sorted_files
+import ./split_point { is_most_even }
 import ./traffic { Traffic }
 import ./write_log { WriteLog }
 
 pub type FolderProblem = no_store | not_empty
+
+pub type Refusal = only_one_card | no_next_range
+
+pub type Change = split(low: Span, high: Span) | joined(low: Span, high: Span)
 
 pub type Request = put(Card, Details) | delete(Card) | get(Card)
 
@@ -149,6 +154,65 @@ pub fn Store.summaries(edit self) -> List<RangeSummary> {
 
 fn Store.pending_in(self, span: Span) -> sorted.Iter<Card, Record> {
   @pending.iter().at_least(span.first).at_most(span.last)
+}
+
+// Splits the range that `member` is in.
+pub fn Store.split(edit self, member: Card) -> Change {
+  claim never uses files except [files.read, manifest.save]
+  claim manifest.save.calls.size <= 1
+  claim before manifest.save(_, next) { shows_the_same(old @manifest, next) }
+  claim before manifest.save(_, next) {
+    spec at = (old @manifest).layout.find(member)
+    is_most_even(
+      old @traffic.sample,
+      (old @manifest).layout.ranges[at].span,
+      next.layout.ranges[at + 1].span.first,
+    )
+  }
+
+  var next = copy @manifest
+  at = next.layout.find(member)
+  next.layout.split(at, @choose_cut(next.layout.ranges[at]))
+  change = Change.split(next.layout.ranges[at].span, next.layout.ranges[at + 1].span)
+  @commit(next)
+  change
+}
+
+fn Store.choose_cut(edit self, range: Range) -> Card {
+  if range.span.first == range.span.last { fail Refusal.only_one_card }
+  @files.open_all(range.references)
+  split_point.choose(
+    @traffic.sample,
+    range.span,
+    @estimate_bytes(range),
+    cut => @estimate_bytes(range.split(cut).0),
+  )
+}
+
+fn Store.estimate_bytes(self, range: Range) -> Int {
+  range.references.sum(reference => @files.estimate_bytes(reference))
+}
+
+// Joins the range that `member` is in with the next one.
+pub fn Store.join(edit self, member: Card) -> Change {
+  claim never uses files except [manifest.save]
+  claim manifest.save.calls.size <= 1
+  claim before manifest.save(_, next) { shows_the_same(old @manifest, next) }
+
+  var next = copy @manifest
+  at = next.layout.find(member)
+  high = next.layout.ranges.get(at + 1) else fail Refusal.no_next_range
+  change = Change.joined(next.layout.ranges[at].span, high.span)
+  next.layout.join(at)
+  @commit(next)
+  change
+}
+
+// Each card is read from the same log and the same files.
+spec fn shows_the_same(before: Manifest, after: Manifest) -> Bool {
+  before.log == after.log and every file: FileNumber, card: Card {
+    before.layout.exposes(file, card) == after.layout.exposes(file, card)
+  }
 }
 
 // Does the upkeep that's due. Call it after `serve`.

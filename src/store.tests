@@ -8,7 +8,15 @@ const tiny = Settings { flush_bytes: 200, block_bytes: 32 }
 
 type Member = Int where 0 <= it < card_count
 
-type Step = put(Member) | put_from(Member) | delete(Member) | get(Member) | flush | reopen
+type Step =
+  | put(Member)
+  | put_from(Member)
+  | delete(Member)
+  | get(Member)
+  | split(Member)
+  | join(Member)
+  | flush
+  | reopen
 
 // The cards are spread out, and include both ends of the card numbers.
 fn card_of(member: Member) -> Card {
@@ -33,6 +41,8 @@ fn take_step(edit members: Store, edit model: Model, step: Step, version: Detail
       model[member] = none
     }
     :get(member) => _ = members.serve([:get(card_of(member))])
+    :split(member) => _ = members.split(card_of(member)) catch Refusal(_) { return }
+    :join(member) => _ = members.join(card_of(member)) catch Refusal(_) { return }
     :flush => members.flush()
     :reopen => {}
   }
