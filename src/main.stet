@@ -2,7 +2,7 @@
 import cli
 import io
 import system
-import ./cards { Card, Details, Record, Span, last_card }
+import ./cards { Card, Details, Record, Span, all_cards, last_card }
 import ./checksums { Damaged }
 import ./overview { span_text }
 import ./request_lines { BadLine, each_request }
@@ -29,6 +29,7 @@ type Command =
   | split(card: Card)  // split the card's range, where its traffic divides most evenly
   | join(card: Card)  // join the card's range with the next one
   | flush  // move the log's writes into sorted files
+  | merge(card: Card?)  // give the card's range, or every range, a file of its own
 
 data Bounds {
   from: Card = 0,        // the first card to list
@@ -61,6 +62,10 @@ fn run(folder: Path, settings: Settings, command: Command) {
     :join(card) => reorganize(folder, settings, (edit members) => [members.join(card)])
     :flush => reorganize(folder, settings, (edit members) => {
       members.flush()
+      []
+    })
+    :merge(card) => reorganize(folder, settings, (edit members) => {
+      members.merge(card.map(only => Span { first: only, last: only }) else all_cards)
       []
     })
   }

@@ -28,6 +28,8 @@ fn file_names() -> List<Text> {
     .sorted()
 }
 
+fn sorted_names() -> List<Text> { file_names().filter(name => name.ends_with(".sorted")) }
+
 fn damage(path: Str, at: Size) {
   var contents = read_file_bytes(path) else panic("{path} is missing")
   contents[at] ^= 1
@@ -236,6 +238,52 @@ test "whatever fails, a split or a join is made whole or not at all" with scenar
   })
 }
 
+test "a shared file stays until the last range that refers to it is merged" with scenarios {
+  with_store(() => {
+    start_promotion()
+    records = db("scan")
+    _ = db("split 1")
+
+    _ = db("merge 8")
+    expect db("ranges").ends_with("No files are shared.\n")
+    expect sorted_names() == ["000002.sorted", "000004.sorted"]
+
+    for _ in 0..2 {
+      _ = db("merge")  // The second has nothing to do.
+      expect sorted_names() == ["000004.sorted", "000005.sorted"]
+    }
+
+    expect db("scan") == records
+  })
+}
+
+test "a join doesn't bring back a record that a merge dropped" with scenarios {
+  with_store(() => {
+    start_promotion()
+    for command in ["split 1", "delete 2", "put 3 new", "merge 1", "join 1"] { _ = db(command) }
+
+    // The first file still has the old 2 and 3, and the joined range refers to it for card 8.
+    expect sorted_names().has("000002.sorted")
+    expect run_command("db get 2").exit_code == 1
+    expect db("scan") == "1 old\n3 new\n4 old\n5 old\n6 old\n7 old\n8 old\n"
+  })
+}
+
+test "merging a store whose records are all deleted leaves no sorted file" with scenarios {
+  with_store(() => {
+    for command in ["put 1 Ada", "flush", "delete 1", "merge"] { _ = db(command) }
+    expect sorted_names() == []
+  })
+}
+
+test "whatever fails, a merge loses nothing and brings nothing back" with scenarios {
+  with_store(() => {
+    start_promotion()
+    for command in ["split 1", "delete 2", "put 8 new"] { _ = db(command) }
+    check_all_or_nothing("db merge", reads: ["db scan"])
+  })
+}
+
 table Concurrent | arguments: Str {
   put            | "db put 1 Bob"
   put_other      | "db put 2 Cy"
@@ -246,6 +294,7 @@ table Concurrent | arguments: Str {
   split          | "db split 1"
   join           | "db join 1"
   ranges         | "db ranges"
+  merge          | "db merge"
 }
 
 test "two commands at once act as if one ran after the other" (

@@ -57,3 +57,11 @@ pub fn Merger.next(edit self) -> Record? {
 
   newest
 }
+
+// Returns the next record that isn't a deletion.
+pub fn Merger.next_live(edit self) -> Record? {
+  loop {
+    record = try @next()
+    if record.details is not none { return record }
+  }
+}

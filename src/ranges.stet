@@ -93,3 +93,7 @@ pub fn Range.files_for(self, card: Card) -> List<FileNumber> {
     .map(reference => reference.file)
     .sorted_by(file => -file)
 }
+
+pub fn Range.newest_first(self) -> List<Reference> {
+  @references.sorted_by(reference => -reference.file)
+}

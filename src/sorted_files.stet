@@ -93,6 +93,11 @@ pub fn SortedFile.blocks_in(self, span: Span) -> (Size, Size) {
   )
 }
 
+// Whether rewriting this much of the file would leave nothing out.
+pub fn SortedFile.is_all_live(self, clip: Span) -> Bool {
+  clip.encloses(span_of(@index.blocks)) and not @index.has_deletions
+}
+
 // Estimates the size of the span's records from the index alone. The estimates for the two halves
 // of a span add up to the whole's.
 pub fn SortedFile.estimate_bytes(self, span: Span) -> Int {

@@ -241,6 +241,38 @@ pub fn Store.flush(edit self) {
   @remove_unused()
 }
 
+// Rewrites each range that reaches into the span as one file of its own, with only live records.
+pub fn Store.merge(edit self, span: Span) {
+  @flush()
+  for at in @manifest.layout.find(span.first)..=@manifest.layout.find(span.last) {
+    range = @manifest.layout.ranges[at]
+    if not @is_merged(range) { @merge_newest(at, range.references.size) }
+  }
+}
+
+fn Store.is_merged(edit self, range: Range) -> Bool {
+  [only] = range.references else return range.references.is_empty()
+  @files.open(only.file).is_all_live(only.clip)
+}
+
+// Replaces a range's `count` newest references with one file. It has to be the newest ones, since
+// the new file's number makes it newer than all that are left.
+fn Store.merge_newest(edit self, at: Size, count: Size) {
+  var next = copy @manifest, merged = next.layout.ranges[at].newest_first()
+  var kept = merged.split_off(count)
+  @files.open_all(merged)
+
+  // A deletion is needed for as long as an older file may have the record that it hides.
+  var records = Merger([], merged, @files)
+  written =
+    @write_file(edit next, () => if kept.is_empty() { records.next_live() } else { records.next() })
+  if written is some(reference) { kept.push(reference) }
+
+  next.layout.set_references(at, kept)
+  @commit(next)
+  @remove_unused()
+}
+
 fn Store.write_pending(self, span: Span, edit next: Manifest) -> Reference? {
   var entries = @pending_in(span)
   @write_file(edit next, () => entries.next()?.value)

@@ -1,3 +1,4 @@
+import random
 import system { FakeDisk }
 
 with Fs, Disk, FileInfo, FileControl = FakeDisk.new()
@@ -15,6 +16,8 @@ type Step =
   | get(Member)
   | split(Member)
   | join(Member)
+  | merge(Member)
+  | merge_newest(Member, u8)
   | flush
   | reopen
 
@@ -43,6 +46,14 @@ fn take_step(edit members: Store, edit model: Model, step: Step, version: Detail
     :get(member) => _ = members.serve([:get(card_of(member))])
     :split(member) => _ = members.split(card_of(member)) catch Refusal(_) { return }
     :join(member) => _ = members.join(card_of(member)) catch Refusal(_) { return }
+    :merge(member) => members.merge(Span { first: card_of(member), last: card_of(member) })
+    :merge_newest(member, count) => {
+      at = members.manifest.layout.find(card_of(member))
+      members.merge_newest(
+        at,
+        Int(count) % (members.manifest.layout.ranges[at].references.size + 1),
+      )
+    }
     :flush => members.flush()
     :reopen => {}
   }
@@ -86,6 +97,32 @@ fn check_steps(steps: [Step], first: Member, last: Member) {
 
 test "every card reads as it was last written" (steps: List<Step>, first: Member, last: Member) {
   check_steps(steps, first, last)
+}
+
+// Generated lists of steps are short, and it takes many to leave clips with gaps between them.
+test "every card reads as it was last written, over a long history" {
+  var rng = random.new(each(0..10))
+  steps = List.filled_by(300, _ => {
+    member = Member(rng.below(card_count))
+    choices: List<Step> = [
+      :put(member),
+      :put_from(member),
+      :delete(member),
+      :delete(member),
+      :get(member),
+      :split(member),
+      :split(member),
+      :join(member),
+      :join(member),
+      :merge(member),
+      :merge_newest(member, 2),
+      :flush,
+      :reopen,
+    ]
+    choices[rng.below(choices.size)]
+  })
+
+  check_steps(steps, 3, 12)
 }
 
 test "puts, gets and deletes are sampled from one run to the next" {
