@@ -257,6 +257,22 @@ test "a shared file stays until the last range that refers to it is merged" with
   })
 }
 
+test "later writes alone lead to merges that end the sharing" with scenarios {
+  with_store(() => {
+    start_promotion()
+    _ = db("split 1")
+    for round in 1..=7 {
+      _ = db("--flush-bytes 1 run", input: "put 1 v{round}\nput 8 v{round}")
+    }
+
+    expect sorted_names().size == 15 and db("ranges").contains("SHARED FILE")
+
+    _ = db("--flush-bytes 1 run", input: "put 1 v8\nput 8 v8")
+    expect sorted_names().size == 2 and db("ranges").ends_with("No files are shared.\n")
+    expect db("scan") == "1 v8\n2 old\n3 old\n4 old\n5 old\n6 old\n7 old\n8 v8\n"
+  })
+}
+
 test "a join doesn't bring back a record that a merge dropped" with scenarios {
   with_store(() => {
     start_promotion()

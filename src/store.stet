@@ -6,6 +6,7 @@ import ./cards { Card, Details, Record, Span }
 import ./cleanup
 import ./file_cache { FileCache }
 import ./manifest { Manifest }
+import ./merge_policy
 import ./merger { Merger }
 import ./overview { RangeSummary, SizedReference }
 import ./ranges { FileNumber, Range, Reference }
@@ -221,8 +222,19 @@ pub fn Store.maintain(edit self) {
   traffic.save(@folder, @traffic)
 }
 
-// Moves the log's writes into a new sorted file for each range that has any.
+// Empties the log, and then merges in any range that has too many files.
 pub fn Store.flush(edit self) {
+  @empty_log()
+  for at in 0..@manifest.layout.ranges.size {
+    references = @manifest.layout.ranges[at].newest_first()
+    @files.open_all(references)
+    count = merge_policy.count_to_merge(references.map(each => @files.estimate_bytes(each)))
+    if count > 0 { @merge_newest(at, count) }
+  }
+}
+
+// Moves the log's writes into a new sorted file for each range that has any.
+fn Store.empty_log(edit self) {
   if not @pending.is_empty() {
     var next = copy @manifest
     for at, range in @manifest.layout.ranges {
@@ -243,7 +255,7 @@ pub fn Store.flush(edit self) {
 
 // Rewrites each range that reaches into the span as one file of its own, with only live records.
 pub fn Store.merge(edit self, span: Span) {
-  @flush()
+  @empty_log()
   for at in @manifest.layout.find(span.first)..=@manifest.layout.find(span.last) {
     range = @manifest.layout.ranges[at]
     if not @is_merged(range) { @merge_newest(at, range.references.size) }
