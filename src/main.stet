@@ -28,6 +28,7 @@ type Command =
   | ranges  // show the ranges, their sizes and the files that they share
   | split(card: Card)  // split the card's range, where its traffic divides most evenly
   | join(card: Card)  // join the card's range with the next one
+  | balance  // split the busy ranges, and join the quiet ones
   | flush  // move the log's writes into sorted files
   | merge(card: Card?)  // give the card's range, or every range, a file of its own
 
@@ -60,6 +61,7 @@ fn run(folder: Path, settings: Settings, command: Command) {
     :ranges => io.write_stdout(overview.text(summaries(folder)))
     :split(card) => reorganize(folder, settings, (edit members) => [members.split(card)])
     :join(card) => reorganize(folder, settings, (edit members) => [members.join(card)])
+    :balance => reorganize(folder, settings, (edit members) => members.balance())
     :flush => reorganize(folder, settings, (edit members) => {
       members.flush()
       []

@@ -300,6 +300,43 @@ test "whatever fails, a merge loses nothing and brings nothing back" with scenar
   })
 }
 
+// Returns the input of a `run` that reads these cards in turn.
+fn gets(first: Int, last: Int, count: Size) -> Text {
+  List.filled_by(count, at => "get {first + at % (last - first + 1)}\n").join("")
+}
+
+// The first card of each range.
+fn range_starts() -> List<Text> {
+  table = db("ranges").cut_text("\n\n").0.lines()
+  table[1..].map(row => "{(row.words().get(1) else panic("a row has its cards")).cut('-').0}")
+}
+
+test "balance splits until no range is busy" with scenarios {
+  with_store(() => {
+    _ = db("run", input: gets(1, 8, 104))
+    expect db("balance") == """
+      split into 0-4 and 5-9999999999999999999
+      split into 0-2 and 3-4
+      split into 5-6 and 7-9999999999999999999
+
+      """
+    expect db("balance") == ""
+  })
+}
+
+test "the ranges follow a promotion by themselves" with scenarios {
+  with_store(() => {
+    _ = db("run", input: gets(1, 3, 9_999))
+    expect range_starts() == ["0"]
+    _ = run_command("db get 1")
+    expect range_starts() == ["0", "2", "3"]
+
+    _ = db("run", input: gets(101, 103, 80_000))
+    starts = range_starts()
+    expect starts.has("102") and starts.has("103") and not starts.has("2") and not starts.has("3")
+  })
+}
+
 table Concurrent | arguments: Str {
   put            | "db put 1 Bob"
   put_other      | "db put 2 Cy"

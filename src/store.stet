@@ -2,6 +2,7 @@
 import file_trees
 import io
 import sorted { SortedMap }
+import ./balance_policy
 import ./cards { Card, Details, Record, Span }
 import ./cleanup
 import ./file_cache { FileCache }
@@ -14,6 +15,9 @@ import ./sorted_files
 import ./split_point { is_most_even }
 import ./traffic { Traffic }
 import ./write_log { WriteLog }
+
+// The store balances its ranges by itself after this many requests.
+const balance_interval = 10_000
 
 pub type FolderProblem = no_store | not_empty
 
@@ -216,8 +220,26 @@ spec fn shows_the_same(before: Manifest, after: Manifest) -> Bool {
   }
 }
 
+// Joins quiet neighbors and splits busy ranges, until there are none left.
+pub fn Store.balance(edit self) -> List<Change> {
+  var changes = List<Change>()
+  loop {
+    spans = @manifest.layout.ranges.map(range => range.span)
+    move = balance_policy.next_move(spans, @traffic.sample) else return changes
+    changes.push(match move {
+      :split(at) => @split(spans[at].first)
+      :join(at) => @join(spans[at].first)
+    })
+  }
+}
+
 // Does the upkeep that's due. Call it after `serve`.
 pub fn Store.maintain(edit self) {
+  if @traffic.since_balance >= balance_interval {
+    _ = @balance()
+    @traffic.since_balance = 0
+  }
+
   if @log.size >= @settings.flush_bytes { @flush() }
   traffic.save(@folder, @traffic)
 }

@@ -12,15 +12,16 @@ const capacity = 1024
 // A request stays in the sample for about this many later ones, so that an old promotion fades.
 const memory = 20_000
 
-pub type Traffic { pub readonly sample: List<Card>, seen: Size }
+pub type Traffic { pub readonly sample: List<Card>, seen: Size, pub since_balance: Size }
 Traffic is Bytes { is_saved = true }
 
-pub fn Traffic.new() -> Traffic { Traffic { sample: [], seen: 0 } }
+pub fn Traffic.new() -> Traffic { Traffic { sample: [], seen: 0, since_balance: 0 } }
 
 // This is reservoir sampling, except that a new request's chance stops falling at `memory`. The
 // choice is a hash of the count, so it doesn't fall into step with a pattern in the requests.
 pub fn Traffic.record(edit self, card: Card) {
   @seen += 1
+  @since_balance += 1
   if @sample.size < capacity { return @sample.push(card) }
 
   slot = Int(splitmix.mix(u64(@seen)) % u64(min(@seen, memory)))
