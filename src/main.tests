@@ -147,9 +147,9 @@ test "a new store has one range, of every card" with scenarios {
 
 test "a full log is flushed, and the old one removed" with scenarios {
   with_store(() => {
-    _ = db("--flush-bytes 60 put 1 Ada")
+    _ = db("--flush-bytes 100 put 1 Ada")
     expect file_names() == ["000001.log", "manifest", "traffic"]
-    _ = db("--flush-bytes 60 put 2 Bob")
+    _ = db("--flush-bytes 100 put 2 Bob")
     expect file_names() == ["000002.sorted", "000003.log", "manifest", "traffic"]
   })
 }

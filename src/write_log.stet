@@ -50,10 +50,6 @@ fn batch_at(contents: [u8], number: FileNumber, offset: Size) -> ([u8], Size)? {
 
 // Adds all of the records or none, and returns once they would survive a power cut.
 pub fn WriteLog.append(edit self, take records: List<Record>) {
-  place = Place { file: @number, offset: @size }
-  body = checksums.seal(bytes.encode(Batch { records }), place)
-  header = checksums.seal(u64(body.size).le_bytes(), place)
-
   var appender = io.open_appender("{@folder}/{name(@number)}")
   appender.cut_to(@size)
 
@@ -61,7 +57,16 @@ pub fn WriteLog.append(edit self, take records: List<Record>) {
   // batch and keep this one.
   appender.file.sync()
 
-  appender.add(header + body)
-  appender.sync()
+  add_batch(edit appender, @number, Batch { records })
+
+  // With an empty batch after them, damage to the records can't be taken for a torn write.
+  add_batch(edit appender, @number, Batch { records: [] })
   @size = appender.size
+}
+
+fn add_batch(edit appender: io.Appender, number: FileNumber, batch: Batch) {
+  place = Place { file: number, offset: appender.size }
+  body = checksums.seal(bytes.encode(batch), place)
+  appender.add(checksums.seal(u64(body.size).le_bytes(), place) + body)
+  appender.sync()
 }

@@ -12,13 +12,14 @@ fn replayed() -> List<Record> {
   records
 }
 
-// Writes two batches, and returns where the first one ends.
-fn write_two() -> Size {
+// Appends twice, and returns where the second append's records start and end.
+fn write_two() -> (Size, Size) {
   var log = create(".", 1)
   log.append([ada])
-  first_end = log.size
+  start = log.size
   log.append([bob, no_ada])
-  first_end
+  (_, end) = batch_at(io.read("000001.log"), 1, start) else panic("the batch is whole")
+  (start, end)
 }
 
 test "batches are replayed in order" (batches: List<List<Record>>) {
@@ -28,9 +29,9 @@ test "batches are replayed in order" (batches: List<List<Record>>) {
 }
 
 test "a torn batch is dropped whole, and the next one takes its place" {
-  first_end = write_two()
-  whole = io.read("000001.log")
-  for cut in first_end..whole.size {
+  (start, end) = write_two()
+  whole = io.read("000001.log")[..end]
+  for cut in start..end {
     for tail in [List<u8>(), List.filled(whole.size - cut, u8(0))] {
       io.save("000001.log", whole[..cut] + tail)
       expect replayed() == [ada]
@@ -42,10 +43,10 @@ test "a torn batch is dropped whole, and the next one takes its place" {
   }
 }
 
-test "a change to any byte before the last batch is reported" {
-  first_end = write_two()
+test "a change to any byte up to the last record is reported" {
+  (_, end) = write_two()
   whole = io.read("000001.log")
-  for at in 0..first_end {
+  for at in 0..end {
     var changed = copy whole
     changed[at] ^= 1
     io.save("000001.log", changed)
