@@ -337,6 +337,17 @@ test "the ranges follow a promotion by themselves" with scenarios {
   })
 }
 
+test "the log is still flushed while a damaged index stops the balancing" with scenarios {
+  with_store(() => {
+    start_promotion()
+    damage("db/000002.sorted", 60)
+    result = run_command("db --flush-bytes 1 run", input: "put 20 a\nput 21 b\n".repeat(5_000))
+    expect result.stderr.contains("000002.sorted is damaged")
+    expect read_file_bytes("db/000003.log") is none
+    expect db("get 21") == "b\n"
+  })
+}
+
 table Concurrent | arguments: Str {
   put            | "db put 1 Bob"
   put_other      | "db put 2 Cy"

@@ -235,12 +235,14 @@ pub fn Store.balance(edit self) -> List<Change> {
 
 // Does the upkeep that's due. Call it after `serve`.
 pub fn Store.maintain(edit self) {
+  // This is first, so that a damaged file that stops every balance can't make the log grow forever.
+  if @log.size >= @settings.flush_bytes { @flush() }
+
   if @traffic.since_balance >= balance_interval {
     _ = @balance()
     @traffic.since_balance = 0
   }
 
-  if @log.size >= @settings.flush_bytes { @flush() }
   traffic.save(@folder, @traffic)
 }
 
