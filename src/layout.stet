@@ -47,6 +47,14 @@ proof fn in_order(layout: Layout, earlier: Int, later: Int) {
   claim layout.ranges[earlier].span.last < layout.ranges[later].span.first
 }
 
+// Returns the files to look in for the card's record, newest first.
+pub fn Layout.files_for(self, card: Card) -> List<FileNumber> {
+  claim every file: FileNumber { result.has(file) == @exposes(file, card) }
+  claim every at in 1..result.size { result[at - 1] >= result[at] }
+
+  @ranges[@find(card)].files_for(card)
+}
+
 // Splits the range at position `at`, so that its upper half starts with `cut`.
 pub fn Layout.split(edit self, at: Size, cut: Card) {
   require at < @ranges.size, @ranges[at].span.first < cut <= @ranges[at].span.last
@@ -88,8 +96,12 @@ pub fn Layout.files(self) -> Set<FileNumber> {
   }
 
   var files = Set<FileNumber>()
-  for range in @ranges {
-    for reference in range.references { files.add(reference.file) }
+  for at, range in @ranges {
+    invariant every done in @ranges[..at] {
+      every each in done.references { files.has(each.file) }
+    }
+
+    files.extend(range.references.map(reference => reference.file))
   }
 
   files

@@ -117,8 +117,7 @@ fn Store.write(edit self, record: Record, edit writes: List<Record>) {
 
 fn Store.newest_record(edit self, card: Card) -> Record {
   if @pending.get(card) is some(record) { return record }
-  layout = @manifest.layout
-  for number in layout.ranges[layout.find(card)].files_for(card) {
+  for number in @manifest.layout.files_for(card) {
     if @files.open(number).get(card) is some(record) { return record }
   }
 
