@@ -337,6 +337,21 @@ test "the ranges follow a promotion by themselves" with scenarios {
   })
 }
 
+test "whatever fails, a balance loses nothing" with scenarios {
+  with_store(() => {
+    start_promotion()
+    _ = db("run", input: gets(1, 8, 104))
+    check_all_or_nothing("db balance", reads: ["db scan"])
+  })
+}
+
+test "whatever fails, a write that sets off a flush and a merge is safe" with scenarios {
+  with_store(() => {
+    for card in 1..=8 { _ = db("--flush-bytes 1 put {card} old") }
+    check_all_or_nothing("db --flush-bytes 1 delete 1", reads: ["db scan"])
+  })
+}
+
 test "the log is still flushed while a damaged index stops the balancing" with scenarios {
   with_store(() => {
     start_promotion()
