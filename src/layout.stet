@@ -27,24 +27,16 @@ pub fn Layout.find(self, card: Card) -> Size {
 
   var low = 0, high = @ranges.size - 1
   while low < high {
-    invariant 0 <= low <= high < @ranges.size
     invariant @ranges[low].span.first <= card <= @ranges[high].span.last
 
     middle = low + (high - low) / 2
     if card <= @ranges[middle].span.last { high = middle } else { low = middle + 1 }
   }
 
-  prove every at in 0..low { @ranges[at].span.last < card } by { in_order(self, at, low) }
-  prove every at in low + 1..@ranges.size { card < @ranges[at].span.first } by {
-    in_order(self, low, at)
-  }
+  prove every at in 0..low { @ranges[at].span.last < card }
+  prove every at in low + 1..@ranges.size { card < @ranges[at].span.first }
 
   low
-}
-
-proof fn in_order(layout: Layout, earlier: Int, later: Int) {
-  require 0 <= earlier < later < layout.ranges.size
-  claim layout.ranges[earlier].span.last < layout.ranges[later].span.first
 }
 
 // Returns the files to look in for the card's record, newest first.

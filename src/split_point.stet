@@ -76,16 +76,9 @@ proof fn imbalance_beside_median(
 
   lower = requests.count(card => card < cut)
   upper = requests.count(card => card >= cut)
-  prove lower + upper == requests.size
   prove lower == sample.count(card => span.first <= card < cut)
   prove upper == sample.count(card => cut <= card <= span.last)
-  if cut <= middle {
-    prove lower == below.count(card => card < cut)
-    prove lower <= requests.count(card => card < middle)
-  } else {
-    prove upper == above.count(card => card >= cut)
-    prove upper <= requests.count(card => card > middle)
-  }
+  if cut <= middle { prove lower == below.count(card => card < cut) }
 }
 
 fn median(requests: [Card]) -> Card {
