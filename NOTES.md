@@ -15,3 +15,25 @@
 5. A write that was reported as done survives a kill or a power cut.
 6. A split or a join rewrites no records, and no file is removed while a range still refers to it.
 7. A damaged file is reported, and never read as if it were records.
+
+## Other rules
+- Each `put`, `get` and `delete` counts as traffic, and a `scan` doesn't. A request stays in the sample
+  for about 20,000 later ones.
+- A range is busy if it has over 25% of the sample, and is split if that takes at least 2% off it. Two
+  neighbors are quiet if they have at most 10% between them. A sample of under 100 changes nothing.
+- A balance may undo a split or a join that was made by hand. Size alone never causes a split.
+- If neither traffic nor data prefers a split point, it's midway between those that would do.
+- After a flush, a range with more than 8 references has its newest ones merged.
+- A range's estimated size counts its clips of sorted files, with their overwritten and deleted
+  records. Writes that are still in the log are counted apart, under IN LOG.
+- `run` reads all of its input into memory, and changes nothing if a line is bad. It makes its writes
+  in groups of 10,000 requests, each whole or not at all, so a failure may leave the first groups
+  made. It prints its answers at the end.
+- A write that's reported as failed may still have been made.
+- If upkeep fails after a command's last request, as on a full disk, the command warns and succeeds.
+- A damaged traffic sample is reported and started again. Any other damage fails the work that needs
+  those bytes, and nothing repairs it. A log that has been cut short looks like a crash, and isn't
+  reported.
+- Commands on a store take turns, except that `scan` and `ranges` can run together. A scan shows the
+  store as it was at its start, and holds nobody up while it prints.
+- `init` needs a folder that's empty or missing. Deleting a card that has no record succeeds.
