@@ -136,3 +136,100 @@ test "puts, gets and deletes are sampled from one run to the next" {
 
   expect open("db", :inspect).traffic.sample == [1, 2, 3]
 }
+
+// Each is the work of one run. The records are long, so that a power cut can tear a write.
+type Job = write_ada | write_bob | flush | merge | split | join
+
+fn long(name: Str) -> Details { Details(name.repeat(200)) }
+
+fn carry_out(job: Job) {
+  var members = open("db", :change)
+  match job {
+    :write_ada => _ = members.serve([:put(1, long("Ada")), :delete(2)])
+    :write_bob => _ = members.serve([:put(7, long("Bob")), :delete(8)])
+    :flush => members.flush()
+    :merge => members.merge(cards.all_cards)
+    :split => _ = members.split(1)
+    :join => _ = members.join(1) catch Refusal(:no_next_range) { return }
+  }
+}
+
+fn model_after(job: Job, take model: Model) -> Model {
+  if job is :write_ada { (model[1], model[2]) = (long("Ada"), none) }
+  if job is :write_bob { (model[7], model[8]) = (long("Bob"), none) }
+  model
+}
+
+// Returns a slot for each of the first cards.
+fn scanned() -> Model {
+  var found: Model = List.filled(10, none)
+  open("db", :inspect).scan(cards.all_cards, (card, details) => found[Int(card)] = details)
+  found
+}
+
+// Makes two ranges that share a file, and leaves a write in the log.
+fn create_shared_store() {
+  create("db")
+  var members = open("db", :change)
+  _ = members.serve(List.filled_by(10, card => Request.put(Card(card), "old")))
+  members.flush()
+  _ = members.split(0)
+  _ = members.serve([:put(3, "new"), :delete(4)])
+}
+
+// Returns the disk as a kill would leave it after that many of the job's changes, or none if the
+// job makes no more than that.
+fn killed_during(job: Job, changes: Size) -> FakeDisk? {
+  with Fs, Disk, FileInfo, FileControl = Disk.at_snapshot() {
+    Disk.snapshot_at = changes
+    carry_out(job)
+    if Disk.has_snapshot() { Disk.at_snapshot() } else { none }
+  }
+}
+
+// Cuts the power at each of the job's changes, and after its last one. `before` has each state that
+// the store may be in.
+fn check_power_cuts_during(job: Job, before: [Model]) {
+  after = before.map(model => model_after(job, model))
+  var changes = 0, is_done = false
+  while not is_done {
+    with Fs, Disk, FileInfo, FileControl = Disk.at_snapshot() {
+      Disk.power_loss_after = changes
+      is_done = {
+        carry_out(job)
+        true
+      } catch io.Error(_) {
+        false
+      }
+
+      // Each seed loses other unsynced changes. Eight were too few to lose only a manifest's
+      // rename.
+      for seed in 0..32 {
+        with Fs, Disk, FileInfo, FileControl = Disk.at_snapshot() {
+          Disk.restart(seed)
+          found = scanned()
+          expect after.has(found) or (not is_done and before.has(found))
+        }
+      }
+    }
+
+    changes += 1
+  }
+}
+
+// A killed run leaves changes that the next one can see, but that a power cut can still take back.
+test "a kill, and then a power cut during the next run, lose nothing that was done" {
+  (killed, next) = (each(Job.all), each(Job.all))
+  create_shared_store()
+  before = scanned()
+  var changes = 0
+  while killed_during(killed, changes) is some(disk) {
+    with Fs, Disk, FileInfo, FileControl = take disk {
+      check_power_cuts_during(next, [before, model_after(killed, before)])
+    }
+
+    changes += 1
+  }
+
+  expect changes > 0
+}
