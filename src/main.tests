@@ -125,6 +125,50 @@ test "run changes nothing if a line is bad" with scenarios {
   })
 }
 
+// Puts and gets take turns, so a group's first line reads what the line before it wrote.
+test "run answers every get in order, however its lines fall into groups" with scenarios {
+  line_count = each(9_999, 10_000, 10_001, 20_001)
+  var input = "", answers = "", records = ""
+  for line in 0..line_count {
+    if line % 2 == 1 {
+      input.add("put {line} v{line}\n")
+      records.add("{line} v{line}\n")
+    } else if line == 0 {
+      input.add("get 0\n")
+      answers.add("0\n")
+    } else {
+      input.add("get {line - 1}\n")
+      answers.add("{line - 1} v{line - 1}\n")
+    }
+  }
+
+  with_store(() => {
+    expect db("run", input: input) == answers
+    expect db("scan") == records
+  })
+}
+
+test "run changes nothing if a line after its first group is bad" with scenarios {
+  with_store(() => {
+    before = (file_names(), db("ranges"))
+    expect run_command("db run", input: "put 1 Ada\n".repeat(20_001) + "put x Bob\n")
+      == failure(2, "line 20002 isn't put CARD DETAILS, get CARD or delete CARD")
+    expect db("scan") == ""
+    expect (file_names(), db("ranges")) == before
+  })
+}
+
+test "a run that fails keeps its earlier groups, and prints no answers" with scenarios {
+  with_store(() => {
+    _ = db("--flush-bytes 1 put 9 Zed")
+    damage("db/000002.sorted", 9)
+    input = "put 1 Ada\nget 1\n".repeat(5_000) + "put 2 Bob\nget 9\n"
+    expect run_command("db run", input: input)
+      == failure(3, "the store's file 000002.sorted is damaged")
+    expect db("scan --to 8") == "1 Ada\n"
+  })
+}
+
 test "whatever fails, a group of writes is made whole or not at all" with scenarios {
   with_store(() => {
     _ = db("put 1 Ada")
