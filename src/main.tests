@@ -264,6 +264,45 @@ test "a split follows the traffic, and a join undoes it, with no file rewritten"
   })
 }
 
+// Forgets the traffic, and then asks for only these two cards. So every cut between them divides
+// the traffic evenly.
+fn sample_only(low: Card, high: Card) {
+  scenarios.remove_file("db/traffic")
+  _ = db("run", input: "get {low}\nget {high}\n")
+}
+
+// Writes a file in which each of these cards has a block of its own.
+fn write_blocks(members: [Card]) {
+  for card in members { _ = db("put {card} {"x".repeat(5_000)}") }
+  _ = db("flush")
+}
+
+test "where the traffic leaves a choice, a split halves the data in the range's clips"
+    with scenarios {
+  with_store(() => {
+    write_blocks([11, 12, 13, 14, 15, 16])
+    write_blocks([91, 92])
+    sample_only(0, 100)
+    expect db("split 0") == "split into 0-14 and 15-9999999999999999999\n"
+
+    // The first file's cards 15 and 16 belong to the other range now.
+    expect db("split 0") == "split into 0-12 and 13-14\n"
+  })
+}
+
+test "each range counts only its own cards in the log, and each of them once" with scenarios {
+  with_store(() => {
+    start_promotion()
+    _ = db("split 1")
+    _ = db("run", input: "put 0 a\nput 7 b\nput 7 c\ndelete 3\nput 8 d\n")
+    expect db("ranges").lines()[..3] == [
+      "RANGE  CARDS                  TRAFFIC  SIZE  IN LOG  FILES",
+      "    1  0-7                        68%  46 B       3  2",
+      "    2  8-9999999999999999999      32%   7 B       1  2",
+    ]
+  })
+}
+
 test "one card can't be split, and the last range can't be joined" with scenarios {
   with_store(() => {
     _ = db("run", input: "get 0\nget 1\n")

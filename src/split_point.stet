@@ -90,11 +90,27 @@ fn median(requests: [Card]) -> Card {
   requests.sorted()[requests.size / 2]
 }
 
+// How many more bytes one half would have than the other.
+spec fn size_gap(lower: Int, total: Int) -> Int { max(2 * lower - total, total - 2 * lower) }
+
 // Of the cuts that divide the sampled requests most evenly, returns the one nearest the middle of
 // the range's data. `bytes_below` estimates the size of the lower half for a cut.
 pub fn choose(sample: [Card], span: Span, total_bytes: Int, bytes_below: fn(Card) -> Int) -> Card {
   require span.first < span.last
   claim is_most_even(sample, span, result)
+
+  // If a higher cut never leaves less below it, no other such cut is nearer the middle.
+  spec is_rising = every low: Card, high: Card {
+    if span.first < low <= high <= span.last { bytes_below(low) <= bytes_below(high) }
+  }
+
+  claim if is_rising {
+    every other: Card {
+      if is_most_even(sample, span, other) {
+        size_gap(bytes_below(result), total_bytes) <= size_gap(bytes_below(other), total_bytes)
+      }
+    }
+  }
 
   cuts = even_cuts(sample, span)
   var low = cuts.first, high = cuts.last
@@ -104,10 +120,17 @@ pub fn choose(sample: [Card], span: Span, total_bytes: Int, bytes_below: fn(Card
 
   while low < high {
     invariant cuts.first <= low <= high <= cuts.last
+    invariant low == cuts.first or 2 * bytes_below(low - 1) < total_bytes
+    invariant high == cuts.last or 2 * bytes_below(high) >= total_bytes
 
     middle = low + (high - low) / 2
     if 2 * bytes_below(middle) >= total_bytes { high = middle } else { low = middle + 1 }
   }
 
-  low
+  // That's the first cut to reach the middle, but a large record may take it far past.
+  if low > cuts.first and bytes_below(low - 1) + bytes_below(low) > total_bytes {
+    low - 1
+  } else {
+    low
+  }
 }

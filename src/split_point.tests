@@ -21,6 +21,12 @@ test "size decides between cuts that divide the traffic equally well" {
   expect choose_with_even_data([each(100, 120, 199)]) == 150
 }
 
+test "a cut just short of the middle beats one that's far past it" {
+  // Card 110 has 45 bytes, and card 111 has the other 55.
+  expect choose([], span, 100, cut => if cut <= 110 { 0 } else if cut == 111 { 45 } else { 100 })
+    == 111
+}
+
 test "a very busy card goes with the lighter side" {
   expect choose_with_even_data([110, 120, 120, 120, 120, 121, 122]) == 121
   expect choose_with_even_data([118, 119, 120, 120, 120, 120, 130]) == 120
