@@ -7,6 +7,14 @@ import ./checksums { Damaged }
 import ./overview { span_text }
 import ./request_lines { BadLine, each_request }
 import ./store { Change, FolderProblem, Refusal, Request, Settings, Store }
+import ./manifest
+import ./sorted_files
+import ./write_log
+
+// So the claims on these few functions cover every command.
+claim never uses manifest.save except [store.create, store.Store.commit]
+claim never uses sorted_files.write except [store.Store.add_file]
+claim never uses write_log.create except [store.create, store.Store.empty_log]
 
 // `run` syncs the log, and does the store's upkeep, after each group of this many requests.
 const group_size = 10_000

@@ -2,21 +2,90 @@
 // their files takes effect in one step, or not at all.
 import bytes { Bytes }
 import io
+import ./cards { Card, Span }
 import ./checksums { Damaged }
 import ./layout { Layout }
-import ./ranges { FileNumber }
+import ./ranges { FileNumber, Reference }
 
 const name = "manifest"
 
-// Logs and sorted files are numbered in one series.
-pub data Manifest { layout: Layout, log: FileNumber, next_file: FileNumber }
+// Logs and sorted files are numbered in one series. A new file's number is above every number in
+// use, so its records count as the newest, and it never takes the name of a file that's needed.
+pub type Manifest {
+  pub readonly layout: Layout,
+  pub readonly log: FileNumber,
+  pub readonly next_file: FileNumber,
+}
+  claim @log < @next_file
+  claim every range in @layout.ranges {
+    every reference in range.references { reference.file < @next_file }
+  }
+
 Manifest is Bytes { is_saved = true }
 
 pub fn Manifest.new() -> Manifest { Manifest { layout: Layout(), log: 1, next_file: 2 } }
 
-pub fn Manifest.take_number(edit self) -> FileNumber { replace(edit @next_file, @next_file + 1) }
+// Whether the number is above the log's, and that of every file that a range refers to.
+pub spec fn Manifest.is_below(self, number: FileNumber) -> Bool {
+  @log < number and every range in @layout.ranges {
+    every reference in range.references { reference.file < number }
+  }
+}
 
-// Decoding tests the claims on Layout and Range, so ranges with a gap or an overlap can't load.
+// Each card is read from the same log and the same files.
+pub spec fn shows_the_same(before: Manifest, after: Manifest) -> Bool {
+  before.log == after.log and every file: FileNumber, card: Card {
+    before.layout.exposes(file, card) == after.layout.exposes(file, card)
+  }
+}
+
+pub fn Manifest.split(edit self, at: Size, cut: Card) {
+  claim shows_the_same(old self, self) and @next_file == old @next_file
+  claim @layout.ranges.size > at + 1 and @layout.ranges[at + 1].span.first == cut
+
+  @layout.split(at, cut)
+  proof exposes_every_file(@layout)
+}
+
+pub fn Manifest.join(edit self, at: Size) {
+  claim shows_the_same(old self, self) and @next_file == old @next_file
+
+  @layout.join(at)
+  proof exposes_every_file(@layout)
+}
+
+proof fn exposes_every_file(layout: Layout) {
+  claim every range in layout.ranges {
+    every reference in range.references { layout.exposes(reference.file, reference.clip.first) }
+  }
+}
+
+// Gives the range at position `at` a reference to the file that was written as `next_file`.
+pub fn Manifest.add_file(edit self, at: Size, clip: Span) {
+  claim @log == old @log and @next_file == old @next_file + 1
+
+  added = Reference { file: @next_file, clip }
+  @next_file += 1
+  @layout.set_references(at, @layout.ranges[at].references + [added])
+}
+
+// Takes the `count` newest references from the range at position `at`, and returns them.
+pub fn Manifest.take_newest(edit self, at: Size, count: Size) -> List<Reference> {
+  claim @log == old @log and @next_file == old @next_file
+
+  var newest = @layout.ranges[at].newest_first()
+  @layout.set_references(at, newest.split_off(count))
+  newest
+}
+
+pub fn Manifest.start_log(edit self) {
+  claim @layout == old @layout and @log == old @next_file and @next_file > @log
+
+  @log = @next_file
+  @next_file += 1
+}
+
+// Decoding tests the claims on Manifest, Layout and Range, so one that breaks them can't load.
 pub fn load(folder: Path) -> Manifest {
   sealed = io.read("{folder}/{name}")
   encoded = checksums.unseal(sealed) else fail Damaged { name }

@@ -6,11 +6,11 @@ import ./balance_policy
 import ./cards { Card, Details, Record, Span }
 import ./cleanup
 import ./file_cache { FileCache }
-import ./manifest { Manifest }
+import ./manifest { Manifest, shows_the_same }
 import ./merge_policy
 import ./merger { Merger }
 import ./overview { RangeSummary, SizedReference }
-import ./ranges { FileNumber, Range, Reference }
+import ./ranges { Range }
 import ./sorted_files
 import ./split_point { is_most_even }
 import ./traffic { Traffic }
@@ -176,7 +176,7 @@ pub fn Store.split(edit self, member: Card) -> Change {
 
   var next = copy @manifest
   at = next.layout.find(member)
-  next.layout.split(at, @choose_cut(next.layout.ranges[at]))
+  next.split(at, @choose_cut(next.layout.ranges[at]))
   change = Change.split(next.layout.ranges[at].span, next.layout.ranges[at + 1].span)
   @commit(next)
   change
@@ -207,16 +207,9 @@ pub fn Store.join(edit self, member: Card) -> Change {
   at = next.layout.find(member)
   high = next.layout.ranges.get(at + 1) else fail Refusal.no_next_range
   change = Change.joined(next.layout.ranges[at].span, high.span)
-  next.layout.join(at)
+  next.join(at)
   @commit(next)
   change
-}
-
-// Each card is read from the same log and the same files.
-spec fn shows_the_same(before: Manifest, after: Manifest) -> Bool {
-  before.log == after.log and every file: FileNumber, card: Card {
-    before.layout.exposes(file, card) == after.layout.exposes(file, card)
-  }
 }
 
 // Joins quiet neighbors and splits busy ranges, until there are none left.
@@ -258,15 +251,16 @@ pub fn Store.flush(edit self) {
 
 // Moves the log's writes into a new sorted file for each range that has any.
 fn Store.empty_log(edit self) {
+  claim before write_log.create(_, number) { (old @manifest).is_below(number) }
+
   if not @pending.is_empty() {
     var next = copy @manifest
     for at, range in @manifest.layout.ranges {
-      if @write_pending(range.span, edit next) is some(added) {
-        next.layout.set_references(at, range.references + [added])
-      }
+      var entries = @pending_in(range.span)
+      @add_file(edit next, at, () => entries.next()?.value)
     }
 
-    next.log = next.take_number()
+    next.start_log()
     log = write_log.create(@folder, next.log)
     @commit(next)
     @log = log
@@ -293,38 +287,40 @@ fn Store.is_merged(edit self, range: Range) -> Bool {
 // Replaces a range's `count` newest references with one file. It has to be the newest ones, since
 // the new file's number makes it newer than all that are left.
 fn Store.merge_newest(edit self, at: Size, count: Size) {
-  var next = copy @manifest, merged = next.layout.ranges[at].newest_first()
-  var kept = merged.split_off(count)
+  var next = copy @manifest
+  merged = next.take_newest(at, count)
   @files.open_all(merged)
 
   // A deletion is needed for as long as an older file may have the record that it hides.
+  has_older = not next.layout.ranges[at].references.is_empty()
   var records = Merger([], merged, @files)
-  written =
-    @write_file(edit next, () => if kept.is_empty() { records.next_live() } else { records.next() })
-  if written is some(reference) { kept.push(reference) }
-
-  next.layout.set_references(at, kept)
+  @add_file(edit next, at, () => if has_older { records.next() } else { records.next_live() })
   @commit(next)
   @remove_unused()
 }
 
-fn Store.write_pending(self, span: Span, edit next: Manifest) -> Reference? {
-  var entries = @pending_in(span)
-  @write_file(edit next, () => entries.next()?.value)
-}
-
-// Returns a reference to the whole of a new file, or none if there are no records for one.
-fn Store.write_file<E>(
+// Writes the records to a new file for the range at position `at`, unless there are none.
+fn Store.add_file<E>(
   self,
   edit next: Manifest,
+  at: Size,
   records: fn() -> Record? fails E | io.Error,
-) -> Reference? {
-  clip = try sorted_files.write(@folder, next.next_file, @settings.block_bytes, records)
-  Reference { file: next.take_number(), clip }
+) {
+  proved require @manifest.next_file <= next.next_file
+  claim before sorted_files.write(_, number, _, _) {
+    @manifest.is_below(number) and (old next).is_below(number)
+  }
+
+  claim next.log == old next.log and next.next_file >= old next.next_file
+
+  written = sorted_files.write(@folder, next.next_file, @settings.block_bytes, records)
+  if written is some(clip) { next.add_file(at, clip) }
 }
 
 // Every file that `next` names has to be durable already.
 fn Store.commit(edit self, take next: Manifest) {
+  proved require @manifest.next_file <= next.next_file
+
   manifest.save(@folder, next)
   @manifest = next
 }
