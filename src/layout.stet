@@ -74,9 +74,24 @@ pub fn Layout.join(edit self, at: Size) {
   _ = @ranges.remove(at + 1)
 }
 
+pub spec fn has_same_bounds(before: Layout, after: Layout) -> Bool {
+  before.ranges.size == after.ranges.size
+    and every at, range in before.ranges { after.ranges[at].span == range.span }
+}
+
+// Whether the only change is to the references of the range at position `at`.
+pub spec fn differs_only_at(before: Layout, after: Layout, at: Size) -> Bool {
+  has_same_bounds(before, after)
+    and every other, range in before.ranges { other == at or after.ranges[other] == range }
+}
+
 pub fn Layout.set_references(edit self, at: Size, references: [Reference]) {
   require at < @ranges.size
-  claim @ranges.size == old @ranges.size
+  claim differs_only_at(old self, self, at)
+  claim every file: FileNumber, card: Card {
+    exposes(@ranges[at].references, file, card)
+      == (@ranges[at].span.has(card) and exposes(references, file, card))
+  }
 
   @ranges[at] = Range(@ranges[at].span, references)
 }

@@ -4,8 +4,8 @@ import bytes { Bytes }
 import io
 import ./cards { Card, Span }
 import ./checksums { Damaged }
-import ./layout { Layout }
-import ./ranges { FileNumber, Reference }
+import ./layout { Layout, differs_only_at, has_same_bounds }
+import ./ranges { FileNumber, Reference, exposes }
 
 const name = "manifest"
 
@@ -39,6 +39,24 @@ pub spec fn shows_the_same(before: Manifest, after: Manifest) -> Bool {
   }
 }
 
+// Whatever a card is read from that it wasn't before is a file that has been written since.
+pub spec fn revives_nothing(before: Manifest, after: Manifest) -> Bool {
+  before.next_file <= after.next_file and every file: FileNumber, card: Card {
+    if after.layout.exposes(file, card) {
+      before.layout.exposes(file, card) or file >= before.next_file
+    }
+  }
+}
+
+// The ranges have the same bounds, and each card is read from the same files, and any new ones.
+pub spec fn only_adds_files(before: Manifest, after: Manifest) -> Bool {
+  has_same_bounds(before.layout, after.layout)
+    and revives_nothing(before, after)
+    and every file: FileNumber, card: Card {
+      if before.layout.exposes(file, card) { after.layout.exposes(file, card) }
+    }
+}
+
 pub fn Manifest.split(edit self, at: Size, cut: Card) {
   claim shows_the_same(old self, self) and @next_file == old @next_file
   claim @layout.ranges.size > at + 1 and @layout.ranges[at + 1].span.first == cut
@@ -62,7 +80,13 @@ proof fn exposes_every_file(layout: Layout) {
 
 // Gives the range at position `at` a reference to the file that was written as `next_file`.
 pub fn Manifest.add_file(edit self, at: Size, clip: Span) {
+  require at < @layout.ranges.size
   claim @log == old @log and @next_file == old @next_file + 1
+  claim differs_only_at(old @layout, @layout, at)
+  claim every file: FileNumber, card: Card {
+    spec is_added = file == old @next_file and clip.has(card) and @layout.ranges[at].span.has(card)
+    @layout.exposes(file, card) == ((old @layout).exposes(file, card) or is_added)
+  }
 
   added = Reference { file: @next_file, clip }
   @next_file += 1
@@ -71,10 +95,34 @@ pub fn Manifest.add_file(edit self, at: Size, clip: Span) {
 
 // Takes the `count` newest references from the range at position `at`, and returns them.
 pub fn Manifest.take_newest(edit self, at: Size, count: Size) -> List<Reference> {
+  require at < @layout.ranges.size
   claim @log == old @log and @next_file == old @next_file
+  claim differs_only_at(old @layout, @layout, at)
+  claim every file: FileNumber, card: Card {
+    (old @layout).exposes(file, card)
+      == (@layout.exposes(file, card) or exposes(result, file, card))
+  }
+
+  claim every card: Card, taken: FileNumber, kept: FileNumber {
+    if exposes(result, taken, card) and @layout.exposes(kept, card) { kept <= taken }
+  }
 
   var newest = @layout.ranges[at].newest_first()
-  @layout.set_references(at, newest.split_off(count))
+  older = newest.split_off(count)
+  prove every taken in newest {
+    every kept in older { kept.file <= taken.file }
+  }
+
+  @layout.set_references(at, older)
+  prove every card: Card, taken: FileNumber, kept: FileNumber {
+    if exposes(newest, taken, card) and @layout.exposes(kept, card) { exposes(older, kept, card) }
+  } by {
+    prove if exposes(newest, taken, card) { @layout.ranges[at].span.has(card) }
+    prove every other, range in @layout.ranges {
+      range.span.has(card) == (other == @layout.find(card))
+    }
+  }
+
   newest
 }
 

@@ -6,11 +6,12 @@ import ./balance_policy
 import ./cards { Card, Details, Record, Span }
 import ./cleanup
 import ./file_cache { FileCache }
-import ./manifest { Manifest, shows_the_same }
+import ./layout { differs_only_at, has_same_bounds }
+import ./manifest { Manifest, only_adds_files, revives_nothing, shows_the_same }
 import ./merge_policy
 import ./merger { Merger }
 import ./overview { RangeSummary, SizedReference }
-import ./ranges { Range }
+import ./ranges { FileNumber, Range }
 import ./sorted_files
 import ./split_point { is_most_even }
 import ./traffic { Traffic }
@@ -240,6 +241,8 @@ pub fn Store.maintain(edit self) {
 
 // Empties the log, and then merges in any range that has too many files.
 pub fn Store.flush(edit self) {
+  claim before manifest.save(_, next) { has_same_bounds(old @manifest.layout, next.layout) }
+
   @empty_log()
   for at in 0..@manifest.layout.ranges.size {
     references = @manifest.layout.ranges[at].newest_first()
@@ -252,10 +255,14 @@ pub fn Store.flush(edit self) {
 // Moves the log's writes into a new sorted file for each range that has any.
 fn Store.empty_log(edit self) {
   claim before write_log.create(_, number) { (old @manifest).is_below(number) }
+  claim before manifest.save(_, next) { only_adds_files(old @manifest, next) }
+  claim only_adds_files(old @manifest, @manifest)
 
   if not @pending.is_empty() {
     var next = copy @manifest
     for at, range in @manifest.layout.ranges {
+      invariant only_adds_files(@manifest, next)
+
       var entries = @pending_in(range.span)
       @add_file(edit next, at, () => entries.next()?.value)
     }
@@ -272,8 +279,15 @@ fn Store.empty_log(edit self) {
 
 // Rewrites each range that reaches into the span as one file of its own, with only live records.
 pub fn Store.merge(edit self, span: Span) {
+  claim before manifest.save(_, next) { has_same_bounds(old @manifest.layout, next.layout) }
+  claim before Store.merge_newest(members, at, _) {
+    members.manifest.layout.ranges[at].span.overlap(span) is not none
+  }
+
   @empty_log()
   for at in @manifest.layout.find(span.first)..=@manifest.layout.find(span.last) {
+    invariant has_same_bounds(old @manifest.layout, @manifest.layout)
+
     range = @manifest.layout.ranges[at]
     if not @is_merged(range) { @merge_newest(at, range.references.size) }
   }
@@ -287,6 +301,22 @@ fn Store.is_merged(edit self, range: Range) -> Bool {
 // Replaces a range's `count` newest references with one file. It has to be the newest ones, since
 // the new file's number makes it newer than all that are left.
 fn Store.merge_newest(edit self, at: Size, count: Size) {
+  claim before manifest.save(_, next) {
+    differs_only_at(old @manifest.layout, next.layout, at) and next.log == old @manifest.log
+  }
+
+  // No card loses a file and keeps a newer one, whose record the merged file would then hide.
+  claim before manifest.save(_, next) {
+    every card: Card, lost: FileNumber, kept: FileNumber {
+      spec was = old @manifest.layout
+      if was.exposes(lost, card) and not next.layout.exposes(lost, card) {
+        if was.exposes(kept, card) and next.layout.exposes(kept, card) { kept < lost }
+      }
+    }
+  }
+
+  claim has_same_bounds(old @manifest.layout, @manifest.layout)
+
   var next = copy @manifest
   merged = next.take_newest(at, count)
   @files.open_all(merged)
@@ -311,7 +341,8 @@ fn Store.add_file<E>(
     @manifest.is_below(number) and (old next).is_below(number)
   }
 
-  claim next.log == old next.log and next.next_file >= old next.next_file
+  claim next.log == old next.log and only_adds_files(old next, next)
+  claim differs_only_at(old next.layout, next.layout, at)
 
   written = sorted_files.write(@folder, next.next_file, @settings.block_bytes, records)
   if written is some(clip) { next.add_file(at, clip) }
@@ -319,7 +350,9 @@ fn Store.add_file<E>(
 
 // Every file that `next` names has to be durable already.
 fn Store.commit(edit self, take next: Manifest) {
-  proved require @manifest.next_file <= next.next_file
+  proved require revives_nothing(@manifest, next)
+  claim before manifest.save(_, saved) { saved == next }
+  claim @manifest == if succeeds { next } else { old @manifest }
 
   manifest.save(@folder, next)
   @manifest = next
