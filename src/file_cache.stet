@@ -1,23 +1,23 @@
 // Keeps sorted files open, so that each one's index is read only once in a run.
-import io
-import ./checksums { Damaged }
 import ./ranges { FileNumber, Reference }
 import ./sorted_files { SortedFile }
 
 pub type FileCache { folder: Path, files: Map<FileNumber, SortedFile> }
+  claim every number, file in @files { file.number == number }
 
 pub fn FileCache.new(folder: Path) -> FileCache { FileCache { folder, files: Map() } }
 
-pub fn FileCache.open(edit self, number: FileNumber) -> edit SortedFile fails Damaged | io.Error {
+pub fn FileCache.open(edit self, number: FileNumber) {
   if not @files.has(number) { @files[number] = sorted_files.open(@folder, number) }
-  @files.get(number) else panic("the file was just opened")
 }
 
 pub fn FileCache.open_all(edit self, references: [Reference]) {
-  for reference in references { _ = @open(reference.file) }
+  for reference in references { @open(reference.file) }
 }
 
 pub fn FileCache.opened(self, number: FileNumber) -> read SortedFile {
+  claim result.number == number
+
   @files.get(number) else panic("the caller opens the file first")
 }
 

@@ -16,6 +16,12 @@ claim never uses manifest.save except [store.create, store.Store.commit]
 claim never uses sorted_files.write except [store.Store.add_file]
 claim never uses write_log.create except [store.create, store.Store.empty_log]
 
+claim never uses sorted_files.SortedFile.read_block except [
+  store.Store.serve,
+  store.Store.scan,
+  store.Store.merge_newest,
+]
+
 // `run` syncs the log, and does the store's upkeep, after each group of this many requests.
 const group_size = 10_000
 

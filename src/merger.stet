@@ -10,8 +10,16 @@ type Blocks { file: read SortedFile, clip: Span, next: Size, end: Size }
 // `buffered` is in reverse order, so its last record is the next one.
 type Source { buffered: List<Record>, blocks: Blocks? }
 
-// The newest source is first.
-pub type Merger { sources: List<Source> }
+spec fn Source.reference(self) -> Reference? {
+  blocks = try @blocks
+  Reference { file: blocks.file.number, clip: blocks.clip }
+}
+
+// The newest source is first. Each file is read through the clip of a reference to that file.
+pub type Merger { sources: List<Source>, pub readonly references: [Reference] }
+  claim every source in @sources {
+    if source.reference() is some(reference) { @references.has(reference) }
+  }
 
 // `unflushed` is in card order, and is newer than any file. The references' files have to be open.
 pub fn Merger.new(
@@ -19,18 +27,32 @@ pub fn Merger.new(
   references: [Reference],
   files: FileCache,
 ) -> Merger {
+  claim result.references == references
+  claim every reference in references {
+    any source in result.sources { source.reference() == reference }
+  }
+
   unflushed.reverse()
   var sources: List<Source> = [Source { buffered: unflushed, blocks: none }]
-  for reference in references.sorted_by(reference => -reference.file) {
+  newest_first = references.sorted_by(reference => -reference.file)
+  for at, reference in newest_first {
+    invariant sources.size == at + 1 and sources[0].blocks is none
+    invariant every done in 0..at { sources[done + 1].reference() == newest_first[done] }
+
     file = files.opened(reference.file)
     (next, end) = file.blocks_in(reference.clip)
     sources.push(Source { buffered: [], blocks: Blocks { file, clip: reference.clip, next, end } })
   }
 
-  Merger { sources }
+  Merger { sources, references }
 }
 
 fn Source.next_card(edit self) -> Card? {
+  claim @reference() == (old self).reference()
+  claim before SortedFile.read_block(file, _, clip) {
+    (old self).reference() == Reference { file: file.number, clip }
+  }
+
   while @buffered.is_empty() {
     edit blocks = @blocks else return none
     if blocks.next == blocks.end { return none }
@@ -44,6 +66,10 @@ fn Source.next_card(edit self) -> Card? {
 
 // Returns the newest record of the next card, even if that's a deletion.
 pub fn Merger.next(edit self) -> Record? {
+  claim before SortedFile.read_block(file, _, clip) {
+    (old self).references.has(Reference { file: file.number, clip })
+  }
+
   var lowest: Card? = none
   for edit source in @sources {
     if source.next_card() is some(card) { lowest = min(card, lowest else card) }

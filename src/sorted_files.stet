@@ -19,7 +19,7 @@ data BlockEntry { span: Span, offset: Size, size: Size }
 data Index { blocks: List<BlockEntry>, has_deletions: Bool } where blocks.size > 0
 Index is Bytes { is_saved = true }
 
-pub type SortedFile { number: FileNumber, file: io.File, index: Index }
+pub type SortedFile { pub readonly number: FileNumber, file: io.File, index: Index }
 
 pub fn name(number: FileNumber) -> Text { "{number.zero_pad(6)}.sorted" }
 
@@ -71,6 +71,8 @@ fn span_of(blocks: [BlockEntry]) -> Span {
 
 // Opens the file, and reads its index but none of its records.
 pub fn open(folder: Path, number: FileNumber) -> SortedFile {
+  claim if succeeds { result.number == number }
+
   file = io.open("{folder}/{name(number)}")
   index = read_index(file, number) else fail Damaged { name: name(number) }
   SortedFile { number, file, index }

@@ -11,8 +11,8 @@ import ./manifest { Manifest, only_adds_files, revives_nothing, shows_the_same }
 import ./merge_policy
 import ./merger { Merger }
 import ./overview { RangeSummary, SizedReference }
-import ./ranges { FileNumber, Range }
-import ./sorted_files
+import ./ranges { FileNumber, Range, exposes }
+import ./sorted_files { SortedFile }
 import ./split_point { is_most_even }
 import ./traffic { Traffic }
 import ./write_log { WriteLog }
@@ -94,9 +94,18 @@ pub fn open(folder: Path, access: Access, settings: Settings = Settings {}) -> S
   }
 }
 
+// Whether the manifest shows all that the file holds within the clip.
+spec fn may_read(current: Manifest, file: SortedFile, clip: Span) -> Bool {
+  every card: Card {
+    if clip.has(card) { current.layout.exposes(file.number, card) }
+  }
+}
+
 // Carries out the requests in order, and returns a record for each `get`. When it returns, all of
 // the writes are durable. If it fails, either all of them were made or none.
 pub fn Store.serve(edit self, requests: [Request]) -> List<Record> {
+  claim before SortedFile.read_block(file, _, clip) { may_read(old @manifest, file, clip) }
+
   var answers = List<Record>(), writes = List<Record>()
   for request in requests {
     @traffic.record(request.card())
@@ -119,7 +128,8 @@ fn Store.write(edit self, record: Record, edit writes: List<Record>) {
 fn Store.newest_record(edit self, card: Card) -> Record {
   if @pending.get(card) is some(record) { return record }
   for number in @manifest.layout.files_for(card) {
-    if @files.open(number).get(card) is some(record) { return record }
+    @files.open(number)
+    if @files.opened(number).get(card) is some(record) { return record }
   }
 
   Record { card, details: none }
@@ -129,6 +139,8 @@ fn Store.newest_record(edit self, card: Card) -> Record {
 // the store first, so a slow reader holds nobody up. Its files stay readable even if they're
 // removed.
 pub fn Store.scan<E>(take self, span: Span, visit: fn(Card, Details) fails E) {
+  claim before SortedFile.read_block(file, _, clip) { may_read(@manifest, file, clip) }
+
   parts = @manifest.layout.ranges.filter_map(
     range => Range(try range.span.overlap(span), range.references)
   )
@@ -295,12 +307,26 @@ pub fn Store.merge(edit self, span: Span) {
 
 fn Store.is_merged(edit self, range: Range) -> Bool {
   [only] = range.references else return range.references.is_empty()
-  @files.open(only.file).is_all_live(only.clip)
+  @files.open(only.file)
+  @files.opened(only.file).is_all_live(only.clip)
 }
 
 // Replaces a range's `count` newest references with one file. It has to be the newest ones, since
 // the new file's number makes it newer than all that are left.
 fn Store.merge_newest(edit self, at: Size, count: Size) {
+  claim before SortedFile.read_block(file, _, clip) { may_read(old @manifest, file, clip) }
+
+  // Whatever the range stops referring to has been given to the merger.
+  claim before manifest.save(_, next) {
+    any Merger.new(_, given, _) returned _ {
+      every file: FileNumber, card: Card {
+        if (old @manifest).layout.exposes(file, card) {
+          next.layout.exposes(file, card) or exposes(given, file, card)
+        }
+      }
+    }
+  }
+
   claim before manifest.save(_, next) {
     differs_only_at(old @manifest.layout, next.layout, at) and next.log == old @manifest.log
   }
@@ -325,6 +351,7 @@ fn Store.merge_newest(edit self, at: Size, count: Size) {
   has_older = not next.layout.ranges[at].references.is_empty()
   var records = Merger([], merged, @files)
   @add_file(edit next, at, () => if has_older { records.next() } else { records.next_live() })
+
   @commit(next)
   @remove_unused()
 }
