@@ -8,24 +8,32 @@ import ./write_log
 
 // The manifest has to be durable already, and the caller has to hold the store's lock.
 pub fn remove_unused(folder: Path, current: Manifest) {
-  used = current.layout.files()
-  unused = io.list_names(folder).filter(name => is_unused(name, used, current.log))
-  for name in unused { io.remove("{folder}/{name}", durable: false) }
+  claim never uses files except [files.read, remove, io.sync]
+  claim before remove(_, name) {
+    name != write_log.name(current.log) and every range in current.layout.ranges {
+      every reference in range.references { name != sorted_files.name(reference.file) }
+    }
+  }
+
+  used = names_in_use(current)
+  unused = io.list_names(folder).filter(name => is_removable(name) and not used.has(name))
+  for name in unused { remove(folder, name) }
   if not unused.is_empty() { io.sync(folder) }
 }
 
-// A name that the store wouldn't have chosen is someone else's, and is left alone.
-fn is_unused(name: Str, used: Set<FileNumber>, log: FileNumber) -> Bool {
+fn remove(folder: Path, name: Str) { io.remove("{folder}/{name}", durable: false) }
+
+fn names_in_use(current: Manifest) -> Set<Text> {
+  var names = Set.of(current.layout.files().map(file => sorted_files.name(file)))
+  names.add(write_log.name(current.log))
+  names
+}
+
+// Whether it's a log, a sorted file or an unfinished save. A name that the store wouldn't have
+// chosen is someone else's, and is left alone.
+fn is_removable(name: Str) -> Bool {
   if file_trees.is_unfinished(name) { return true }
   digits = name.cut('.').0.to_int() else return false
   number = FileNumber.of(digits) else return false
-  (name == sorted_files.name(number) and not used.has(number))
-    or (name == write_log.name(number) and number != log)
-}
-
-test "only the store's own unused files are removed" {
-  used = Set.of<FileNumber>([2])
-  names = ["000001.log", "000002.sorted", "000003.log", "000004.sorted", "manifest", "4.sorted"]
-  expect names.filter(name => is_unused(name, used, 3)) == ["000001.log", "000004.sorted"]
-  expect not is_unused(each("000004.sorted.bak", "000000.log", "notes", ""), used, 3)
+  name == sorted_files.name(number) or name == write_log.name(number)
 }

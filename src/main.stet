@@ -10,8 +10,24 @@ import ./store { Change, FolderProblem, Refusal, Request, Settings, Store }
 import ./manifest
 import ./sorted_files
 import ./write_log
+import ./traffic
+import ./cleanup
 
-// So the claims on these few functions cover every command.
+// Nothing else changes a file or reads a record, so the claims on these functions cover every
+// command.
+claim never uses files except [
+  files.read,
+  io.lock,
+  io.sync,
+  io.make_folders,
+  manifest.save,
+  sorted_files.write,
+  write_log.create,
+  write_log.WriteLog.append,
+  traffic.save,
+  cleanup.remove_unused,
+]
+
 claim never uses manifest.save except [store.create, store.Store.commit]
 claim never uses sorted_files.write except [store.Store.add_file]
 claim never uses write_log.create except [store.create, store.Store.empty_log]
