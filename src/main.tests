@@ -227,6 +227,49 @@ test "a damaged sorted file is reported" with scenarios {
   })
 }
 
+// Leaves an old record for card 1 in file 2, its last one in file 4, and a write in log 5.
+fn overwrite_in_a_second_file() {
+  for command in ["put 1 old", "flush", "put 1 new", "flush", "put 2 Bob"] { _ = db(command) }
+}
+
+test "a missing file is reported, and not taken for an empty one" with scenarios {
+  with_store(() => {
+    overwrite_in_a_second_file()
+    path = each("db/000004.sorted", "db/000005.log")
+    scenarios.remove_file(path)
+    expect run_command("db {each("get 1", "scan", "ranges", "merge")}")
+      == failure(3, "{path}: no such file or folder")
+  })
+}
+
+test "damage to a newer file fails a read or a merge, and no older record stands in"
+    with scenarios {
+  with_store(() => {
+    overwrite_in_a_second_file()
+    damage("db/000004.sorted", 9)
+    expect run_command("db {each("get 1", "scan", "merge")}")
+      == failure(3, "the store's file 000004.sorted is damaged")
+
+    // Nothing was thrown away, so a restored file brings the store back.
+    damage("db/000004.sorted", 9)
+    expect db("scan") == "1 new\n2 Bob\n"
+  })
+}
+
+// The first version wrote this store. It has a shared file, a deletion in a file, and a log.
+const first_version = embed "golden/"
+
+test "a store that the first version wrote still reads" with scenarios {
+  with_store(() => {
+    for (name, contents) in first_version { write_file("db/{name}", contents) }
+    expect range_starts() == ["0", "5"]
+    for command in ["ranges", "join 1", "merge"] {
+      _ = db(command)
+      expect db("scan") == "1 old\n3 new\n4 old\n5 old\n6 old\n8 newer\n"
+    }
+  })
+}
+
 test "whatever fails, a flush loses nothing" with scenarios {
   with_store(() => {
     for command in ["put 1 Ada", "flush", "put 2 Bob", "delete 1"] { _ = db(command) }

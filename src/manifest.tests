@@ -20,3 +20,16 @@ test "a manifest whose next number is in use doesn't load" {
   save_numbered(file, log, 4)
   expect load(".") fails Damaged { name: "manifest" }
 }
+
+test "a change to any byte, or a cut at any byte, is reported" {
+  save_numbered(2, 3, 40)
+  whole = io.read(name)
+  for at in 0..whole.size {
+    var changed = copy whole
+    changed[at] ^= 1
+    for contents in [changed, copy whole[..at]] {
+      io.save(name, contents)
+      expect load(".") fails Damaged { name: "manifest" }
+    }
+  }
+}

@@ -21,3 +21,15 @@ test "an old promotion fades" {
   for _ in 0..3 * memory { traffic.record(2) }
   expect share_of(traffic, 2) >= 90
 }
+
+test "a change to any byte of a saved sample is noticed" {
+  var traffic = Traffic()
+  for card in [5, 7, 5] { traffic.record(Card(card)) }
+  whole = checksums.seal(bytes.encode(traffic))
+  expect decode(whole) == traffic
+  for at in 0..whole.size {
+    var changed = copy whole
+    changed[at] ^= 1
+    expect decode(changed) is none
+  }
+}

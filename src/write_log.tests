@@ -45,6 +45,8 @@ test "a torn batch is dropped whole, and the next one takes its place" {
 
 test "a change to any byte up to the last record is reported" {
   (_, end) = write_two()
+  if each(false, true) { Disk.restart(0) }  // This loses all that wasn't synced.
+
   whole = io.read("000001.log")
   for at in 0..end {
     var changed = copy whole
