@@ -511,3 +511,25 @@ test "two commands at once act as if one ran after the other" (
     check_concurrent(first.arguments, second.arguments, reads: ["db ranges", "db scan"])
   })
 }
+
+test "a run or a balance takes turns with a write" with scenarios {
+  with_store(() => {
+    _ = db("run", input: gets(1, 2, 100))
+    write_file("requests", "get 1\nput 1 Ada\nput 3 Cy\n")
+    first = each("db run requests", "db balance")
+    check_concurrent(first, "db --flush-bytes 1 put 1 Bob", reads: ["db ranges", "db scan"])
+  })
+}
+
+test "of two inits at once, only one succeeds" with scenarios {
+  with_store(() => check_concurrent("new init", "new init", reads: ["new ranges"]))
+}
+
+test "a scan or a list of ranges doesn't wait for another reader" with scenarios {
+  with_store(() => {
+    _ = db("put 1 Ada")
+    _reader = scenarios.main_host().run_function(() => store.open("db", :inspect))
+    expect scenarios.start_command("db {each("scan", "ranges")}").wait_for_exit(1s) == 0
+    expect scenarios.start_command("db flush").wait_for_exit(1s) is none
+  })
+}

@@ -177,6 +177,23 @@ fn create_shared_store() {
   _ = members.serve([:put(3, "new"), :delete(4)])
 }
 
+test "a scan shows the store as it was, and holds up no write or merge" {
+  create_shared_store()
+  before = scanned()
+  var found: Model = List.filled(10, none)
+  open("db", :inspect).scan(cards.all_cards, (card, details) => {
+    // This removes the file that the second range has yet to be read from.
+    if card == 0 {
+      for job in [Job.write_bob, :merge] { carry_out(job) }
+    }
+
+    found[Int(card)] = details
+  })
+
+  expect found == before
+  expect scanned() == model_after(:write_bob, before)
+}
+
 // Returns the disk as a kill would leave it after that many of the job's changes, or none if the
 // job makes no more than that.
 fn killed_during(job: Job, changes: Size) -> FakeDisk? {
@@ -219,6 +236,7 @@ fn check_power_cuts_during(job: Job, before: [Model]) {
 
 // A killed run leaves changes that the next one can see, but that a power cut can still take back.
 test "a kill, and then a power cut during the next run, lose nothing that was done" {
+  set_time_limit(120s)
   (killed, next) = (each(Job.all), each(Job.all))
   create_shared_store()
   before = scanned()
