@@ -198,6 +198,15 @@ test "a full log is flushed, and the old one removed" with scenarios {
   })
 }
 
+test "a log is flushed at 1 MiB unless another size is given" with scenarios {
+  with_store(() => {
+    _ = db("run", input: "put 1 {"x".repeat(1_048_000)}")
+    expect sorted_names() == []
+    _ = db("put 2 {"x".repeat(576)}")
+    expect sorted_names() == ["000002.sorted"]
+  })
+}
+
 test "a damaged sample is reported, and the records are still served" with scenarios {
   with_store(() => {
     _ = db("put 1 Ada")
@@ -399,6 +408,25 @@ test "later writes alone lead to merges that end the sharing" with scenarios {
   })
 }
 
+test "small new files are merged apart from a large one, and still hide its records"
+    with scenarios {
+  with_store(() => {
+    write_blocks([1, 2])
+    _ = db("--flush-bytes 1 delete 1")
+    for round in 1..=7 { _ = db("--flush-bytes 1 put 2 v{round}") }
+    expect sorted_names() == ["000002.sorted", "000020.sorted"]
+    expect db("scan") == "2 v7\n"
+  })
+}
+
+test "a joined range's size leaves out what a merge dropped from a shared file" with scenarios {
+  with_store(() => {
+    write_blocks([1, 2, 3, 4])
+    for command in ["split 1", "delete 1", "delete 2", "merge 1", "join 1"] { _ = db(command) }
+    expect db("ranges").lines()[1] == "    1  0-9999999999999999999     100%  9.8 KiB       0  2"
+  })
+}
+
 test "a join doesn't bring back a record that a merge dropped" with scenarios {
   with_store(() => {
     start_promotion()
@@ -447,6 +475,30 @@ test "balance splits until no range is busy" with scenarios {
 
       """
     expect db("balance") == ""
+  })
+}
+
+test "balance joins quiet neighbors, and leaves the others" with scenarios {
+  with_store(() => {
+    sample_only(1, 2)
+    _ = db("split 1")
+    sample_only(2, 3)
+    _ = db("split 2")
+    sample_only(3, 4)
+    _ = db("split 3")
+    _ = db("run", input: gets(1, 2, 100))
+    expect db("balance") == "joined 3-3 and 4-9999999999999999999\n"
+  })
+}
+
+test "a split that's made by hand lasts until the next balance is due" with scenarios {
+  with_store(() => {
+    _ = db("run", input: gets(1, 1, 10_000))
+    for _ in 0..2 { _ = db("split 9999999999999999999") }
+    _ = db("run", input: gets(1, 1, 9_999))
+    expect range_starts().size == 3
+    _ = db("run", input: gets(1, 1, 1))
+    expect range_starts().size == 2
   })
 }
 

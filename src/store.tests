@@ -46,7 +46,10 @@ fn take_step(edit members: Store, edit model: Model, step: Step, version: Detail
     :get(member) => _ = members.serve([:get(card_of(member))])
     :split(member) => _ = members.split(card_of(member)) catch Refusal(_) { return }
     :join(member) => _ = members.join(card_of(member)) catch Refusal(_) { return }
-    :merge(member) => members.merge(Span { first: card_of(member), last: card_of(member) })
+    :merge(member) => {
+      members.merge(Span { first: card_of(member), last: card_of(member) })
+      expect_file_of_its_own(members, card_of(member))
+    }
     :merge_newest(member, count) => {
       at = members.manifest.layout.find(card_of(member))
       members.merge_newest(
@@ -59,6 +62,19 @@ fn take_step(edit members: Store, edit model: Model, step: Step, version: Detail
   }
 
   members.maintain()
+}
+
+// The card's range has at most one file, which holds only its live records.
+fn expect_file_of_its_own(members: Store, card: Card) {
+  references = members.manifest.layout.ranges[members.manifest.layout.find(card)].references
+  expect references.size <= 1
+  for reference in references {
+    file = sorted_files.open("db", reference.file)
+    for at in 0..file.blocks_in(cards.all_cards).1 {
+      records = file.read_block(at, cards.all_cards)
+      expect records.all(record => reference.clip.has(record.card) and record.details is not none)
+    }
+  }
 }
 
 fn expect_matches(edit members: Store, model: Model) {
@@ -135,6 +151,21 @@ test "puts, gets and deletes are sampled from one run to the next" {
   }
 
   expect open("db", :inspect).traffic.sample == [1, 2, 3]
+}
+
+test "a flush writes each record once, and a merge closes the files that it removes" {
+  create("db")
+  var members = open("db", :change)
+  open_at_start = Disk.open_count()
+  for card in 1..=2 {
+    _ = members.serve([:put(Card(card), "Ada")])
+    members.flush()
+  }
+
+  expect members.manifest.layout.files_for(1) == [2]
+
+  members.merge(cards.all_cards)
+  expect Disk.open_count() == open_at_start
 }
 
 // Each is the work of one run. The records are long, so that a power cut can tear a write.
