@@ -585,3 +585,15 @@ test "a scan or a list of ranges doesn't wait for another reader" with scenarios
     expect scenarios.start_command("db flush").wait_for_exit(1s) is none
   })
 }
+
+test "two runs at once lose neither's writes" with scenarios {
+  with_store(() => {
+    check_concurrent(
+      "db run",
+      "db run",
+      reads: ["db scan"],
+      first_input: "get 2\nput 1 Ada\n",
+      second_input: "get 1\nput 2 Bob\n",
+    )
+  })
+}
