@@ -11,24 +11,25 @@ const header_bytes = 8 + checksums.size
 data Batch { records: List<Record> }
 Batch is Bytes { is_saved = true }
 
-// `size` is where the last whole batch ends. A crash may have left part of another after it.
-pub type WriteLog { folder: Path, number: FileNumber, pub readonly size: Size }
+// The last whole batch runs from `last_start` to `size`. A crash may have left part of another
+// after it.
+pub type WriteLog { folder: Path, number: FileNumber, last_start: Size, pub readonly size: Size }
 
 pub fn name(number: FileNumber) -> Text { "{number.zero_pad(6)}.log" }
 
 pub fn create(folder: Path, number: FileNumber) -> WriteLog {
   io.save("{folder}/{name(number)}", [])
-  WriteLog { folder, number, size: 0 }
+  WriteLog { folder, number, last_start: 0, size: 0 }
 }
 
 // Passes each record to `replay`, oldest first.
 pub fn open(folder: Path, number: FileNumber, replay: fn(Record)) -> WriteLog {
   contents = io.read("{folder}/{name(number)}")
-  var size = 0
+  var last_start = 0, size = 0
   while batch_at(contents, number, size) is some((encoded, end)) {
     batch = bytes.try_decode<Batch>(encoded) else fail Damaged { name: name(number) }
     for record in batch.records { replay(record) }
-    size = end
+    (last_start, size) = (size, end)
   }
 
   // A crash can only tear the last batch, so a bad one with a whole one after it is damage.
@@ -36,7 +37,7 @@ pub fn open(folder: Path, number: FileNumber, replay: fn(Record)) -> WriteLog {
     if batch_at(contents, number, offset) is not none { fail Damaged { name: name(number) } }
   }
 
-  WriteLog { folder, number, size }
+  WriteLog { folder, number, last_start, size }
 }
 
 // Returns the encoded batch and where it ends, if there's a whole one at this offset.
@@ -55,13 +56,26 @@ pub fn WriteLog.append(edit self, take records: List<Record>) {
 
   // An earlier run may have been killed before it synced. Without this, a power cut could tear its
   // batch and keep this one.
-  appender.file.sync()
+  appender.file.sync() catch e {
+    @rewrite_last_batch(edit appender)
+    fail e
+  }
 
   add_batch(edit appender, @number, Batch { records })
+  records_end = appender.size
 
   // With an empty batch after them, damage to the records can't be taken for a torn write.
   add_batch(edit appender, @number, Batch { records: [] })
-  @size = appender.size
+  (@last_start, @size) = (records_end, appender.size)
+}
+
+// What a failed sync didn't save still reads back, but no later sync saves it unless it's cut off
+// and written again. Each batch is synced before the next is added, so only the last is at risk.
+fn WriteLog.rewrite_last_batch(self, edit appender: io.Appender) {
+  batch = appender.file.read_exact(@last_start, @size - @last_start)
+    else fail appender.file.error(:changed)
+  appender.cut_to(@last_start)
+  appender.add(batch)
 }
 
 fn add_batch(edit appender: io.Appender, number: FileNumber, batch: Batch) {

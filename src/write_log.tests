@@ -55,3 +55,62 @@ test "a change to any byte up to the last record is reported" {
     expect replayed() fails Damaged { name: "000001.log" }
   }
 }
+
+fn append_in_new_run(record: Record) {
+  var log = open(".", 1, _ => {})
+  log.append([record])
+}
+
+// Returns a record whose batch, as the first in the log, ends at this offset.
+fn record_ending_at(end: Size) -> Record {
+  sample = Batch { records: [Record { card: 3, details: "x".repeat(end) }] }
+  overhead = header_bytes + checksums.seal(bytes.encode(sample)).size - end
+  Record { card: 3, details: "x".repeat(end - overhead) }
+}
+
+// Returns the disk as a kill would leave it after that many of an append's changes, or none if it
+// makes no more than that.
+fn killed_appending(record: Record, changes: Size) -> FakeDisk? {
+  with Fs, Disk, FileInfo, FileControl = Disk.at_snapshot() {
+    Disk.snapshot_at = changes
+    append_in_new_run(record)
+    if Disk.has_snapshot() { Disk.at_snapshot() } else { none }
+  }
+}
+
+test "an append doesn't build on what a failed sync lost of a killed one" {
+  // The disk loses whole blocks of 4,096 bytes. A second one is reached by nothing, by only the
+  // empty batch, or by the records.
+  killed = record_ending_at(each(1_000, 4_090, 5_000))
+  failing_syncs = each(1, 100)
+  _ = create(".", 1)
+  var changes = 0
+  while killed_appending(killed, changes) is some(disk) {
+    with Fs, Disk, FileInfo, FileControl = take disk {
+      Disk.failing_syncs = failing_syncs
+      expect append_in_new_run(ada) fails io.Error { .. }
+      Disk.failing_syncs = 0
+
+      append_in_new_run(bob)
+      Disk.restart(0)
+      expect replayed() == [bob] or replayed() == [killed, bob]
+    }
+
+    changes += 1
+  }
+
+  expect changes > 0
+}
+
+test "a failed sync, and then a power cut, lose no earlier append" {
+  var log = create(".", 1)
+  log.append([ada])
+  if each(false, true) {
+    log = open(".", 1, _ => {})
+  }
+
+  Disk.failing_syncs = 1
+  expect log.append([bob]) fails io.Error { .. }
+  Disk.restart(each(0..32))
+  expect replayed() == [ada]
+}
