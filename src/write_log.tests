@@ -109,8 +109,11 @@ test "a failed sync, and then a power cut, lose no earlier append" {
     log = open(".", 1, _ => {})
   }
 
+  before = io.read("000001.log")
   Disk.failing_syncs = 1
   expect log.append([bob]) fails io.Error { .. }
+  expect io.read("000001.log") == before
+
   Disk.restart(each(0..32))
   expect replayed() == [ada]
 }
