@@ -31,6 +31,7 @@ claim never uses files except [
 claim never uses manifest.save except [store.create, store.Store.commit]
 claim never uses sorted_files.write except [store.Store.add_file]
 claim never uses write_log.create except [store.create, store.Store.empty_log]
+claim never uses cleanup.remove_unused except [store.Store.empty_log, store.Store.merge_newest]
 
 claim never uses sorted_files.SortedFile.read_block except [
   store.Store.serve,

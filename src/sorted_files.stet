@@ -23,6 +23,11 @@ pub type SortedFile { pub readonly number: FileNumber, file: io.File, index: Ind
 
 pub fn name(number: FileNumber) -> Text { "{number.zero_pad(6)}.sorted" }
 
+// So a file with a new number never replaces one that's in use.
+pub proof fn names_differ(one: FileNumber, other: FileNumber) {
+  claim one == other or name(one) != name(other)
+}
+
 // Saves the records that `next` gives, which have to be in card order, and returns the span from
 // the first to the last. If there are none, it makes no file.
 pub fn write<E>(

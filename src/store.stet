@@ -269,6 +269,12 @@ fn Store.empty_log(edit self) {
   claim before write_log.create(_, number) { (old @manifest).is_below(number) }
   claim before manifest.save(_, next) { only_adds_files(old @manifest, next) }
   claim only_adds_files(old @manifest, @manifest)
+  claim before cleanup.remove_unused(_, current) {
+    last manifest.save(_, current) returned _
+      or (current == old @manifest
+        and manifest.save never called
+        and sorted_files.write never called)
+  }
 
   if not @pending.is_empty() {
     var next = copy @manifest
@@ -342,6 +348,7 @@ fn Store.merge_newest(edit self, at: Size, count: Size) {
   }
 
   claim has_same_bounds(old @manifest.layout, @manifest.layout)
+  claim before cleanup.remove_unused(_, current) { last manifest.save(_, current) returned _ }
 
   var next = copy @manifest
   merged = next.take_newest(at, count)
