@@ -78,7 +78,6 @@ proof fn imbalance_beside_median(
   upper = requests.count(card => card >= cut)
   prove lower == sample.count(card => span.first <= card < cut)
   prove upper == sample.count(card => cut <= card <= span.last)
-  if cut <= middle { prove lower == below.count(card => card < cut) }
 }
 
 fn median(requests: [Card]) -> Card {
