@@ -15,6 +15,8 @@
 5. A write that was reported as done survives a kill or a power cut.
 6. A split or a join rewrites no records, and no file is removed while a range still refers to it.
 7. A damaged file is reported, and never read as if it were records.
+8. A flush or a merge moves no range's bounds, and merging a range leaves the others' references alone.
+9. A new file's number is above every number in use.
 
 ## Other rules
 - Each `put`, `get` and `delete` counts as traffic, and a `scan` doesn't. A request stays in the sample

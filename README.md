@@ -72,21 +72,51 @@ src/store.stet is the engine. src/ranges.stet, src/layout.stet and src/split_poi
 rules for splits and joins.
 
 ## What's proved
-- Every card number is in exactly one range, in any layout that the program holds or saves, and each
-  reference lies within its range. A manifest is checked for this whenever it's loaded.
-- A split or a join leaves every card with exactly the same files to be read from, so a join exposes
-  nothing new and loses nothing.
-- The files listed for a card's lookup are exactly those whose clips cover it, newest first, and a
-  block that's read through a clip gives no record from outside it.
-- No other point in a range divides its sampled traffic more evenly than the one that a split saves.
-- A split or a join writes no file but the manifest, and saves that at most once.
+The proofs are about which files are read, written and removed, and what the manifest says of them.
+They don't cover the bytes in those files, or show that a command succeeds or never panics.
+
+- **Ranges.** Every card number is in exactly one range, in any layout that the program holds or saves,
+  and each reference lies within its range.
+- **Splits and joins** leave every card with exactly the same files to be read from, so a join exposes
+  nothing new and loses nothing. They write no file but the manifest, and save that at most once.
+- **The split point.** No other point in a range divides its sampled traffic more evenly than the one
+  that a split saves. Of equally even points, it chooses the one nearest the middle by the size
+  estimates that it's given, if those never fall as the point rises. The estimates, and that a split
+  takes them from the file indexes, are only tested.
+- **Reads.** A `get`, a scan and a merge take from each file only the cards that the manifest's clips
+  of that file cover, and nothing else reads a file's records. The files listed for a card's lookup are
+  exactly those whose clips cover it, newest first. That a read finds every record within the clips,
+  and keeps the newest, is only tested.
+- **Flushes.** Moving the log into files keeps every range's bounds and every card's files, and adds
+  only new ones. That those hold the log's writes is only tested.
+- **Merges.** Merging a range changes no bounds and no other range's references. It drops only
+  references that it took as input, and no card keeps a file that's newer than one that it loses. That
+  the merged file has the right records and deletions is only tested.
+- **Old records.** No change to the manifest lets a card be read from an existing file that it wasn't
+  read from before.
+- **File numbers.** A flush or a merge gives each new file a number above every number in use, and
+  sorted files with different numbers have different names. So none replaces a shared file.
+- **Cleanup** never removes the log or a sorted file that the manifest names, and goes by a new
+  manifest only once that's saved. That it removes the unused ones, and leaves every other file in the
+  folder, is only tested.
+
+## What's checked as it runs
+- A manifest is checked for the rules on ranges and file numbers whenever it's loaded, and is reported
+  as damaged if it breaks one.
+- The manifest, the sample, and each block, index and batch of the log are checked against their
+  checksums as they're read.
 
 ## What's only tested
 - That cards read as they were last written, through flushes, splits, joins, merges and restarts.
-  This is compared with a simple model. It covers the merges, and passing the right clip to a read.
+  This is compared with a simple model, and a script runs a million members through the built program.
 - That a kill, a power cut or a failing disk at any file operation leaves a split, a join or a write
   whole or not made, and loses nothing in a flush, a merge or a balance. These run on a simulated disk.
-- That commands which run at once act as if they took turns.
-- That a changed byte is reported, and that files are removed only once no range refers to them.
-- The sampling, the size estimates and the choice between equally even split points, and which ranges
-  count as busy or quiet.
+- That a write that's done also survives a power cut after an earlier run was killed, even if a sync of
+  the log failed in between. That relies on cutting the log back after a failed sync. If that cut fails
+  too, or the run is killed just before it, a power cut before the next flush can lose later writes.
+- That commands which run at once act as if they took turns, and that a scan holds nobody up.
+- That a changed byte, a missing log or a missing sorted file is reported, and that a store from the
+  first version still reads.
+- That `run` answers every `get` in order across its groups, and changes nothing if any line is bad.
+- The sampling, what `ranges` shows, which ranges count as busy or quiet, and when the store flushes,
+  merges and balances by itself.
