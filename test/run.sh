@@ -24,6 +24,13 @@ expect_exit 0 "$PROGRAM" members get 4001
 expect_text out 'Ada, 120 points'
 expect_exit 1 "$PROGRAM" members get 4002
 
+# Output that can't be written is a failure like any other.
+to_full_disk() { echo 'get 4001' | "$@" > /dev/full; }
+for command in 'get 4001' run scan ranges 'split 4001' 'join 0'; do
+  expect_exit 3 to_full_disk "$PROGRAM" members $command
+  expect_text err 'loyalty: standard output: the disk is full'
+done
+
 expect_exit 3 "$PROGRAM" missing get 4001
 expect_text err 'no store'
 
