@@ -79,7 +79,8 @@ fn run(folder: Path, settings: Settings, command: Command) {
     :delete(card) => _ = serve(folder, settings, :delete(card))
     :get(card) => {
       answers = serve(folder, settings, :get(card))
-      Console.print(answers[0].details else fail NoRecord { card })
+      details = answers[0].details else fail NoRecord { card }
+      io.write_stdout("{details}\n")
     }
     :run(file) => {
       input = io.reader_or_stdin(file?.path()).read_all()
@@ -106,7 +107,9 @@ fn run(folder: Path, settings: Settings, command: Command) {
 
 fn reorganize<E>(folder: Path, settings: Settings, work: fn(edit Store) -> List<Change> fails E) {
   var members = store.open(folder, :change, settings)
-  for change in work(edit members) { Console.print(change_text(change)) }
+  changes = work(edit members)
+  _ = take members  // A slow reader mustn't hold the store up.
+  for change in changes { io.write_stdout("{change_text(change)}\n") }
 }
 
 fn change_text(change: Change) -> Text {
