@@ -2,6 +2,7 @@
 import server/scenarios {
   CommandResult, check_all_or_nothing, check_concurrent, read_file_bytes, run_command, write_file,
 }
+import shlex
 
 // Runs a command that has to succeed on the store in db/, and returns what it prints.
 fn db(command: Str, input: Str = "") -> Text {
@@ -53,6 +54,18 @@ test "what isn't a card or one line of details is refused" with scenarios {
     for bad in ["get 10000000000000000000", "get -1", "get x", "put 1 ''", "put 1 'a\nb'"] {
       expect run_command("db {bad}").exit_code == 2
     }
+  })
+}
+
+// Returns the argument that the program gets for these bytes.
+fn argument(typed: [u8]) -> Text { shlex.join([system.decode_file_name(typed)]) }
+
+test "details that aren't UTF-8 are refused, and not stored as something else" with scenarios {
+  with_store(() => {
+    _ = db("put 1 José")
+    latin_1 = concat(["Jos", [u8(0xe9)]])
+    expect run_command("db put 1 {argument(latin_1)}").exit_code == 2
+    expect db("get 1") == "José\n"
   })
 }
 
