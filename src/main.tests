@@ -69,6 +69,21 @@ test "details that aren't UTF-8 are refused, and not stored as something else" w
   })
 }
 
+test "put and run both store exactly the bytes that they're given, or refuse them" (
+  text: Text,
+  odd: u8,
+) with scenarios {
+  // An argument can't have a NUL. U+10FEE9 is one of the characters that stand for a bad byte.
+  typed = concat([each("a", "\u{10fee9}"), text, [odd], "z"]).filter(byte => byte != 0)
+  is_one_line = typed.utf8() is not none and not typed.has('\n') and not typed.has('\r')
+  with_store(() => {
+    expect run_command("db put 1 {argument(typed)}").exit_code == if is_one_line { 0 } else { 2 }
+    if not typed.has('\n') { _ = run_command("db run", input: concat(["put 2 ", typed])) }
+    expect db("scan").bytes
+      == if is_one_line { concat(["1 ", typed, "\n2 ", typed, "\n"]) } else { [] }
+  })
+}
+
 test "only init makes a store, and never over other files" with scenarios {
   with_store(() => {
     expect run_command("other put 1 Ada") == failure(3, "there's no store in other")
