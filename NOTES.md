@@ -3,7 +3,7 @@
 ## Open questions about the spec
 - **What is a card number?** The spec doesn't say. Here it's a whole number of up to 19 digits, the
   longest that a card carries, so 0042 and 42 are the same card.
-- **What is in a record?** Here it's one line of text, which the engine doesn't look into.
+- **What is in a record?** Here it's one line of UTF-8 text, which the engine doesn't look into.
 - **What are "busy" and "quiet"?** Here they're shares of the recent requests, and not rates, so a
   store that nobody uses keeps its ranges.
 

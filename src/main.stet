@@ -71,11 +71,17 @@ data Bounds {
 Options is cli.Cli { folder as "STORE", command as "COMMAND" }
 
 type NoRecord { card: Card }
+type NotUtf8 {}
+
+// An argument arrives with any bytes that aren't UTF-8 escaped as private-use characters.
+fn as_typed(argument: Details) -> Details {
+  Details(system.raw_name_bytes(argument).into_text() else fail NotUtf8 {})
+}
 
 fn run(folder: Path, settings: Settings, command: Command) {
   match command {
     :init => store.create(folder)
-    :put(card, details) => _ = serve(folder, settings, :put(card, details))
+    :put(card, details) => _ = serve(folder, settings, :put(card, as_typed(details)))
     :delete(card) => _ = serve(folder, settings, :delete(card))
     :get(card) => {
       answers = serve(folder, settings, :get(card))
@@ -181,6 +187,7 @@ fn main() -> u8 {
       Refusal(:only_one_card) => report(1, "a range of one card can't be split")
       Refusal(:no_next_range) => report(1, "the last range has no next one to join")
       FolderProblem(:not_empty) => report(1, "a new store needs an empty folder")
+      NotUtf8(_) => report(2, "DETAILS must be UTF-8 text")
       BadLine(line) =>
         report(2, "line {line.number} isn't put CARD DETAILS, get CARD or delete CARD")
       FolderProblem(:no_store) => report(3, "there's no store in {options.folder}")
