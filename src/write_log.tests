@@ -102,6 +102,29 @@ test "an append doesn't build on what a failed sync lost of a killed one" {
   expect changes > 0
 }
 
+test "an append doesn't build on a failed sync whose run was killed too" {
+  killed = record_ending_at(each(1_000, 4_090, 5_000))
+  _ = create(".", 1)
+  var first_changes = 0
+  while killed_appending(killed, first_changes) is some(first_disk) {
+    for second_changes in 0..12 {
+      with Fs, Disk, FileInfo, FileControl = first_disk.at_snapshot() {
+        (Disk.failing_syncs, Disk.snapshot_at) = (1, second_changes)
+        expect append_in_new_run(ada) fails io.Error { .. }
+
+        with Fs, Disk, FileInfo, FileControl = Disk.at_snapshot() {
+          Disk.failing_syncs = 0
+          append_in_new_run(bob)
+          Disk.restart(0)
+          expect replayed() == [bob] or replayed() == [killed, bob]
+        }
+      }
+    }
+
+    first_changes += 1
+  }
+}
+
 test "a failed sync, and then a power cut, lose no earlier append" {
   var log = create(".", 1)
   log.append([ada])
