@@ -282,3 +282,65 @@ test "a kill, and then a power cut during the next run, lose nothing that was do
 
   expect changes > 0
 }
+
+type Work = put(Card, Details) | job(Job)
+
+// The disk fails some of the work's changes or its first sync, and may be left as a kill would
+// leave it. Returns that disk, and whether the work was reported as done.
+fn with_faults(disk: FakeDisk, edit rng: random.Rng, work: Work) -> (FakeDisk, Bool) {
+  with Fs, Disk, FileInfo, FileControl = disk.at_snapshot() {
+    Disk.failing_changes = List.filled_by(rng.below(3), _ => rng.below(8))
+    Disk.failing_syncs = if rng.below(8) == 0 { 1 } else { 0 }
+    Disk.snapshot_at = if rng.below(2) == 0 { rng.below(12) } else { -1 }
+    has_returned = {
+      match work {
+        :put(card, details) => {
+          var members = open("db", :change)
+          _ = members.serve([:put(card, details)])
+        }
+        :job(job) => carry_out(job) catch Refusal(_) {}
+      }
+
+      true
+    } catch io.Error(_) {
+      false
+    }
+
+    (Disk.at_snapshot(), has_returned and not Disk.has_snapshot())
+  }
+}
+
+test "no series of kills, failed calls and power cuts loses a write that was done" {
+  var rng = random.new(each(0..40))
+  create("db")
+  var disk = Disk.at_snapshot(), tried = List<Record>(), done = List<Record>()
+  for card in 0..60 {
+    if rng.below(8) == 0 {
+      jobs: List<Job> = [:flush, :merge, :split, :join]
+      job = jobs[rng.below(jobs.size)]
+      disk = with_faults(disk, edit rng, :job(job)).0
+    } else {
+      // The records cross the disk's blocks, and a few fill one.
+      details = Details("x".repeat(1 + rng.below(5_000)))
+      record = Record { card: Card(card), details }
+      (after, is_done) = with_faults(disk, edit rng, :put(record.card, details))
+      disk = after
+      tried.push(record)
+      if is_done { done.push(record) }
+    }
+
+    for seed in [0, rng.below(1_000)] {
+      with Fs, Disk, FileInfo, FileControl = disk.at_snapshot() {
+        Disk.restart(seed)
+        var found = List<Record>()
+        open("db", :inspect)
+          .scan(cards.all_cards, (member, details) => found.push(Record { card: member, details }))
+        expect done.all(each => found.has(each)) and found.all(each => tried.has(each))
+      }
+    }
+
+    if rng.below(10) == 0 { disk.restart(rng.below(1_000)) }
+  }
+
+  expect done.size > 0
+}
