@@ -66,6 +66,8 @@ that store took 4 ms, and merging all of it took 1 s.
   or a join writes.
 - `NNNNNN.sorted` has blocks of records and an index. A higher number is newer.
 - `NNNNNN.log` has the writes since the last flush.
+- `receipt` has the log's size when a write last finished. If the log doesn't match it, as after a
+  crash, the next write first saves a new copy of the log.
 - `traffic` has a sample of up to 1,024 recent requests.
 
 src/store.stet is the engine. src/ranges.stet, src/layout.stet and src/split_point.stet have the
@@ -111,9 +113,8 @@ They don't cover the bytes in those files, or show that a command succeeds or ne
   This is compared with a simple model, and a script runs a million members through the built program.
 - That a kill, a power cut or a failing disk at any file operation leaves a split, a join or a write
   whole or not made, and loses nothing in a flush, a merge or a balance. These run on a simulated disk.
-- That a write that's done also survives a power cut after an earlier run was killed, even if a sync of
-  the log failed in between. That relies on cutting the log back after a failed sync. If that cut fails
-  too, or the run is killed just before it, a power cut before the next flush can lose later writes.
+- That a write that's done survives a power cut, whatever series of kills, failed syncs and other
+  failed calls came before it.
 - That commands which run at once act as if they took turns, and that a scan holds nobody up.
 - That a changed byte, a missing log or a missing sorted file is reported, and that a store from the
   first version still reads.

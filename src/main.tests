@@ -104,11 +104,15 @@ test "whatever fails, a store is made whole or not at all" with scenarios {
   with_store(() => check_all_or_nothing("new init", reads: ["new get 1"]))
 }
 
+// A write that's tried again may be in the log twice, so its size may differ.
+const log_size: List<Text> = ["db/receipt"]
+
 test "whatever fails, a write is made whole or not at all" with scenarios {
   with_store(() => {
     _ = db("put 1 Ada")
     _ = db("put 2 Bob")
-    check_all_or_nothing(each("db put 1 Cy", "db delete 1"), reads: ["db get 1", "db get 2"])
+    command = each("db put 1 Cy", "db delete 1")
+    check_all_or_nothing(command, reads: ["db get 1", "db get 2"], ignored_files: log_size)
   })
 }
 
@@ -201,7 +205,7 @@ test "whatever fails, a group of writes is made whole or not at all" with scenar
   with_store(() => {
     _ = db("put 1 Ada")
     input = "delete 1\nput 2 {"Bob".repeat(400)}\nput 3 Cy\n"
-    check_all_or_nothing("db run", input: input, reads: ["db scan"])
+    check_all_or_nothing("db run", input: input, reads: ["db scan"], ignored_files: log_size)
   })
 }
 
@@ -220,9 +224,9 @@ test "a new store has one range, of every card" with scenarios {
 test "a full log is flushed, and the old one removed" with scenarios {
   with_store(() => {
     _ = db("--flush-bytes 100 put 1 Ada")
-    expect file_names() == ["000001.log", "manifest", "traffic"]
+    expect file_names() == ["000001.log", "manifest", "receipt", "traffic"]
     _ = db("--flush-bytes 100 put 2 Bob")
-    expect file_names() == ["000002.sorted", "000003.log", "manifest", "traffic"]
+    expect file_names() == ["000002.sorted", "000003.log", "manifest", "receipt", "traffic"]
   })
 }
 
@@ -554,7 +558,7 @@ test "whatever fails, a balance loses nothing" with scenarios {
 test "whatever fails, a write that sets off a flush and a merge is safe" with scenarios {
   with_store(() => {
     for card in 1..=8 { _ = db("--flush-bytes 1 put {card} old") }
-    check_all_or_nothing("db --flush-bytes 1 delete 1", reads: ["db scan"])
+    check_all_or_nothing("db --flush-bytes 1 delete 1", reads: ["db scan"], ignored_files: log_size)
   })
 }
 

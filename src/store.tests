@@ -311,8 +311,11 @@ fn with_faults(disk: FakeDisk, edit rng: random.Rng, work: Work) -> (FakeDisk, B
 }
 
 test "no series of kills, failed calls and power cuts loses a write that was done" {
-  var rng = random.new(each(0..40))
+  var rng = random.new(each(0..100))
   create("db")
+  Disk.garbles_torn_writes = rng.below(2) == 0
+  Disk.shows_freed_blocks = rng.below(2) == 0
+  Disk.truncate_always_writes = rng.below(2) == 0
   var disk = Disk.at_snapshot(), tried = List<Record>(), done = List<Record>()
   for card in 0..60 {
     if rng.below(8) == 0 {
@@ -339,8 +342,15 @@ test "no series of kills, failed calls and power cuts loses a write that was don
       }
     }
 
+    if rng.below(10) == 0 { disk.drop_cache() }
     if rng.below(10) == 0 { disk.restart(rng.below(1_000)) }
   }
 
   expect done.size > 0
+
+  // Once the disk works again, so does the store.
+  with Fs, Disk, FileInfo, FileControl = take disk {
+    (Disk.failing_changes, Disk.failing_syncs) = ([], 0)
+    carry_out(:write_bob)
+  }
 }

@@ -8,28 +8,36 @@ import ./ranges { FileNumber }
 
 const header_bytes = 8 + checksums.size
 
+// This file has the size of the log when an append last finished, so that much is on the disk. It
+// isn't synced itself, and a power cut may leave it out of date or unreadable.
+const receipt_name = "receipt"
+
 data Batch { records: List<Record> }
 Batch is Bytes { is_saved = true }
 
-// The last whole batch runs from `last_start` to `size`. A crash may have left part of another
-// after it.
-pub type WriteLog { folder: Path, number: FileNumber, last_start: Size, pub readonly size: Size }
+// The last whole batch ends at `size`. A crash may have left part of another after it.
+pub type WriteLog {
+  folder: Path,
+  number: FileNumber,
+  pub readonly size: Size,
+  in_doubt: List<u8>?,  // All of the batches, unless the receipt says that they're on the disk.
+}
 
 pub fn name(number: FileNumber) -> Text { "{number.zero_pad(6)}.log" }
 
 pub fn create(folder: Path, number: FileNumber) -> WriteLog {
   io.save("{folder}/{name(number)}", [])
-  WriteLog { folder, number, last_start: 0, size: 0 }
+  WriteLog { folder, number, size: 0, in_doubt: none }
 }
 
 // Passes each record to `replay`, oldest first.
 pub fn open(folder: Path, number: FileNumber, replay: fn(Record)) -> WriteLog {
   contents = io.read("{folder}/{name(number)}")
-  var last_start = 0, size = 0
+  var size = 0
   while batch_at(contents, number, size) is some((encoded, end)) {
     batch = bytes.try_decode<Batch>(encoded) else fail Damaged { name: name(number) }
     for record in batch.records { replay(record) }
-    (last_start, size) = (size, end)
+    size = end
   }
 
   // A crash can only tear the last batch, so a bad one with a whole one after it is damage.
@@ -37,7 +45,14 @@ pub fn open(folder: Path, number: FileNumber, replay: fn(Record)) -> WriteLog {
     if batch_at(contents, number, offset) is not none { fail Damaged { name: name(number) } }
   }
 
-  WriteLog { folder, number, last_start, size }
+  is_durable = size == durable_size(folder, number)
+  WriteLog { folder, number, size, in_doubt: if is_durable { none } else { copy contents[..size] } }
+}
+
+// Returns how much of the log is known to be on the disk. Another log's receipt doesn't unseal.
+fn durable_size(folder: Path, number: FileNumber) -> u64 {
+  sealed = io.read("{folder}/{receipt_name}") catch io.Error { reason: :missing, .. } { return 0 }
+  checksums.unseal(sealed, Place { file: number })?.le64(0) else 0
 }
 
 // Returns the encoded batch and where it ends, if there's a whole one at this offset.
@@ -51,31 +66,28 @@ fn batch_at(contents: [u8], number: FileNumber, offset: Size) -> ([u8], Size)? {
 
 // Adds all of the records or none, and returns once they would survive a power cut.
 pub fn WriteLog.append(edit self, take records: List<Record>) {
-  var appender = io.open_appender("{@folder}/{name(@number)}")
+  path: Path = "{@folder}/{name(@number)}"
+
+  // An earlier run may have left a batch unsynced, or lost it to a failed sync. It still reads back
+  // then, but no later sync saves it, and a power cut would take this one with it.
+  if @in_doubt is some(contents) { io.save(path, contents) }
+
+  var appender = io.open_appender(path)
   appender.cut_to(@size)
-
-  // An earlier run may have been killed before it synced. Without this, a power cut could tear its
-  // batch and keep this one.
-  appender.file.sync() catch e {
-    @rewrite_last_batch(edit appender)
-    fail e
-  }
-
   add_batch(edit appender, @number, Batch { records })
-  records_end = appender.size
 
   // With an empty batch after them, damage to the records can't be taken for a torn write.
   add_batch(edit appender, @number, Batch { records: [] })
-  (@last_start, @size) = (records_end, appender.size)
+  (@size, @in_doubt) = (appender.size, none)
+  @write_receipt()
 }
 
-// What a failed sync didn't save still reads back, but no later sync saves it unless it's cut off
-// and written again. Each batch is synced before the next is added, so only the last is at risk.
-fn WriteLog.rewrite_last_batch(self, edit appender: io.Appender) {
-  batch = appender.file.read_exact(@last_start, @size - @last_start)
-    else fail appender.file.error(:changed)
-  appender.cut_to(@last_start)
-  appender.add(batch)
+// It's written in place, which is much quicker than a save.
+fn WriteLog.write_receipt(self) {
+  receipt = checksums.seal(u64(@size).le_bytes(), Place { file: @number })
+  var file = io.open_to_write("{@folder}/{receipt_name}", durable: false)
+  file.write_at(0, receipt)
+  file.resize(receipt.size)
 }
 
 fn add_batch(edit appender: io.Appender, number: FileNumber, batch: Batch) {

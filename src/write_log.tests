@@ -114,15 +114,61 @@ test "an append doesn't build on a failed sync whose run was killed too" {
 
         with Fs, Disk, FileInfo, FileControl = Disk.at_snapshot() {
           Disk.failing_syncs = 0
+          unfinished = replayed()
           append_in_new_run(bob)
           Disk.restart(0)
-          expect replayed() == [bob] or replayed() == [killed, bob]
+          expect replayed() == unfinished + [bob]
         }
       }
     }
 
     first_changes += 1
   }
+}
+
+test "a batch that was cut off doesn't come back as damage" {
+  first = record_ending_at(each(492, 502, 4_076))  // The empty batch reaches a sector's end.
+  var log = create(".", 1)
+  log.append([first])
+
+  // This is what an append leaves if its sync fails after all of its bytes have reached the disk.
+  var appender = io.open_appender("000001.log")
+  add_batch(edit appender, 1, Batch { records: [ada] })
+  appender.sync()
+  appender.cut_to(log.size)
+  _ = take appender
+
+  var changes = 0
+  while killed_appending(bob, changes) is some(disk) {
+    for seed in 0..64 {
+      with Fs, Disk, FileInfo, FileControl = disk.at_snapshot() {
+        Disk.restart(seed)
+        expect replayed() == [first] or replayed() == [first, ada] or replayed() == [first, bob]
+      }
+    }
+
+    changes += 1
+  }
+}
+
+test "the log is copied only if its receipt is missing, damaged or out of date" {
+  var log = create(".", 1)
+  log.append([ada])
+  earlier = io.read(receipt_name)
+  log.append([bob])
+  expect open(".", 1, _ => {}).in_doubt is none
+
+  if each(false, true) {
+    io.remove(receipt_name)
+  } else {
+    io.save(receipt_name, each(earlier, [], earlier + earlier))
+  }
+
+  expect open(".", 1, _ => {}).in_doubt == io.read("000001.log")
+
+  append_in_new_run(no_ada)
+  expect replayed() == [ada, bob, no_ada]
+  expect open(".", 1, _ => {}).in_doubt is none
 }
 
 test "a failed sync, and then a power cut, lose no earlier append" {
