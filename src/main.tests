@@ -283,6 +283,19 @@ test "a missing file is reported, and not taken for an empty one" with scenarios
   })
 }
 
+test "a log whose end is lost is reported, and no deleted record comes back" with scenarios {
+  with_store(() => {
+    for command in ["put 1 Ada", "flush", "put 2 Bob", "delete 1"] { _ = db(command) }
+    whole = read_file_bytes("db/000003.log") else panic("the log is missing")
+    write_file("db/000003.log", whole[..whole.size - 30] + List.filled(each(0, 30), u8(0)))
+    expect run_command("db {each("get 1", "scan", "put 3 Cy", "flush")}")
+      == failure(3, "the store's file 000003.log is damaged")
+
+    write_file("db/000003.log", whole)
+    expect db("scan") == "2 Bob\n"
+  })
+}
+
 test "damage to a newer file fails a read or a merge, and no older record stands in"
     with scenarios {
   with_store(() => {
