@@ -56,6 +56,27 @@ test "a change to any byte up to the last record is reported" {
   }
 }
 
+test "whatever happens to a finished log's bytes, it's reported" (
+  batches: List<List<Record>>,
+  at: u16,
+  removed: u16,
+  inserted: List<u8>,
+) {
+  var log = create(".", 1)
+  for batch in batches { log.append(batch) }
+  whole = io.read("000001.log")
+  start = Int(at) % (whole.size + 1)
+  changed = whole[..start] + inserted + whole[min(start + removed, whole.size)..]
+  io.save("000001.log", changed)
+
+  // Bytes after the end are what a torn append leaves.
+  if changed.starts_with(whole) {
+    expect replayed() == batches.flat_map(batch => copy batch)
+  } else {
+    expect replayed() fails Damaged { name: "000001.log" }
+  }
+}
+
 fn append_in_new_run(record: Record) {
   var log = open(".", 1, _ => {})
   log.append([record])
