@@ -34,8 +34,10 @@
 - A write that's reported as failed may still have been made.
 - If upkeep fails after a command's last request, as on a full disk, the command warns and succeeds.
 - A damaged traffic sample is reported and started again. Any other damage fails the work that needs
-  those bytes, and nothing repairs it. A log that has been cut short looks like a crash, and isn't
-  reported.
+  those bytes, and nothing repairs it. A log that has lost its end is reported by its receipt. If
+  that's missing or behind, as it may be from a power cut until the next write, the loss looks like a
+  crash. So removing `receipt` accepts the loss.
+- Copy a store only while no command is changing it, or the copy may be reported as damaged.
 - Commands on a store take turns, except that `scan` and `ranges` can run together. A scan shows the
   store as it was at its start, and holds nobody up while it prints.
 - `init` needs a folder that's empty or missing. Deleting a card that has no record succeeds.

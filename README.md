@@ -66,8 +66,8 @@ that store took 4 ms, and merging all of it took 1 s.
   or a join writes.
 - `NNNNNN.sorted` has blocks of records and an index. A higher number is newer.
 - `NNNNNN.log` has the writes since the last flush.
-- `receipt` has the log's size when a write last finished. If the log doesn't match it, as after a
-  crash, the next write first saves a new copy of the log.
+- `receipt` has the log's size when a write last finished. A shorter log is damaged. If it's longer,
+  as after a crash, the next write first saves a new copy of it.
 - `traffic` has a sample of up to 1,024 recent requests.
 
 src/store.stet is the engine. src/ranges.stet, src/layout.stet and src/split_point.stet have the
@@ -116,8 +116,8 @@ They don't cover the bytes in those files, or show that a command succeeds or ne
 - That a write that's done survives a power cut, whatever series of kills, failed syncs and other
   failed calls came before it.
 - That commands which run at once act as if they took turns, and that a scan holds nobody up.
-- That a changed byte, a missing log or a missing sorted file is reported, and that a store from the
-  first version still reads.
+- That a changed byte, a log that has lost its end, a missing log or a missing sorted file is reported,
+  and that a store from the first version still reads.
 - That `run` answers every `get` in order across its groups, and changes nothing if any line is bad.
 - The sampling, what `ranges` shows, which ranges count as busy or quiet, and when the store flushes,
   merges and balances by itself.

@@ -40,13 +40,16 @@ pub fn open(folder: Path, number: FileNumber, replay: fn(Record)) -> WriteLog {
     size = end
   }
 
-  // A crash can only tear the last batch, so a bad one with a whole one after it is damage.
+  durable = durable_size(folder, number)
+  if size < durable { fail Damaged { name: name(number) } }
+
+  // The receipt may be behind. But a crash can only tear the last batch, so a bad one with a whole
+  // one after it is damage too.
   for offset in size + 1..contents.size {
     if batch_at(contents, number, offset) is not none { fail Damaged { name: name(number) } }
   }
 
-  is_durable = size == durable_size(folder, number)
-  WriteLog { folder, number, size, in_doubt: if is_durable { none } else { copy contents[..size] } }
+  WriteLog { folder, number, size, in_doubt: if size > durable { contents[..size] } else { none } }
 }
 
 // Returns how much of the log is known to be on the disk. Another log's receipt doesn't unseal.

@@ -34,6 +34,7 @@ test "a torn batch is dropped whole, and the next one takes its place" {
   for cut in start..end {
     for tail in [List<u8>(), List.filled(whole.size - cut, u8(0))] {
       io.save("000001.log", whole[..cut] + tail)
+      WriteLog { folder: ".", number: 1, size: start, in_doubt: none }.write_receipt()
       expect replayed() == [ada]
 
       var log = open(".", 1, _ => {})
@@ -45,7 +46,7 @@ test "a torn batch is dropped whole, and the next one takes its place" {
 
 test "a change to any byte up to the last record is reported" {
   (_, end) = write_two()
-  if each(false, true) { Disk.restart(0) }  // This loses all that wasn't synced.
+  if each(false, true) { Disk.restart(0) }  // This loses all that wasn't synced, like the receipt.
 
   whole = io.read("000001.log")
   for at in 0..end {
