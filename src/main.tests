@@ -464,6 +464,18 @@ test "small new files are merged apart from a large one, and still hide its reco
   })
 }
 
+test "after a join, small files are merged apart from a large one that's newer" with scenarios {
+  with_store(() => {
+    sample_only(2, 3)
+    _ = db("split 0")
+    for round in 1..=8 { _ = db("--flush-bytes 1 put 3 v{round}") }
+    write_blocks([1, 2])
+    for command in ["join 1", "flush"] { _ = db(command) }
+    expect sorted_names() == ["000018.sorted", "000020.sorted"]
+    expect db("get 3") == "v8\n"
+  })
+}
+
 test "a joined range's size leaves out what a merge dropped from a shared file" with scenarios {
   with_store(() => {
     write_blocks([1, 2, 3, 4])
