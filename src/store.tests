@@ -168,6 +168,41 @@ test "a flush writes each record once, and a merge closes the files that it remo
   expect Disk.open_count() == open_at_start
 }
 
+type LoadOrder = rising | falling | two_issuers | scattered
+
+test "in whatever order members are loaded, each is rewritten only a few times" {
+  set_time_limit(120s)
+  (order, count, group_size) = (each(LoadOrder.all), 1_500_000, balance_interval)
+  create("db")
+  var members = open("db", :change, Settings { flush_bytes: 300_000 }), sizes = Map<Text, Size>()
+  for first in 0..count by group_size {
+    _ = members.serve(List.filled_by(group_size, offset => {
+      at = first + offset
+      card = match order {
+        :rising => at
+        :falling => count - at
+        :two_issuers => at % 2 * count + at
+        :scattered => at * 7919 % count
+      }
+
+      Request.put(Card(card), "member")
+    }))
+
+    members.maintain()
+    for entry in io.list("db") {
+      if entry.name.ends_with(".sorted") { sizes[entry.name] = Size(entry.stat.size) }
+    }
+  }
+
+  members.flush()
+  for range in members.manifest.layout.ranges {
+    expect range.references.size <= merge_policy.max_references
+  }
+
+  stored = members.summaries().sum(range => range.references.sum(each => each.estimated_bytes))
+  expect sizes.values().sum() <= 6 * stored
+}
+
 // Each is the work of one run. The records are long, so that a power cut can tear a write.
 type Job = write_ada | write_bob | flush | merge | split | join
 
