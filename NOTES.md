@@ -25,7 +25,8 @@
   neighbors are quiet if they have at most 10% between them. A sample of under 100 changes nothing.
 - A balance may undo a split or a join that was made by hand. Size alone never causes a split.
 - If neither traffic nor data prefers a split point, it's midway between those that would do.
-- After a flush, a range with more than 8 references has its newest ones merged.
+- After a flush, a range with more than 8 references has some of them merged: the newest, and of
+  those that have no card in common, the smallest.
 - A range's estimated size counts its clips of sorted files, with their overwritten and deleted
   records. Writes that are still in the log are counted apart, under IN LOG.
 - `run` reads all of its input into memory, and changes nothing if a line is bad. It makes its writes

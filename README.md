@@ -58,8 +58,8 @@ Each follows `loyalty STORE`, where STORE is a folder.
 It exits with 1 if there's no such record or the command is refused, with 2 for a bad command or
 line, and with 3 if the store is missing or damaged or a file can't be read or written.
 
-On one machine, ten million records in random order took 9 s to load and 450 MB of disk. A split of
-that store took 4 ms, and merging all of it took 1 s.
+On one machine, ten million records took about 450 MB of disk and under 10 s to load, in random order
+or in card order. A split of that store took 4 ms, and merging all of it took 1 s.
 
 ## How it's stored
 - `manifest` has the ranges and their references. It's replaced in one step, and it's all that a split

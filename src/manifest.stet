@@ -93,8 +93,14 @@ pub fn Manifest.add_file(edit self, at: Size, clip: Span) {
   @layout.set_references(at, @layout.ranges[at].references + [added])
 }
 
-// Takes the `count` newest references from the range at position `at`, and returns them.
-pub fn Manifest.take_newest(edit self, at: Size, count: Size) -> List<Reference> {
+// Takes the first `count` references in merge order from the range at position `at`, and returns
+// them. They're the newest for the cards that they cover.
+pub fn Manifest.take_newest(
+  edit self,
+  at: Size,
+  count: Size,
+  size_of: fn(Reference) -> Int,
+) -> List<Reference> {
   require at < @layout.ranges.size
   claim @log == old @log and @next_file == old @next_file
   claim differs_only_at(old @layout, @layout, at)
@@ -107,13 +113,17 @@ pub fn Manifest.take_newest(edit self, at: Size, count: Size) -> List<Reference>
     if exposes(result, taken, card) and @layout.exposes(kept, card) { kept <= taken }
   }
 
-  var newest = @layout.ranges[at].newest_first()
+  var newest = @layout.ranges[at].merge_order(size_of)
   older = newest.split_off(count)
   prove every taken in newest {
-    every kept in older { kept.file <= taken.file }
+    every kept in older {
+      kept.file <= taken.file or taken.clip.overlap(kept.clip) is none
+    }
   }
 
+  prove every kept in older { kept.file < @next_file }
   @layout.set_references(at, older)
+  proof exposes_every_file(@layout)
   prove every card: Card, taken: FileNumber, kept: FileNumber {
     if exposes(newest, taken, card) and @layout.exposes(kept, card) { exposes(older, kept, card) }
   } by {

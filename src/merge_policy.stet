@@ -3,8 +3,8 @@
 // A read may have to look in every file that its range refers to.
 pub const max_references = 8
 
-// Given the sizes of a range's references, newest first, returns how many of the newest to merge.
-// It takes in an older one only if that's at most twice the size of those so far, so that a large
+// Given the sizes of a range's references in merge order, returns how many of the first to merge.
+// It takes in a further one only if that's at most twice the size of those so far, so that a large
 // file isn't rewritten for every few new records.
 pub fn count_to_merge(sizes: [Int]) -> Size {
   claim if sizes.size <= max_references {

@@ -94,6 +94,35 @@ pub fn Range.files_for(self, card: Card) -> List<FileNumber> {
     .sorted_by(file => -file)
 }
 
-pub fn Range.newest_first(self) -> List<Reference> {
-  @references.sorted_by(reference => -reference.file)
+// Returns the references in the order that a merge takes them. Of two that cover the same card, the
+// newer is first. Otherwise the smaller is, since after a join a large file may be newer than small
+// ones that it has no card in common with.
+pub fn Range.merge_order(self, size_of: fn(Reference) -> Int) -> List<Reference> {
+  claim result.size == @references.size
+  claim every reference: Reference { result.has(reference) == @references.has(reference) }
+  claim every reference in result { @references.has(reference) }
+  claim is_newest_first(result)
+
+  newest_first = @references.sorted_by(reference => -reference.file)
+  var order = List<Reference>()
+  for done, reference in newest_first {
+    invariant order.size == done and is_newest_first(order)
+    invariant every each: Reference { order.has(each) == newest_first[..done].has(each) }
+
+    last_newer = order.find_last_where(newer => newer.clip.overlap(reference.clip) is not none)
+    earliest = (last_newer else -1) + 1
+    larger = order[earliest..].find_where(other => size_of(other) > size_of(reference))
+    order.insert(earliest + (larger else order.size - earliest), reference)
+  }
+
+  order
+}
+
+// Whether the references that cover any one card are newest first.
+pub spec fn is_newest_first(references: [Reference]) -> Bool {
+  every at, later in references {
+    every earlier in references[..at] {
+      earlier.file >= later.file or earlier.clip.overlap(later.clip) is none
+    }
+  }
 }

@@ -257,8 +257,8 @@ pub fn Store.flush(edit self) {
 
   @empty_log()
   for at in 0..@manifest.layout.ranges.size {
-    references = @manifest.layout.ranges[at].newest_first()
-    @files.open_all(references)
+    @files.open_all(@manifest.layout.ranges[at].references)
+    references = @manifest.layout.ranges[at].merge_order(each => @files.estimate_bytes(each))
     count = merge_policy.count_to_merge(references.map(each => @files.estimate_bytes(each)))
     if count > 0 { @merge_newest(at, count) }
   }
@@ -317,8 +317,8 @@ fn Store.is_merged(edit self, range: Range) -> Bool {
   @files.opened(only.file).is_all_live(only.clip)
 }
 
-// Replaces a range's `count` newest references with one file. It has to be the newest ones, since
-// the new file's number makes it newer than all that are left.
+// Replaces the first `count` references in a range's merge order with one file. They have to be the
+// newest for their cards, since the new file's number makes it newer than all that are left.
 fn Store.merge_newest(edit self, at: Size, count: Size) {
   claim before SortedFile.read_block(file, _, clip) { may_read(old @manifest, file, clip) }
 
@@ -351,8 +351,8 @@ fn Store.merge_newest(edit self, at: Size, count: Size) {
   claim before cleanup.remove_unused(_, current) { last manifest.save(_, current) returned _ }
 
   var next = copy @manifest
-  merged = next.take_newest(at, count)
-  @files.open_all(merged)
+  @files.open_all(next.layout.ranges[at].references)
+  merged = next.take_newest(at, count, reference => @files.estimate_bytes(reference))
 
   // A deletion is needed for as long as an older file may have the record that it hides.
   has_older = not next.layout.ranges[at].references.is_empty()
