@@ -598,6 +598,25 @@ test "the log is still flushed while a damaged index stops the balancing" with s
   })
 }
 
+test "a damaged index doesn't fail a flush that has no need of it" with scenarios {
+  with_store(() => {
+    start_promotion()
+    damage("db/000002.sorted", 60)
+    _ = db("put 20 a")
+    expect db("flush") == ""
+  })
+}
+
+test "requests are still sampled while a damaged index stops the balancing" with scenarios {
+  with_store(() => {
+    start_promotion()
+    damage("db/000002.sorted", 60)
+    before = read_file_bytes("db/traffic")
+    expect run_command("db run", input: gets(20, 21, 10_000)).stderr.contains("is damaged")
+    expect read_file_bytes("db/traffic") != before
+  })
+}
+
 table Concurrent | arguments: Str {
   put            | "db put 1 Bob"
   put_other      | "db put 2 Cy"
