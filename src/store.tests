@@ -243,6 +243,48 @@ fn create_shared_store() {
   _ = members.serve([:put(3, "new"), :delete(4)])
 }
 
+type Harm = bad_block | bad_index | missing
+
+test "damage in one range stops no upkeep in the others" {
+  (harmed, harm) = (each(0..3), each(Harm.all))
+  create("db")
+  var setup = open("db", :change)
+  _ = setup.serve(List.filled_by(3, card => Request.put(Card(card), "old")))
+  for card in 0..3 {
+    _ = setup.split(Card(card)) catch Refusal(_) { continue }
+  }
+
+  expect setup.manifest.layout.ranges[..2].map(range => range.span.last) == [0, 1]
+  setup.flush()
+  path = "db/{sorted_files.name(setup.manifest.layout.files_for(Card(harmed))[0])}"
+  _ = take setup
+
+  edit contents = Fs.files.get(path) else panic("the flush wrote it")
+  match harm {
+    :bad_block => contents[0] ^= 1
+    :bad_index => contents.truncate(10)
+    :missing => _ = Fs.files.swap_remove(path)
+  }
+
+  for round in 1..=12 {
+    var members = open("db", :change, Settings { flush_bytes: 1 })
+    _ = members.serve(List.filled_by(3, card => Request.put(Card(card), "v{round}")))
+    has_failed = {
+      members.maintain()
+      false
+    } catch _ {
+      true
+    }
+
+    // It's reported once the damaged range has to be merged.
+    expect has_failed == (round >= merge_policy.max_references)
+    expect traffic.load("db") == members.traffic
+    for at, range in manifest.load("db").layout.ranges {
+      expect at == harmed or range.references.size <= merge_policy.max_references
+    }
+  }
+}
+
 test "a scan shows the store as it was, and holds up no write or merge" {
   create_shared_store()
   before = scanned()
