@@ -35,7 +35,9 @@
 - A write that's reported as failed may still have been made.
 - If upkeep fails after a command's last request, as on a full disk, the command warns and succeeds.
 - A damaged traffic sample is reported and started again. Any other damage fails the work that needs
-  those bytes, and nothing repairs it. A log that has lost its end is reported by its receipt. If
+  those bytes, and nothing repairs it. A flush merges the other ranges before it reports one that it
+  can't read.
+- A log that has lost its end is reported by its receipt. If
   that's missing or behind, as it may be from a power cut until the next write, the loss looks like a
   crash. So removing `receipt` accepts the loss.
 - Copy a store only while no command is changing it, or the copy may be reported as damaged.

@@ -594,7 +594,10 @@ test "the log is still flushed while a damaged index stops the balancing" with s
     result = run_command("db --flush-bytes 1 run", input: "put 20 a\nput 21 b\n".repeat(5_000))
     expect result.stderr.contains("000002.sorted is damaged")
     expect read_file_bytes("db/000003.log") is none
-    expect db("get 21") == "b\n"
+
+    // The balance is still due.
+    warning = "loyalty: upkeep was put off: the store's file 000002.sorted is damaged\n"
+    expect run_command("db get 21") == CommandResult { stdout: "b\n", stderr: warning }
   })
 }
 

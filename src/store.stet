@@ -4,6 +4,7 @@ import io
 import sorted { SortedMap }
 import ./balance_policy
 import ./cards { Card, Details, Record, Span }
+import ./checksums { Damaged }
 import ./cleanup
 import ./file_cache { FileCache }
 import ./layout { differs_only_at, has_same_bounds }
@@ -240,6 +241,16 @@ pub fn Store.balance(edit self) -> List<Change> {
 
 // Does the upkeep that's due. Call it after `serve`.
 pub fn Store.maintain(edit self) {
+  // The sample is saved either way, or a balance that fails would never see the traffic move on.
+  @flush_and_balance_if_due() catch e {
+    traffic.save(@folder, @traffic)
+    fail e
+  }
+
+  traffic.save(@folder, @traffic)
+}
+
+fn Store.flush_and_balance_if_due(edit self) {
   // This is first, so that a damaged file that stops every balance can't make the log grow forever.
   if @log.size >= @settings.flush_bytes { @flush() }
 
@@ -247,20 +258,39 @@ pub fn Store.maintain(edit self) {
     _ = @balance()
     @traffic.since_balance = 0
   }
-
-  traffic.save(@folder, @traffic)
 }
 
-// Empties the log, and then merges in any range that has too many files.
+type Unreadable = damaged(Damaged) | unopened(io.Error)
+
+// Empties the log, and then merges in any range that has too many files. A range that can't be read
+// is reported last, so that the others' files don't pile up too.
 pub fn Store.flush(edit self) {
   claim before manifest.save(_, next) { has_same_bounds(old @manifest.layout, next.layout) }
 
   @empty_log()
+  var unreadable = List<Unreadable>()
   for at in 0..@manifest.layout.ranges.size {
-    @files.open_all(@manifest.layout.ranges[at].references)
-    references = @manifest.layout.ranges[at].merge_order(each => @files.estimate_bytes(each))
+    range = @manifest.layout.ranges[at]
+    if range.references.size <= merge_policy.max_references { continue }
+
+    @files.open_all(range.references) catch e {
+      unreadable.push(match e {
+        Damaged(file) => :damaged(file)
+        io.Error(failure) => :unopened(failure)
+      })
+
+      continue
+    }
+
+    references = range.merge_order(each => @files.estimate_bytes(each))
     count = merge_policy.count_to_merge(references.map(each => @files.estimate_bytes(each)))
-    if count > 0 { @merge_newest(at, count) }
+    @merge_newest(at, count) catch Damaged(file) { unreadable.push(:damaged(file)) }
+  }
+
+  match unreadable.first() {
+    some(:damaged(file)) => fail file
+    some(:unopened(failure)) => fail failure
+    none => {}
   }
 }
 
