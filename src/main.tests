@@ -260,6 +260,19 @@ test "a full disk refuses writes, and still serves reads" with scenarios {
   })
 }
 
+test "a flush on a full disk uses the room that a killed merge left behind" with scenarios {
+  with_store(() => {
+    write_blocks([1, 2])
+    old_file = read_file_bytes("db/000002.sorted") else panic("the flush wrote it")
+    for command in ["delete 1", "merge", "put 3 Cy"] { _ = db(command) }
+
+    // The merge saved its manifest, and was killed before it removed this.
+    write_file("db/000002.sorted", old_file)
+    scenarios.main_host().edit_disk((edit disk) => disk.free_bytes = 0)
+    expect db("flush") == ""
+  })
+}
+
 test "a damaged sorted file is reported" with scenarios {
   with_store(() => {
     _ = db("--flush-bytes 1 put 1 Ada")
