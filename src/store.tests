@@ -431,3 +431,38 @@ test "no series of kills, failed calls and power cuts loses a write that was don
     carry_out(:write_bob)
   }
 }
+
+fn bytes_on_disk() -> Int { Fs.files.values().sum(contents => contents.size) }
+
+// Returns about the smallest disk on which the store could be flushed if it had no unused files.
+fn room_for_flush() -> Int {
+  var free_bytes = 0
+  loop {
+    with Fs, Disk, FileInfo, FileControl = Disk.at_snapshot() {
+      cleanup.remove_unused("db", manifest.load("db"))
+      room = bytes_on_disk() + free_bytes
+      Fs.free_bytes = free_bytes
+      free_bytes += 50
+      carry_out(:flush) catch io.Error { reason: :full, .. } { continue }
+      return room
+    }
+  }
+}
+
+test "whatever a killed run leaves behind, a flush needs no more room for it" {
+  killed = each(Job.flush, Job.merge)
+  create_shared_store()
+  carry_out(:write_ada)
+  var changes = 0
+  while killed_during(killed, changes) is some(disk) {
+    with Fs, Disk, FileInfo, FileControl = take disk {
+      carry_out(:write_bob)
+      Fs.free_bytes = max(room_for_flush() - bytes_on_disk(), 0)
+      carry_out(:flush)
+    }
+
+    changes += 1
+  }
+
+  expect changes > 0
+}
