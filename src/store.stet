@@ -306,22 +306,22 @@ fn Store.empty_log(edit self) {
         and sorted_files.write never called)
   }
 
-  if not @pending.is_empty() {
-    var next = copy @manifest
-    for at, range in @manifest.layout.ranges {
-      invariant only_adds_files(@manifest, next)
+  @remove_unused()  // What a killed run left may be taking up the room that's needed.
+  if @pending.is_empty() { return }
 
-      var entries = @pending_in(range.span)
-      @add_file(edit next, at, () => entries.next()?.value)
-    }
+  var next = copy @manifest
+  for at, range in @manifest.layout.ranges {
+    invariant only_adds_files(@manifest, next)
 
-    next.start_log()
-    log = write_log.create(@folder, next.log)
-    @commit(next)
-    @log = log
-    @pending.clear()
+    var entries = @pending_in(range.span)
+    @add_file(edit next, at, () => entries.next()?.value)
   }
 
+  next.start_log()
+  log = write_log.create(@folder, next.log)
+  @commit(next)
+  @log = log
+  @pending.clear()
   @remove_unused()
 }
 
