@@ -80,13 +80,14 @@ They don't cover the bytes in those files, or show that a command succeeds or ne
 - **Ranges.** Every card number is in exactly one range, in any layout that the program holds or saves,
   and each reference lies within its range.
 - **Splits and joins** leave every card with exactly the same files to be read from, so a join exposes
-  nothing new and loses nothing. They write no file but the manifest, and save that at most once.
+  nothing new and loses nothing. They write no file but the manifest, and save that at most once. What
+  a join saves has the card's range and the next as one.
 - **The split point.** No other point in a range divides its sampled traffic more evenly than the one
   that a split saves. Of equally even points, it chooses the one nearest the middle by the size
   estimates that it's given, if those never fall as the point rises. The estimates, and that a split
   takes them from the file indexes, are only tested.
 - **Reads.** A `get`, a scan and a merge take from each file only the cards that the manifest's clips
-  of that file cover, and nothing else reads a file's records. The files listed for a card's lookup are
+  of that file cover, and nothing else calls the code that decodes a file's records. The files listed for a card's lookup are
   exactly those whose clips cover it, newest first. That a read finds every record within the clips,
   and keeps the newest, is only tested.
 - **Flushes.** Moving the log into files keeps every range's bounds and every card's files, and adds

@@ -21,7 +21,15 @@ pub fn remove_unused(folder: Path, current: Manifest) {
   if not unused.is_empty() { io.sync(folder) }
 }
 
-fn remove(folder: Path, name: Str) { io.remove("{folder}/{name}", durable: false) }
+fn remove(folder: Path, name: Str) {
+  claim never uses files except [io.remove]
+  claim before io.remove(path, _) { path.display() == path_in(folder, name).display() }
+
+  io.remove("{folder}/{name}", durable: false)
+}
+
+// This is for the claim, which can't write out a Path.
+fn path_in(folder: Path, name: Str) -> Path { "{folder}/{name}" }
 
 fn names_in_use(current: Manifest) -> Set<Text> {
   var names = Set.of(current.layout.files().map(file => sorted_files.name(file)))

@@ -39,6 +39,8 @@ claim never uses sorted_files.SortedFile.read_block except [
   store.Store.merge_newest,
 ]
 
+claim never uses sorted_files.SortedFile.decode_block except [sorted_files.SortedFile.read_block]
+
 // `run` syncs the log, and does the store's upkeep, after each group of this many requests.
 const group_size = 10_000
 

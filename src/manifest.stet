@@ -67,6 +67,9 @@ pub fn Manifest.split(edit self, at: Size, cut: Card) {
 
 pub fn Manifest.join(edit self, at: Size) {
   claim shows_the_same(old self, self) and @next_file == old @next_file
+  claim @layout.ranges.size == old @layout.ranges.size - 1
+  claim @layout.ranges[at].span.first == old @layout.ranges[at].span.first
+  claim @layout.ranges[at].span.last == old @layout.ranges[at + 1].span.last
 
   @layout.join(at)
   proof exposes_every_file(@layout)

@@ -23,6 +23,9 @@ pub type SortedFile { pub readonly number: FileNumber, file: io.File, index: Ind
 
 pub fn name(number: FileNumber) -> Text { "{number.zero_pad(6)}.sorted" }
 
+// This is for the claim on `write`, which can't write out a Path.
+fn path_of(folder: Path, number: FileNumber) -> Path { "{folder}/{name(number)}" }
+
 // So a file with a new number never replaces one that's in use.
 pub proof fn names_differ(one: FileNumber, other: FileNumber) {
   claim one == other or name(one) != name(other)
@@ -36,6 +39,8 @@ pub fn write<E>(
   block_bytes: Size,
   next: fn() -> Record? fails E | io.Error,
 ) -> Span? {
+  claim before io.save_with(path, _, _) { path.display() == path_of(folder, number).display() }
+
   var records = next_block(block_bytes, next)
   if records.is_empty() { return none }
 

@@ -216,6 +216,13 @@ pub fn Store.join(edit self, member: Card) -> Change {
   claim never uses files except [manifest.save]
   claim manifest.save.calls.size <= 1
   claim before manifest.save(_, next) { shows_the_same(old @manifest, next) }
+  claim before manifest.save(_, next) {
+    spec was = (old @manifest).layout
+    spec at = was.find(member)
+    next.layout.ranges.size == was.ranges.size - 1
+      and next.layout.ranges[at].span
+        == Span { first: was.ranges[at].span.first, last: was.ranges[at + 1].span.last }
+  }
 
   var next = copy @manifest
   at = next.layout.find(member)
