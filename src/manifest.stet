@@ -118,6 +118,8 @@ pub fn Manifest.take_newest(
 
   var newest = @layout.ranges[at].merge_order(size_of)
   older = newest.split_off(count)
+
+  // Whatever is kept is older than all that's taken, or is for other cards.
   prove every taken in newest {
     every kept in older {
       kept.file <= taken.file or taken.clip.overlap(kept.clip) is none
