@@ -6,6 +6,12 @@
 - **What is in a record?** Here it's one line of UTF-8 text, which the engine doesn't look into.
 - **What are "busy" and "quiet"?** Here they're shares of the recent requests, and not rates, so a
   store that nobody uses keeps its ranges.
+- **When should the "later merges" come?** Here only writes or the `merge` command lead to one, so
+  ranges that are only read share their files for good. Merging soon after each split would end that,
+  but would rewrite a range just when it's busiest.
+- **How many ranges must it hold?** Balancing keeps them under 20, but `split` has no limit. `scan` and
+  `ranges` open all of their files at once, and a merge all of its range's, so hundreds of ranges can
+  reach the system's limit on open files. The alternative is to refuse a split past some number.
 
 ## Rules that must always hold
 1. Every possible card number belongs to exactly one range, even after a kill during a split.
@@ -34,12 +40,13 @@
   made. It prints its answers at the end.
 - A write that's reported as failed may still have been made.
 - If upkeep fails after a command's last request, as on a full disk, the command warns and succeeds.
+  If it fails between two groups of a `run`, the run stops there and fails.
 - A damaged traffic sample is reported and started again. Any other damage fails the work that needs
   those bytes, and nothing repairs it. A flush merges the other ranges before it reports one that it
   can't read.
-- A log that has lost its end is reported by its receipt. If
-  that's missing or behind, as it may be from a power cut until the next write, the loss looks like a
-  crash. So removing `receipt` accepts the loss.
+- A log that has lost its end is reported only if `receipt` shows that. From a power cut until the next
+  write, the receipt may be missing or behind, and such a loss then looks like a crash. Removing the
+  receipt accepts the loss. A damaged one counts as missing, and isn't reported.
 - Copy a store only while no command is changing it, or the copy may be reported as damaged.
 - Commands on a store take turns, except that `scan` and `ranges` can run together. A scan shows the
   store as it was at its start, and holds nobody up while it prints.

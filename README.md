@@ -56,7 +56,8 @@ Each follows `loyalty STORE`, where STORE is a folder.
 | `merge [CARD]` | Rewrites the card's range, or every range, as one file of its own |
 
 It exits with 1 if there's no such record or the command is refused, with 2 for a bad command or
-line, and with 3 if the store is missing or damaged or a file can't be read or written.
+line, and with 3 if the store is missing or damaged or a file or the output can't be read or
+written. A `scan` whose reader closes the pipe ends quietly with 141.
 
 On one machine, ten million records took about 450 MB of disk and under 10 s to load, in random order
 or in card order. A split of that store took 4 ms, and merging all of it took 1 s.
@@ -106,7 +107,7 @@ They don't cover the bytes in those files, or show that a command succeeds or ne
 ## What's checked as it runs
 - A manifest is checked for the rules on ranges and file numbers whenever it's loaded, and is reported
   as damaged if it breaks one.
-- The manifest, the sample, and each block, index and batch of the log are checked against their
+- The manifest, the sample, the receipt, and each block, index and batch of the log are checked against their
   checksums as they're read.
 
 ## What's only tested
@@ -117,8 +118,11 @@ They don't cover the bytes in those files, or show that a command succeeds or ne
 - That a write that's done survives a power cut, whatever series of kills, failed syncs and other
   failed calls came before it.
 - That commands which run at once act as if they took turns, and that a scan holds nobody up.
-- That a changed byte, a log that has lost its end, a missing log or a missing sorted file is reported,
-  and that a store from the first version still reads.
+- That a changed byte in any file but the receipt, a log that has lost its end, a missing log or a
+  missing sorted file is reported, and that a store from the first version still reads.
+- That details are stored exactly as they were given, or refused.
+- That a load in card order rewrites each record only a few times, that damage in one range stops no
+  merge in another, and that a flush gets back the room that a killed run left.
 - That `run` answers every `get` in order across its groups, and changes nothing if any line is bad.
 - The sampling, what `ranges` shows, which ranges count as busy or quiet, and when the store flushes,
   merges and balances by itself.
