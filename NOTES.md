@@ -1,14 +1,6 @@
 # Notes
 
 ## Open questions about the spec
-- **What is a card number?** The spec doesn't say. Here it's a whole number of up to 19 digits, the
-  longest that a card carries, so 0042 and 42 are the same card.
-- **What is in a record?** Here it's one line of UTF-8 text, which the engine doesn't look into.
-- **What are "busy" and "quiet"?** Here they're shares of the recent requests, and not rates, so a
-  store that nobody uses keeps its ranges.
-- **When should the "later merges" come?** Here only writes or the `merge` command lead to one, so
-  ranges that are only read share their files for good. Merging soon after each split would end that,
-  but would rewrite a range just when it's busiest.
 - **How many ranges must it hold?** Balancing keeps them under 20, but `split` has no limit. `scan` and
   `ranges` open all of their files at once, and a merge all of its range's, so hundreds of ranges can
   reach the system's limit on open files. The alternative is to refuse a split past some number.
@@ -25,6 +17,11 @@
 9. A new file's number is above every number in use.
 
 ## Other rules
+- A card number is a whole number of up to 19 digits, so 0042 and 42 are the same card.
+- A record is one line of UTF-8 text, which the engine doesn't look into.
+- Busy and quiet are shares of the recent requests, and not rates, so a store that nobody uses keeps
+  its ranges.
+- Only writes or the `merge` command end sharing, so ranges that are only read go on sharing files.
 - Each `put`, `get` and `delete` counts as traffic, and a `scan` doesn't. A request stays in the sample
   for about 20,000 later ones.
 - A range is busy if it has over 25% of the sample, and is split if that takes at least 2% off it. Two
@@ -46,7 +43,8 @@
   can't read.
 - A log that has lost its end is reported only if `receipt` shows that. From a power cut until the next
   write, the receipt may be missing or behind, and such a loss then looks like a crash. Removing the
-  receipt accepts the loss. A damaged one counts as missing, and isn't reported.
+  receipt accepts the loss. A damaged one counts as missing, and isn't reported. A write makes no third
+  sync for the receipt.
 - Copy a store only while no command is changing it, or the copy may be reported as damaged.
 - Commands on a store take turns, except that `scan` and `ranges` can run together. A scan shows the
   store as it was at its start, and holds nobody up while it prints.
