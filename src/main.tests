@@ -633,6 +633,30 @@ test "requests are still sampled while a damaged index stops the balancing" with
   })
 }
 
+// Returns puts to cards 10 to 99 in turn. By default they fill one group of a `run`.
+fn puts(details: Str, count: Size = 10_000) -> Text {
+  List.filled_by(count, at => "put {10 + at % 90} {details}\n").join("")
+}
+
+const file_2_warning = "loyalty: upkeep was put off: the store's file 000002.sorted is damaged\n"
+
+fn ruin_the_only_file() {
+  input = "put 1 Ann\nput 7 Bob\nput 0900 Cy\nget 900\n"
+  expect db("--flush-bytes 1 run", input: input) == "900 Cy\n"
+  write_file("db/000002.sorted", "This is no longer a sorted file.\n")
+}
+
+test "a run goes on past a damaged file that only its upkeep needs" with scenarios {
+  with_store(() => {
+    ruin_the_only_file()
+    expect run_command("db run", input: puts("x") + "put 7 Bob, 5 points\nget 7\n")
+      == CommandResult { stdout: "7 Bob, 5 points\n", stderr: file_2_warning }
+    expect run_command("db get 0007")
+      == CommandResult { stdout: "Bob, 5 points\n", stderr: file_2_warning }
+    expect run_command("db get 900") == failure(3, "the store's file 000002.sorted is damaged")
+  })
+}
+
 table Concurrent | arguments: Str {
   put            | "db put 1 Bob"
   put_other      | "db put 2 Cy"
