@@ -657,6 +657,73 @@ test "a run goes on past a damaged file that only its upkeep needs" with scenari
   })
 }
 
+fn saved_manifest() -> manifest.Manifest {
+  scenarios.main_host().run_function(() => manifest.load("db"))
+}
+
+// Gives cards 0-1, 2-3 and 4-5 a range each, with as many files as a range has before it's merged.
+fn fill_three_ranges() {
+  for cut in [Card(2), 4] {
+    sample_only(cut - 1, cut)
+    _ = db("split {cut}")
+  }
+
+  input = List.filled_by(6, card => "put {card} old\n").join("")
+  for _ in 0..8 { _ = db("--flush-bytes 1 run", input: input) }
+}
+
+fn oldest_file_of(card: Card) -> Text {
+  sorted_files.name(saved_manifest().layout.files_for(card).last() else panic("it has no file"))
+}
+
+type Harm = bad_block | bad_index | missing
+
+// Returns the warning that upkeep gives when it needs the file.
+fn Harm.apply_to(self, name: Str) -> Text {
+  match self {
+    :bad_block => damage("db/{name}", 0)
+    :bad_index => write_file("db/{name}", "no index")
+    :missing => scenarios.remove_file("db/{name}")
+  }
+
+  "loyalty: upkeep was put off: " + match self {
+    :bad_block | :bad_index => "the store's file {name} is damaged\n"
+    :missing => "\"db/{name}\": no such file or folder\n"
+  }
+}
+
+test "whatever file is harmed, a run that doesn't need it is made in full, with one warning"
+    with scenarios {
+  // With a step of 2, a range has only one busy card, so the balancing leaves it alone.
+  (harmed, harm, step) = (each(0, 2, 4), each(Harm.all), each(1, 2))
+  var input = "", answers = ""
+  for round in 1..=2_000 * step {
+    for card in 0..6 by step {
+      input.add("put {card} v{round}\nget {card}\n")
+      answers.add("{card} v{round}\n")
+    }
+  }
+
+  with_store(() => {
+    fill_three_ranges()
+    name = oldest_file_of(Card(harmed))
+    warning = harm.apply_to(name)
+    expect run_command("db --flush-bytes 1 run", input: input)
+      == CommandResult { stdout: answers, stderr: warning }
+
+    scenarios.power_loss()
+    for card in 0..6 by step {
+      expect run_command("db get {card}").stdout == "v{2_000 * step}\n"
+    }
+
+    for range in saved_manifest().layout.ranges {
+      is_harmed = range.references.any(reference => sorted_files.name(reference.file) == name)
+      expect is_harmed == (harmed <= range.span.first <= harmed + 1)
+      expect is_harmed or range.references.size <= 8
+    }
+  })
+}
+
 table Concurrent | arguments: Str {
   put            | "db put 1 Bob"
   put_other      | "db put 2 Cy"
