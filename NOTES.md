@@ -37,10 +37,11 @@
   made. It prints its answers at the end.
 - A write that's reported as failed may still have been made.
 - If upkeep fails after a command's last request, as on a full disk, the command warns and succeeds.
-  If it fails between two groups of a `run`, the run stops there and fails.
+  If it fails between two groups of a `run`, the run stops there and fails, unless the cause is a
+  damaged or missing sorted file. Then it goes on, and warns only of the first such file, once.
 - A damaged traffic sample is reported and started again. Any other damage fails the work that needs
   those bytes, and nothing repairs it. A flush merges the other ranges before it reports one that it
-  can't read.
+  can't read, and a balance that's due is still tried.
 - A log that has lost its end is reported only if `receipt` shows that. From a power cut until the next
   write, the receipt may be missing or behind, and such a loss then looks like a crash. Removing the
   receipt accepts the loss. A damaged one counts as missing, and isn't reported. A write makes no third

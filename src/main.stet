@@ -8,7 +8,7 @@ import ./overview { span_text }
 import ./request_lines { BadLine, each_request }
 import ./store { Change, FolderProblem, Refusal, Request, Settings, Store }
 import ./manifest
-import ./sorted_files
+import ./sorted_files { BadFile }
 import ./write_log
 import ./traffic
 import ./cleanup
@@ -133,18 +133,29 @@ fn summaries(folder: Path) -> List<overview.RangeSummary> {
 }
 
 fn serve(folder: Path, settings: Settings, request: Request) -> List<Record> {
-  serve_last(store.open(folder, :change, settings), [request])
-}
-
-fn serve_last(take members: Store, requests: [Request]) -> List<Record> {
-  answers = members.serve(requests)
-
-  // The requests are done, so this mustn't make them look as if they failed. A later run tries
-  // again.
-  members.maintain() catch e { io.print_error("loyalty: upkeep was put off: {e}") }
-
+  var members = store.open(folder, :change, settings), upkeep = Upkeep {}
+  answers = members.serve([request])
+  upkeep.after_last_request(members)
   answers
 }
+
+// The upkeep that one command does.
+data Upkeep { has_met_bad_file: Bool = false }
+
+// The later requests may have no need of a bad file, so it doesn't stop them.
+fn Upkeep.after_group(edit self, edit members: Store) {
+  members.maintain() catch BadFile(file) {
+    if not @has_met_bad_file { warn_of_upkeep("{file}") }
+    @has_met_bad_file = true
+  }
+}
+
+// The requests are done, so this mustn't make them look as if they failed. A later run tries again.
+fn Upkeep.after_last_request(edit self, take members: Store) {
+  @after_group(edit members) catch e { warn_of_upkeep("{e}") }
+}
+
+fn warn_of_upkeep(cause: Str) { io.print_error("loyalty: upkeep was put off: {cause}") }
 
 // Returns a line for each `get`. The store isn't held while the input is read or the output is
 // printed, so the other end of a pipe may use it too.
@@ -152,17 +163,19 @@ fn serve_lines(folder: Path, settings: Settings, input: [u8]) -> Text {
   each_request(input, _ => {})  // A bad line is found before anything changes.
 
   var members = store.open(folder, :change, settings), group = List<Request>(), output = ""
+  var upkeep = Upkeep {}
   each_request(input, request => {
     if group.size == group_size {
       add_answers(edit output, members.serve(group))
-      members.maintain()
+      upkeep.after_group(edit members)
       group.clear()
     }
 
     group.push(request)
   })
 
-  add_answers(edit output, serve_last(members, group))
+  add_answers(edit output, members.serve(group))
+  upkeep.after_last_request(members)
   output
 }
 
@@ -194,6 +207,8 @@ fn main() -> u8 {
         report(2, "line {line.number} isn't put CARD DETAILS, get CARD or delete CARD")
       FolderProblem(:no_store) => report(3, "there's no store in {options.folder}")
       Damaged(file) => report(3, "{file}")
+      BadFile(:missing(failure)) => report(3, failure.unquoted())
+      BadFile(file) => report(3, "{file}")
       io.Error(failure) => report(3, failure.unquoted())
     }
   }

@@ -724,6 +724,15 @@ test "whatever file is harmed, a run that doesn't need it is made in full, with 
   })
 }
 
+test "ranges are still balanced while a damaged block fails every flush" with scenarios {
+  with_store(() => {
+    fill_three_ranges()
+    warning = Harm.bad_block.apply_to(oldest_file_of(4))
+    expect run_command("db --flush-bytes 1 run", input: puts("x")).stderr == warning
+    expect range_starts().size >= 5
+  })
+}
+
 table Concurrent | arguments: Str {
   put            | "db put 1 Bob"
   put_other      | "db put 2 Cy"

@@ -21,6 +21,18 @@ Index is Bytes { is_saved = true }
 
 pub type SortedFile { pub readonly number: FileNumber, file: io.File, index: Index }
 
+// The file itself is at fault, so work that doesn't need it can go on.
+pub type BadFile = damaged(FileNumber) | missing(io.Error)
+
+pub BadFile is Shown {
+  fn text(self) -> Text {
+    match self {
+      :damaged(number) => "{Damaged { name: name(number) }}"
+      :missing(failure) => "{failure}"
+    }
+  }
+}
+
 pub fn name(number: FileNumber) -> Text { "{number.zero_pad(6)}.sorted" }
 
 // This is for the claim on `write`, which can't write out a Path.
@@ -83,8 +95,12 @@ fn span_of(blocks: [BlockEntry]) -> Span {
 pub fn open(folder: Path, number: FileNumber) -> SortedFile {
   claim if succeeds { result.number == number }
 
-  file = io.open("{folder}/{name(number)}")
-  index = read_index(file, number) else fail Damaged { name: name(number) }
+  file = io.open("{folder}/{name(number)}") catch e {
+    if e.reason is :missing { fail BadFile.missing(e) }
+    fail e
+  }
+
+  index = read_index(file, number) else fail BadFile.damaged(number)
   SortedFile { number, file, index }
 }
 
@@ -131,7 +147,7 @@ pub fn SortedFile.read_block(self, at: Size, clip: Span) -> List<Record> {
     every record in result { clip.has(record.card) }
   }
 
-  block = @decode_block(@index.blocks[at]) else fail Damaged { name: name(@number) }
+  block = @decode_block(@index.blocks[at]) else fail BadFile.damaged(@number)
   var records = take block.records
   records.retain(record => clip.has(record.card))
   records

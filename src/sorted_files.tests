@@ -45,7 +45,7 @@ test "a change to any byte, or a cut at any byte, is reported" {
     changed[at] ^= 1
     for contents in [changed, copy whole[..at]] {
       io.save("000001.sorted", contents)
-      expect read_all(1, cards.all_cards) fails Damaged { name: "000001.sorted" }
+      expect read_all(1, cards.all_cards) fails :damaged(1)
     }
   }
 }
@@ -53,7 +53,7 @@ test "a change to any byte, or a cut at any byte, is reported" {
 test "a file under another's name is reported" {
   _ = write_all(members(6), 32)
   io.rename("000001.sorted", "000002.sorted")
-  expect read_all(2, cards.all_cards) fails Damaged { name: "000002.sorted" }
+  expect read_all(2, cards.all_cards) fails :damaged(2)
 }
 
 test "the estimates of two halves add up, and follow the records" {

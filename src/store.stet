@@ -4,7 +4,6 @@ import io
 import sorted { SortedMap }
 import ./balance_policy
 import ./cards { Card, Details, Record, Span }
-import ./checksums { Damaged }
 import ./cleanup
 import ./file_cache { FileCache }
 import ./layout { differs_only_at, has_same_bounds }
@@ -13,7 +12,7 @@ import ./merge_policy
 import ./merger { Merger }
 import ./overview { RangeSummary, SizedReference }
 import ./ranges { FileNumber, Range, exposes }
-import ./sorted_files { SortedFile }
+import ./sorted_files { BadFile, SortedFile }
 import ./split_point { is_most_even }
 import ./traffic { Traffic }
 import ./write_log { WriteLog }
@@ -43,7 +42,8 @@ pub data Settings {
   block_bytes: Size = 4096,
 }
 
-// After a call fails, drop the store and open it again, since the disk may be ahead of it.
+// After a call fails, drop the store and open it again, since the disk may be ahead of it. The one
+// exception is `maintain` failing with a BadFile.
 pub type Store {
   folder: Path,
   settings: Settings,
@@ -258,16 +258,23 @@ pub fn Store.maintain(edit self) {
 }
 
 fn Store.flush_and_balance_if_due(edit self) {
-  // This is first, so that a damaged file that stops every balance can't make the log grow forever.
-  if @log.size >= @settings.flush_bytes { @flush() }
+  // A bad file that stops one of these every time mustn't hold up the other.
+  if @log.size >= @settings.flush_bytes {
+    @flush() catch BadFile(file) {
+      @balance_if_due()
+      fail file
+    }
+  }
 
+  @balance_if_due()
+}
+
+fn Store.balance_if_due(edit self) {
   if @traffic.since_balance >= balance_interval {
     _ = @balance()
     @traffic.since_balance = 0
   }
 }
-
-type Unreadable = damaged(Damaged) | unopened(io.Error)
 
 // Empties the log, and then merges in any range that has too many files. A range that can't be read
 // is reported last, so that the others' files don't pile up too.
@@ -275,30 +282,28 @@ pub fn Store.flush(edit self) {
   claim before manifest.save(_, next) { has_same_bounds(old @manifest.layout, next.layout) }
 
   @empty_log()
-  var unreadable = List<Unreadable>()
+  var bad_files = List<BadFile>(), unopened = List<io.Error>()
   for at in 0..@manifest.layout.ranges.size {
     range = @manifest.layout.ranges[at]
     if range.references.size <= merge_policy.max_references { continue }
 
     @files.open_all(range.references) catch e {
-      unreadable.push(match e {
-        Damaged(file) => :damaged(file)
-        io.Error(failure) => :unopened(failure)
-      })
+      match e {
+        BadFile(file) => bad_files.push(file)
+        io.Error(failure) => unopened.push(failure)
+      }
 
       continue
     }
 
     references = range.merge_order(each => @files.estimate_bytes(each))
     count = merge_policy.count_to_merge(references.map(each => @files.estimate_bytes(each)))
-    @merge_newest(at, count) catch Damaged(file) { unreadable.push(:damaged(file)) }
+    @merge_newest(at, count) catch BadFile(file) { bad_files.push(file) }
   }
 
-  match unreadable.first() {
-    some(:damaged(file)) => fail file
-    some(:unopened(failure)) => fail failure
-    none => {}
-  }
+  // A caller may go on after a bad file, so one mustn't hide any other failure.
+  if unopened.first() is some(failure) { fail failure }
+  if bad_files.first() is some(file) { fail file }
 }
 
 // Moves the log's writes into a new sorted file for each range that has any.
