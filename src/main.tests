@@ -22,6 +22,8 @@ fn failure(exit_code: Int, message: Str) -> CommandResult {
   CommandResult { exit_code, stderr: "loyalty: {message}\n" }
 }
 
+fn stopped_line(line: Int) -> Text { "loyalty: stopped after line {line}\n" }
+
 fn file_names() -> List<Text> {
   scenarios.main_host()
     .edit_disk(disk => disk.files.keys())
@@ -190,13 +192,17 @@ test "run changes nothing if a line after its first group is bad" with scenarios
   })
 }
 
-test "a run that fails keeps its earlier groups, and prints no answers" with scenarios {
+test "a run that fails keeps its earlier groups, and prints their answers" with scenarios {
   with_store(() => {
     _ = db("--flush-bytes 1 put 9 Zed")
     damage("db/000002.sorted", 9)
     input = "put 1 Ada\nget 1\n".repeat(5_000) + "put 2 Bob\nget 9\n"
-    expect run_command("db run", input: input)
-      == failure(3, "the store's file 000002.sorted is damaged")
+    expect run_command("db run", input: input) == CommandResult {
+      exit_code: 3,
+      stdout: "1 Ada\n".repeat(5_000),
+      stderr: "loyalty: the store's file 000002.sorted is damaged\n" + stopped_line(10_000),
+    }
+
     expect db("scan --to 8") == "1 Ada\n"
   })
 }
@@ -654,6 +660,24 @@ test "a run goes on past a damaged file that only its upkeep needs" with scenari
     expect run_command("db get 0007")
       == CommandResult { stdout: "Bob, 5 points\n", stderr: file_2_warning }
     expect run_command("db get 900") == failure(3, "the store's file 000002.sorted is damaged")
+  })
+}
+
+test "a get that needs the damaged file stops a run, which says how far it got" with scenarios {
+  with_store(() => {
+    ruin_the_only_file()
+    _ = run_command("db run", input: puts("x") + "put 7 Bob, 5 points\nget 7\n")
+    first_group = "get 7\n" + puts("y", 9_998) + "put 8 Di\n"
+    cause = "loyalty: the store's file 000002.sorted is damaged\n"
+    expect run_command("db run", input: first_group + "put 7 Bob, 9 points\nget 8\nget 900\n")
+      == CommandResult {
+        exit_code: 3,
+        stdout: "7 Bob, 5 points\n",
+        stderr: file_2_warning + cause + stopped_line(10_000),
+      }
+
+    expect run_command("db run", input: "get 7\nget 8\nget 99\n")
+      == CommandResult { stdout: "7 Bob, 5 points\n8 Di\n99 y\n", stderr: file_2_warning }
   })
 }
 
