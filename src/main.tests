@@ -757,6 +757,82 @@ test "ranges are still balanced while a damaged block fails every flush" with sc
   })
 }
 
+// Returns that many groups, of which the nth writes n to cards 1 and 2 and reads them back. Each
+// has two blank lines, so its last request is on line 10,002 * n - 1.
+fn numbered_groups(count: Size) -> Text {
+  List
+    .filled_by(count, at => {
+      "put 1 {at + 1}\n".repeat(9_997) + "get 1\r\n\nput 2 {at + 1}\nget 2\n \n"
+    })
+    .join("")
+}
+
+// Checks a run of two such groups against what's on the disk after a power cut, and returns how
+// many groups it says are finished.
+fn check_finished_groups(result: CommandResult) -> Int {
+  finished = result.stdout.lines().size / 2
+  expect result.stdout == ["", "1 1\n2 1\n", "1 1\n2 1\n1 2\n2 2\n"][finished]
+  expect result.exit_code == if finished == 2 { 0 } else { 3 }
+  if finished == 1 {
+    expect result.stderr.ends_with("\n" + stopped_line(10_001))
+  } else {
+    expect not result.stderr.contains("stopped")
+  }
+
+  scenarios.power_loss()
+  states = ["1 old\n2 old\n", "1 1\n2 1\n", "1 2\n2 2\n"]
+  found = run_command("db run", input: "get 1\nget 2\n").stdout
+  expect found == states[finished] or (finished < 2 and found == states[finished + 1])
+  finished
+}
+
+test "whichever change to the disk fails, a run's answers and its last line match what it made"
+    with scenarios {
+  set_time_limit(120s)
+  (is_damaged, input) = (each(false, true), numbered_groups(2))
+  var outcomes = List<Int>(), has_met_fault = true
+  while has_met_fault {
+    with_store(() => {
+      fill_three_ranges()
+      if is_damaged { _ = Harm.bad_block.apply_to(oldest_file_of(0)) }
+      scenarios.main_host().edit_disk((edit disk) => disk.failing_changes = [outcomes.size])
+      result = run_command("db --flush-bytes 1 run", input: input)
+      has_met_fault = scenarios.main_host()
+        .edit_disk((edit disk) => replace(edit disk.failing_changes, []).is_empty())
+      outcomes.push(check_finished_groups(result))
+    })
+  }
+
+  expect Set.of(outcomes) == Set.of([0, 1, 2])
+}
+
+test "a run that has gone past a damaged file still stops for any other failure of its upkeep"
+    with scenarios {
+  with_store(() => {
+    fill_three_ranges()
+    _ = Harm.bad_block.apply_to(oldest_file_of(0))
+    path = "db/{oldest_file_of(2)}"
+    scenarios.main_host().edit_disk((edit disk) => disk.denied = [path])
+    result = run_command("db --flush-bytes 1 run", input: numbered_groups(2))
+    expect result.stderr.starts_with("loyalty: {path}: ")
+    expect check_finished_groups(result) == 1
+  })
+}
+
+test "a disk that fills during a run's upkeep stops it after that group" with scenarios {
+  with_store(() => {
+    _ = db("run", input: numbered_groups(1))
+    log = read_file_bytes("db/000001.log") else panic("the log is missing")
+    _ = db("run", input: "put 1 old\nput 2 old\n")
+
+    // There's room to log one more group, but not to save the sample after it.
+    scenarios.main_host().edit_disk((edit disk) => disk.free_bytes = log.size)
+    result = run_command("db run", input: numbered_groups(1) + "get 1\n")
+    expect result.stderr.contains("loyalty: db/traffic: the disk is full\n")
+    expect check_finished_groups(result) == 1
+  })
+}
+
 table Concurrent | arguments: Str {
   put            | "db put 1 Bob"
   put_other      | "db put 2 Cy"
