@@ -10,9 +10,10 @@
 2. Rejoining ranges never brings back an old record from outside a reference's clipped bounds.
 3. A split divides the range's sampled traffic as evenly as any split could.
 4. A card reads as what was last written for it, whatever was split, joined or merged since.
-5. A write that was reported as done survives a kill or a power cut.
+5. A write that was reported as done survives a kill or a power cut. That includes every write of a run
+   that exits with 0, or up to the line that a stopped run names.
 6. A split or a join rewrites no records, and no file is removed while a range still refers to it.
-7. A damaged file is reported, and never read as if it were records.
+7. A damaged file is reported, and never read as records or passed over for an older record.
 8. A flush or a merge moves no range's bounds, and merging a range leaves the others' references alone.
 9. A new file's number is above every number in use.
 
@@ -34,7 +35,8 @@
   records. Writes that are still in the log are counted apart, under IN LOG.
 - `run` reads all of its input into memory, and changes nothing if a line is bad. It makes its writes
   in groups of 10,000 requests, each whole or not at all, so a failure may leave the first groups
-  made. It prints its answers at the end.
+  made. It prints its answers at the end. If only that printing fails, it exits with 3 and names no
+  line, since every request was carried out.
 - A write that's reported as failed may still have been made.
 - If upkeep fails after a command's last request, as on a full disk, the command warns and succeeds.
   If it fails between two groups of a `run`, the run stops there and fails, unless the cause is a

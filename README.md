@@ -59,6 +59,13 @@ It exits with 1 if there's no such record or the command is refused, with 2 for 
 line, and with 3 if the store is missing or damaged or a file or the output can't be read or
 written. A `scan` whose reader closes the pipe ends quietly with 141.
 
+A `run` is made in groups of 10,000 requests. If the upkeep between them meets a damaged or missing
+sorted file, it warns once that upkeep was put off, and goes on. A `get` that needs the damaged bytes
+stops it with 3, and that group isn't made. Any other failure, such as a full disk, stops it too. If it
+has finished some groups, it prints their answers, and says `loyalty: stopped after line N` on standard
+error, where N is the line of their last request. The next group is whole or not made, and nothing
+later is made.
+
 On one machine, ten million records took about 450 MB of disk and under 10 s to load, in random order
 or in card order. A split of that store took 4 ms, and merging all of it took 1 s.
 

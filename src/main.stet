@@ -80,7 +80,8 @@ fn as_typed(argument: Details) -> Details {
   Details(system.raw_name_bytes(argument).into_text() else fail NotUtf8 {})
 }
 
-fn run(folder: Path, settings: Settings, command: Command) {
+// If a `run` fails after it has finished some groups, `stopped_after` is set to their last line.
+fn run(folder: Path, settings: Settings, command: Command, edit stopped_after: Size?) {
   match command {
     :init => store.create(folder)
     :put(card, details) => _ = serve(folder, settings, :put(card, as_typed(details)))
@@ -92,7 +93,14 @@ fn run(folder: Path, settings: Settings, command: Command) {
     }
     :run(file) => {
       input = io.reader_or_stdin(file?.path()).read_all()
-      io.write_stdout(serve_lines(folder, settings, input))
+      var finished = FinishedGroups {}
+      serve_lines(folder, settings, input, edit finished) catch e {
+        stopped_after = finished.last_line
+        io.write_stdout(finished.answers) catch lost { _ = report(3, lost.unquoted()) }
+        fail e
+      }
+
+      io.write_stdout(finished.answers)
     }
     :scan(bounds) => io.with_stdout(print => {
       span = Span { first: bounds.from, last: bounds.to }
@@ -157,34 +165,39 @@ fn Upkeep.after_last_request(edit self, take members: Store) {
 
 fn warn_of_upkeep(cause: Str) { io.print_error("loyalty: upkeep was put off: {cause}") }
 
-// Returns a line for each `get`. The store isn't held while the input is read or the output is
-// printed, so the other end of a pipe may use it too.
-fn serve_lines(folder: Path, settings: Settings, input: [u8]) -> Text {
-  each_request(input, _ => {})  // A bad line is found before anything changes.
+// The store isn't held while the input is read or the answers are printed, so the other end of a
+// pipe may use it too.
+fn serve_lines(folder: Path, settings: Settings, input: [u8], edit finished: FinishedGroups) {
+  each_request(input, (_, _) => {})  // A bad line is found before anything changes.
 
-  var members = store.open(folder, :change, settings), group = List<Request>(), output = ""
-  var upkeep = Upkeep {}
-  each_request(input, request => {
+  var members = store.open(folder, :change, settings), upkeep = Upkeep {}
+  var group = List<Request>(), last_line: Size? = none
+  each_request(input, (line, request) => {
     if group.size == group_size {
-      add_answers(edit output, members.serve(group))
+      finished.add(members.serve(group), last_line)
       upkeep.after_group(edit members)
       group.clear()
     }
 
     group.push(request)
+    last_line = line
   })
 
-  add_answers(edit output, members.serve(group))
+  finished.add(members.serve(group), last_line)
   upkeep.after_last_request(members)
-  output
 }
 
-fn add_answers(edit output: Text, answers: [Record]) {
+// There's a line in `answers` for each `get`.
+data FinishedGroups { answers: Text = "", last_line: Size? = none }
+
+fn FinishedGroups.add(edit self, answers: [Record], last_line: Size?) {
   for answer in answers {
-    output.add("{answer.card}")
-    if answer.details is some(details) { output.add(" {details}") }
-    output.add("\n")
+    @answers.add("{answer.card}")
+    if answer.details is some(details) { @answers.add(" {details}") }
+    @answers.add("\n")
   }
+
+  @last_line = last_line
 }
 
 fn report(exit_code: u8, message: Str) -> u8 {
@@ -196,8 +209,9 @@ fn main() -> u8 {
   var settings = Settings {}
   if options.flush_bytes is some(size) { settings.flush_bytes = size }
 
-  run(options.folder.path(), settings, options.command) catch e {
-    return match e {
+  var stopped_after: Size? = none
+  run(options.folder.path(), settings, options.command, edit stopped_after) catch e {
+    exit_code = match e {
       NoRecord(missing) => report(1, "card {missing.card} has no record")
       Refusal(:only_one_card) => report(1, "a range of one card can't be split")
       Refusal(:no_next_range) => report(1, "the last range has no next one to join")
@@ -211,6 +225,9 @@ fn main() -> u8 {
       BadFile(file) => report(3, "{file}")
       io.Error(failure) => report(3, failure.unquoted())
     }
+
+    line = stopped_after else return exit_code
+    return report(exit_code, "stopped after line {line}")
   }
 
   0

@@ -4,13 +4,13 @@ import ./store { Request }
 
 pub data BadLine { number: Size }
 
-// Visits each request, and skips blank lines.
-pub fn each_request<E>(input: [u8], visit: fn(Request) fails E | BadLine) {
+// Visits each request with the number of its line, and skips blank lines.
+pub fn each_request<E>(input: [u8], visit: fn(Size, Request) fails E | BadLine) {
   var number = 0
   for line in input.split('\n') {
     number += 1
     if line.trim().is_empty() { continue }
-    visit(parse(line.strip_suffix("\r") else line) else fail BadLine { number })
+    visit(number, parse(line.strip_suffix("\r") else line) else fail BadLine { number })
   }
 }
 
@@ -27,13 +27,13 @@ fn parse(line: [u8]) -> Request? {
 }
 
 test "each kind of request reads back" (card: Card, details: Details) {
-  var found = List<Request>()
+  var found = List<(Size, Request)>()
   input = "put {card} {details}\r\n\nget {card}\ndelete {card}"
-  each_request(input, request => found.push(request))
-  expect found == [:put(card, details), :get(card), :delete(card)]
+  each_request(input, (line, request) => found.push((line, request)))
+  expect found == [(1, :put(card, details)), (3, :get(card)), (4, :delete(card))]
 }
 
 test "a bad line is reported by its number" {
   bad = each("put 1", "put 1 ", "get", "get 1 2", "get -1", "get 10000000000000000000", "drop 1")
-  expect each_request("get 1\n\n{bad}\n", _ => {}) fails BadLine { number: 3 }
+  expect each_request("get 1\n\n{bad}\n", (_, _) => {}) fails BadLine { number: 3 }
 }

@@ -31,6 +31,15 @@ for command in 'get 4001' run scan ranges 'split 4001' 'join 0'; do
   expect_text err 'loyalty: standard output: the disk is full'
 done
 
+# A run that stops says why and where, even if its answers can't be written.
+expect_exit 0 "$PROGRAM" members flush
+rm members/*.sorted
+awk 'BEGIN { for (i = 0; i < 10000; i++) print "get 1"; print "get 4001" }' > requests
+expect_exit 3 to_full_disk "$PROGRAM" members run requests
+expect_text err 'loyalty: standard output: the disk is full'
+expect_text err '.sorted: no such file or folder'
+expect_text err 'loyalty: stopped after line 10000'
+
 expect_exit 3 "$PROGRAM" missing get 4001
 expect_text err 'no store'
 
