@@ -1,9 +1,7 @@
 # Notes
 
 ## Open questions about the spec
-- **How many ranges must it hold?** Balancing keeps them under 20, but `split` has no limit. `scan` and
-  `ranges` open all of their files at once, and a merge all of its range's, so hundreds of ranges can
-  reach the system's limit on open files. The alternative is to refuse a split past some number.
+There are none.
 
 ## Rules that must always hold
 1. Every possible card number belongs to exactly one range, even after a kill during a split.
@@ -16,6 +14,7 @@
 7. A damaged file is reported, and never read as records or passed over for an older record.
 8. A flush or a merge moves no range's bounds, and merging a range leaves the others' references alone.
 9. A new file's number is above every number in use.
+10. No split leaves a store with more than 64 ranges.
 
 ## Other rules
 - A card number is a whole number of up to 19 digits, so 0042 and 42 are the same card.
@@ -27,6 +26,8 @@
   for about 20,000 later ones.
 - A range is busy if it has over 25% of the sample, and is split if that takes at least 2% off it. Two
   neighbors are quiet if they have at most 10% between them. A sample of under 100 changes nothing.
+- A store with 64 ranges or more refuses every `split` for that reason, even in a range of one card. A
+  balance joins before it splits, so it's never refused.
 - A balance may undo a split or a join that was made by hand. Size alone never causes a split.
 - If neither traffic nor data prefers a split point, it's midway between those that would do.
 - After a flush, a range with more than 8 references has some of them merged: the newest, and of

@@ -49,7 +49,7 @@ Each follows `loyalty STORE`, where STORE is a folder.
 | `run [FILE]` | Carries out one of those three from each line of the file or standard input. For a `get` it prints `CARD DETAILS`, or just `CARD` if there's no record |
 | `scan [--from CARD] [--to CARD]` | Lists records in card order |
 | `ranges` | Shows the ranges, their traffic and estimated sizes, and the files that they share |
-| `split CARD` | Splits the card's range where its sampled traffic divides most evenly. Among such points, the file indexes choose the one nearest the middle of its data |
+| `split CARD` | Splits the card's range where its sampled traffic divides most evenly. Among such points, the file indexes choose the one nearest the middle of its data. It's refused if the store has 64 ranges or more |
 | `join CARD` | Joins the card's range with the next one |
 | `balance` | Splits the busy ranges and joins the quiet ones. The store does this itself every 10,000 requests |
 | `flush` | Moves the log's writes into sorted files. The store does this itself at 1 MiB, or at `--flush-bytes N` |

@@ -213,6 +213,7 @@ fn main() -> u8 {
   run(options.folder.path(), settings, options.command, edit stopped_after) catch e {
     exit_code = match e {
       NoRecord(missing) => report(1, "card {missing.card} has no record")
+      Refusal(:too_many_ranges) => report(1, "a store can have at most {store.max_ranges} ranges")
       Refusal(:only_one_card) => report(1, "a range of one card can't be split")
       Refusal(:no_next_range) => report(1, "the last range has no next one to join")
       FolderProblem(:not_empty) => report(1, "a new store needs an empty folder")

@@ -833,6 +833,49 @@ test "a disk that fills during a run's upkeep stops it after that group" with sc
   })
 }
 
+// Gives each of the first cards a range, as an older version could for any count.
+fn divide_into(count: Size) {
+  var divided = saved_manifest()
+  for at in 0..count - 1 { divided.split(at, Card(at + 1)) }
+  scenarios.main_host().run_function(() => manifest.save("db", divided))
+}
+
+fn expect_split_refused(card: Card) {
+  before = file_names().map(name => (name, read_file_bytes("db/{name}")))
+  expect run_command("db split {card}") == failure(1, "a store can have at most 64 ranges")
+  expect file_names().map(name => (name, read_file_bytes("db/{name}"))) == before
+}
+
+test "a split makes a 64th range, but no more until some are joined" with scenarios {
+  with_store(() => {
+    divide_into(63)
+    for command in ["put 100 Ada", "split 100"] { _ = db(command) }
+    expect range_starts().size == 64
+    expect_split_refused(each(0, 100))
+    for command in ["join 0", "split 100"] { _ = db(command) }
+  })
+}
+
+test "an older store with over 64 ranges can do all but split" with scenarios {
+  with_store(() => {
+    divide_into(70)
+    expect_split_refused(100)
+    for command in [
+      "put 5 Ada", "put 68 Bob", "flush", "put 100 Cy", "delete 5", "join 0", "merge",
+    ] {
+      _ = db(command)
+    }
+
+    expect (range_starts().size, db("get 68")) == (69, "Bob\n")
+
+    // A balance joins before it splits, so the limit never refuses it.
+    _ = db("run", input: gets(100, 107, 800))
+    expect db("balance").contains("split into")
+    expect range_starts().size < 20
+    expect db("scan") == "68 Bob\n100 Cy\n"
+  })
+}
+
 table Concurrent | arguments: Str {
   put            | "db put 1 Bob"
   put_other      | "db put 2 Cy"

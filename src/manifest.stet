@@ -59,6 +59,7 @@ pub spec fn only_adds_files(before: Manifest, after: Manifest) -> Bool {
 
 pub fn Manifest.split(edit self, at: Size, cut: Card) {
   claim shows_the_same(old self, self) and @next_file == old @next_file
+  claim @layout.ranges.size == old @layout.ranges.size + 1
   claim @layout.ranges.size > at + 1 and @layout.ranges[at + 1].span.first == cut
 
   @layout.split(at, cut)

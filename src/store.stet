@@ -20,9 +20,12 @@ import ./write_log { WriteLog }
 // The store balances its ranges by itself after this many requests.
 const balance_interval = 10_000
 
+// A split never goes past this, but a store from an older version may have more.
+pub const max_ranges = 64
+
 pub type FolderProblem = no_store | not_empty
 
-pub type Refusal = only_one_card | no_next_range
+pub type Refusal = too_many_ranges | only_one_card | no_next_range
 
 pub type Change = split(low: Span, high: Span) | joined(low: Span, high: Span)
 
@@ -187,6 +190,11 @@ pub fn Store.split(edit self, member: Card) -> Change {
       next.layout.ranges[at + 1].span.first,
     )
   }
+
+  claim before manifest.save(_, next) { next.layout.ranges.size <= 64 }
+  claim (fails Refusal(:too_many_ranges)) == (old @manifest.layout.ranges.size >= 64)
+
+  if @manifest.layout.ranges.size >= max_ranges { fail Refusal.too_many_ranges }
 
   var next = copy @manifest
   at = next.layout.find(member)
