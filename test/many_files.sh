@@ -1,0 +1,34 @@
+#!/bin/sh
+# Gives the built program, $PROGRAM, more files than it may open. It runs in an empty folder.
+set -eu
+ulimit -n 1024
+
+store() { "$PROGRAM" members "$@"; }
+file_count() { ls members | grep -c sorted; }
+
+# Make 64 ranges, each around a multiple of 100.
+store init
+seq 0 100 6300 | sed 's/^/get /' | store run > /dev/null
+for step in 6400 3200 1600 800 400 200; do
+  for card in $(seq 0 "$step" 6300); do store split "$card" > /dev/null; done
+done
+
+# Merging one range empties the log into all of them, so each of the others ends up with 20 files.
+for round in $(seq 20); do
+  seq "$round" 100 6399 | sed 's/.*/put & member &/' | tee -a load | store run
+  store merge 0
+done
+cut -d' ' -f2- load | sort -n > expected
+
+# The store joins its quiet ranges, and the joined one refers to nearly all of the files.
+yes 'get 6320' | head -n 300000 | store run > /dev/null
+[ "$(file_count)" -eq 1261 ]
+mv members crowded
+
+for command in merge flush; do
+  rm -rf members
+  cp -R crowded members
+  store "$command"
+  [ "$(file_count)" -le 16 ]
+  store scan | cmp - expected
+done
