@@ -466,3 +466,70 @@ test "whatever a killed run leaves behind, a flush needs no more room for it" {
 
   expect changes > 0
 }
+
+// Refuses to open a file once the disk has `limit` of them open.
+type OpenLimit { limit: Size }
+
+OpenLimit is Disk {
+  forward open_like, open_to_change, open_above, save_target, draft, draft_in_turn, draft_like
+  forward create_to_replace, publish, copy_range, read_at, read_at_yielding, write_at, sync
+  forward sync_yielding, resize, reserve, truncate_and_reopen, size, stat_file, lock, is_locked
+  forward sync_parent, unlink, keep_open, free_space, close, real_path
+
+  fn open(self, at: system.At, mode: system.OpenMode, access: system.FileAccess) -> Disk.open {
+    if Fs.open_count() >= @limit { :failed(:too_many) } else { Disk.open(at, mode, access) }
+  }
+}
+
+// Makes a range for each hundred cards, as an older version could for any count. Each round puts a
+// new card in every range, and flushes. Returns the records in card order.
+fn create_crowded_store(range_count: Size, rounds: Size) -> List<Record> {
+  create("db")
+  var divided = manifest.load("db")
+  for at in 0..range_count - 1 { divided.split(at, Card(100 * (at + 1))) }
+  manifest.save("db", divided)
+
+  var members = open("db", :change), records = List<Record>()
+  for round in 0..rounds {
+    written = List.filled_by(range_count, at => Card(100 * at + round))
+    _ = members.serve(written.map(card => Request.put(card, "v{card}")))
+    records.append(written.map(card => Record { card, details: "v{card}" }))
+    members.flush()
+  }
+
+  records.sorted_by(record => record.card)
+}
+
+type Chore = merge | flush | split | balance | get_all | summarize
+
+test "a range of 1,280 files stops no work when only 1,024 may be open" {
+  set_time_limit(120s)
+  records = create_crowded_store(256, 5)
+  var joined = manifest.load("db")
+  for _ in 0..255 { joined.join(0) }
+  manifest.save("db", joined)
+
+  for chore in Chore.all {
+    with Fs, Disk, FileInfo, FileControl = Disk.at_snapshot() {
+      with Disk = OpenLimit { limit: 1_024 } {
+        var members = open("db", :change)
+        match chore {
+          :merge => members.merge(cards.all_cards)
+          :flush => members.flush()
+          :split => _ = members.split(0)
+          :balance => {
+            for record in records { members.traffic.record(record.card) }
+            expect not members.balance().is_empty()
+          }
+          :get_all => expect members.serve(records.map(each => Request.get(each.card))) == records
+          :summarize => expect members.summaries()[0].references.size == 1_280
+        }
+
+        members.merge(cards.all_cards)
+        var found = List<Record>()
+        members.scan(cards.all_cards, (card, details) => found.push(Record { card, details }))
+        expect found == records
+      }
+    }
+  }
+}
