@@ -7,7 +7,8 @@ There are none.
 1. Every possible card number belongs to exactly one range, even after a kill during a split.
 2. Rejoining ranges never brings back an old record from outside a reference's clipped bounds.
 3. A split divides the range's sampled traffic as evenly as any split could.
-4. A card reads as what was last written for it, whatever was split, joined or merged since.
+4. A card reads as what was last written for it, whatever was split, joined or merged since, however
+   many files a merge took, and wherever it was killed.
 5. A write that was reported as done survives a kill or a power cut. That includes every write of a run
    that exits with 0, or up to the line that a stopped run names.
 6. A split or a join rewrites no records, and no file is removed while a range still refers to it.

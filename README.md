@@ -69,6 +69,17 @@ later is made.
 On one machine, ten million records took about 450 MB of disk and under 10 s to load, in random order
 or in card order. A split of that store took 4 ms, and merging all of it took 1 s.
 
+## Limits
+A store can have at most 64 ranges. An older one with more can do everything but `split`.
+
+`scan` keeps every file of the cards that it lists open, so it exits with 3 and "too many files are
+open" if they're more than the system's hard limit (`ulimit -Hn`), which is often 1,024. The other
+commands keep at most 512 sorted files open, and work under that limit however many there are.
+
+**The cure is `balance`, and then `merge`,** which leaves under 20 ranges with at most one file each.
+A balance needs a sample of 100 requests. So if an older store with over a thousand ranges has lost its
+sample, `run` that many gets first.
+
 ## How it's stored
 - `manifest` has the ranges and their references. It's replaced in one step, and it's all that a split
   or a join writes.

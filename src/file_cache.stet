@@ -1,14 +1,22 @@
-// Keeps sorted files open, so that each one's index is read only once in a run.
+// Keeps sorted files ready to read, so that each one's index is read only once in a run.
 import ./ranges { FileNumber, Reference }
 import ./sorted_files { SortedFile }
 
-pub type FileCache { folder: Path, files: Map<FileNumber, SortedFile> }
+// It takes any number of files, but the system limits handles, so only some of them keep one.
+pub type FileCache { folder: Path, max_handles: Size, files: Map<FileNumber, SortedFile> }
   claim every number, file in @files { file.number == number }
+  claim @files.count((_, file) => file.has_handle()) <= @max_handles
 
-pub fn FileCache.new(folder: Path) -> FileCache { FileCache { folder, files: Map() } }
+pub fn FileCache.new(folder: Path, max_handles: Size) -> FileCache {
+  FileCache { folder, max_handles, files: Map() }
+}
 
 pub fn FileCache.open(edit self, number: FileNumber) {
-  if not @files.has(number) { @files[number] = sorted_files.open(@folder, number) }
+  if @files.has(number) { return }
+
+  var file = sorted_files.open(@folder, number)
+  if @files.size >= @max_handles { file.drop_handle() }
+  @files[number] = file
 }
 
 pub fn FileCache.open_all(edit self, references: [Reference]) {

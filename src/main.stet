@@ -12,6 +12,7 @@ import ./sorted_files { BadFile }
 import ./write_log
 import ./traffic
 import ./cleanup
+import ./file_cache
 
 // Nothing else changes a file or reads a record, so the claims on these functions cover every
 // command.
@@ -29,6 +30,7 @@ claim never uses files except [
 ]
 
 claim never uses manifest.save except [store.create, store.Store.commit]
+claim never uses sorted_files.open except [file_cache.FileCache.open]
 claim never uses sorted_files.write except [store.Store.add_file]
 claim never uses write_log.create except [store.create, store.Store.empty_log]
 claim never uses cleanup.remove_unused except [store.Store.empty_log, store.Store.merge_newest]

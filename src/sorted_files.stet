@@ -19,7 +19,12 @@ data BlockEntry { span: Span, offset: Size, size: Size }
 data Index { blocks: List<BlockEntry>, has_deletions: Bool } where blocks.size > 0
 Index is Bytes { is_saved = true }
 
-pub type SortedFile { pub readonly number: FileNumber, file: io.File, index: Index }
+pub type SortedFile {
+  pub readonly number: FileNumber,
+  folder: Path,
+  handle: io.File?,  // Without one, the file is opened for each block that's read.
+  index: Index,
+}
 
 // The file itself is at fault, so work that doesn't need it can go on.
 pub type BadFile = damaged(FileNumber) | missing(io.Error)
@@ -95,14 +100,22 @@ fn span_of(blocks: [BlockEntry]) -> Span {
 pub fn open(folder: Path, number: FileNumber) -> SortedFile {
   claim if succeeds { result.number == number }
 
-  file = io.open("{folder}/{name(number)}") catch e {
+  handle = open_handle(folder, number)
+  index = read_index(handle, number) else fail BadFile.damaged(number)
+  SortedFile { number, folder, handle, index }
+}
+
+fn open_handle(folder: Path, number: FileNumber) -> io.File {
+  io.open("{folder}/{name(number)}") catch e {
     if e.reason is :missing { fail BadFile.missing(e) }
     fail e
   }
-
-  index = read_index(file, number) else fail BadFile.damaged(number)
-  SortedFile { number, file, index }
 }
+
+pub spec fn SortedFile.has_handle(self) -> Bool { @handle is not none }
+
+// The file can still be read after this, so long as it isn't removed.
+pub fn SortedFile.drop_handle(edit self) { @handle = none }
 
 fn read_index(file: io.File, number: FileNumber) -> Index? {
   end = try Size.of(file.size() - footer_bytes)
@@ -154,7 +167,11 @@ pub fn SortedFile.read_block(self, at: Size, clip: Span) -> List<Record> {
 }
 
 fn SortedFile.decode_block(self, entry: BlockEntry) -> Block? {
-  sealed = try @file.read_exact(entry.offset, entry.size)
+  sealed = try match @handle {
+    some(handle) => handle.read_exact(entry.offset, entry.size)
+    none => open_handle(@folder, @number).read_exact(entry.offset, entry.size)
+  }
+
   place = Place { file: @number, offset: entry.offset }
   bytes.try_decode<Block>(try checksums.unseal(sealed, place))
 }

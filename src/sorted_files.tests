@@ -56,11 +56,24 @@ test "a file under another's name is reported" {
   expect read_all(2, cards.all_cards) fails :damaged(2)
 }
 
+test "a file without a handle still reads, and is reported if it goes missing" {
+  _ = write_all(members(6), 32)
+  open_at_start = Disk.open_count()
+  var file = open(".", 1)
+  file.drop_handle()
+  for record in members(6) { expect file.get(record.card) == record }
+  expect Disk.open_count() == open_at_start
+
+  io.remove("000001.sorted")
+  expect file.get(0) fails BadFile(:missing(_))
+}
+
 test "the estimates of two halves add up, and follow the records" {
   _ = write_all(members(1000), 256)
   file = open(".", 1)
   whole = file.estimate_bytes(cards.all_cards)
-  expect 9 * file.file.size() / 10 < whole < file.file.size()
+  file_size = io.read("000001.sorted").size
+  expect 9 * file_size / 10 < whole < file_size
 
   for cut in 1..10_000 by 37 {
     low = file.estimate_bytes(Span { first: 0, last: Card(cut - 1) })

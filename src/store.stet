@@ -43,6 +43,7 @@ pub type Access = inspect | change
 pub data Settings {
   flush_bytes: Size = 1 << 20,  // Every run replays the log, so it's flushed at this size.
   block_bytes: Size = 4096,
+  max_handles: Size = 512,  // Systems often let a program have only 1,024 files open.
 }
 
 // After a call fails, drop the store and open it again, since the disk may be ahead of it. The one
@@ -93,7 +94,7 @@ pub fn open(folder: Path, access: Access, settings: Settings = Settings {}) -> S
     manifest: current,
     log,
     pending,
-    files: FileCache(folder),
+    files: FileCache(folder, settings.max_handles),
     traffic: traffic.load(folder),
   }
 }
@@ -148,12 +149,15 @@ pub fn Store.scan<E>(take self, span: Span, visit: fn(Card, Details) fails E) {
   parts = @manifest.layout.ranges.filter_map(
     range => Range(try range.span.overlap(span), range.references)
   )
-  for part in parts { @files.open_all(part.references) }
+
+  // Only a handle keeps a removed file readable, so here every file has one.
+  var files = FileCache(@folder, max_handles: @manifest.layout.files().size)
+  for part in parts { files.open_all(part.references) }
   _ = take @lock
 
   for part in parts {
     entries = @pending.iter().at_least(part.span.first).at_most(part.span.last)
-    var records = Merger(entries.map((_, record) => record), part.references, @files)
+    var records = Merger(entries.map((_, record) => record), part.references, files)
     while records.next() is some(record) {
       if record.details is some(details) { visit(record.card, details) }
     }

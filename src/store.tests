@@ -5,7 +5,7 @@ with Fs, Disk, FileInfo, FileControl = FakeDisk.new()
 
 // With so few cards, and blocks of three records, clips often end inside a block.
 const card_count = 16
-const tiny = Settings { flush_bytes: 200, block_bytes: 32 }
+const tiny = Settings { flush_bytes: 200, block_bytes: 32, max_handles: 3 }
 
 type Member = Int where 0 <= it < card_count
 
@@ -289,7 +289,8 @@ test "a scan shows the store as it was, and holds up no write or merge" {
   create_shared_store()
   before = scanned()
   var found: Model = List.filled(10, none)
-  open("db", :inspect).scan(cards.all_cards, (card, details) => {
+  settings = each(Settings {}, Settings { max_handles: 0 })
+  open("db", :inspect, settings).scan(cards.all_cards, (card, details) => {
     // This removes the file that the second range has yet to be read from.
     if card == 0 {
       for job in [Job.write_bob, :merge] { carry_out(job) }
@@ -500,6 +501,12 @@ fn create_crowded_store(range_count: Size, rounds: Size) -> List<Record> {
   records.sorted_by(record => record.card)
 }
 
+fn all_records(take members: Store) -> List<Record> {
+  var found = List<Record>()
+  members.scan(cards.all_cards, (card, details) => found.push(Record { card, details }))
+  found
+}
+
 type Chore = merge | flush | split | balance | get_all | summarize
 
 test "a range of 1,280 files stops no work when only 1,024 may be open" {
@@ -526,10 +533,61 @@ test "a range of 1,280 files stops no work when only 1,024 may be open" {
         }
 
         members.merge(cards.all_cards)
-        var found = List<Record>()
-        members.scan(cards.all_cards, (card, details) => found.push(Record { card, details }))
-        expect found == records
+        expect all_records(members) == records
       }
     }
   }
+}
+
+test "a store of 256 ranges that has joined its quiet ones can be flushed and merged" {
+  set_time_limit(120s)
+  records = create_crowded_store(256, 5)
+  with Disk = OpenLimit { limit: 1_024 } {
+    var reader = open("db", :change)
+    for _ in 0..30 {
+      _ = reader.serve(List.filled(10_000, Request.get(records[records.size - 1].card)))
+      reader.maintain()
+    }
+
+    expect reader.manifest.layout.ranges[0].references.size > 1_024
+    _ = take reader
+    carry_out(each(Job.merge, Job.flush))
+    expect all_records(open("db", :inspect)) == records
+  }
+}
+
+test "a merge of more files than may be open loses nothing, wherever it's killed" {
+  _ = create_crowded_store(8, 4)
+  var setup = open("db", :change)
+  _ = setup.serve([:delete(0), :put(101, "new"), :delete(402), :put(703, "new")])
+  setup.flush()
+  for _ in 0..7 { _ = setup.join(0) }
+  _ = setup.serve([:delete(101), :put(402, "newer")])
+  records = all_records(setup)
+
+  is_flush = each(false, true)
+  var changes = 0, is_killed = true
+  while is_killed {
+    with Fs, Disk, FileInfo, FileControl = Disk.at_snapshot() {
+      Disk.snapshot_at = changes
+      with Disk = OpenLimit { limit: 12 } {
+        var members = open("db", :change, tiny)
+        if is_flush { members.flush() } else { members.merge(cards.all_cards) }
+      }
+
+      is_killed = Disk.has_snapshot()
+
+      // Seed 0 stands for a kill with no power cut after it.
+      for seed in 0..8 {
+        with Fs, Disk, FileInfo, FileControl = Disk.at_snapshot() {
+          if seed > 0 { Disk.restart(seed) }
+          expect all_records(open("db", :inspect)) == records
+        }
+      }
+    }
+
+    changes += 1
+  }
+
+  expect changes > 36
 }
