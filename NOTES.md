@@ -45,7 +45,8 @@ There are none.
   damaged or missing sorted file. Then it goes on, and warns only of the first such file, once.
 - A damaged traffic sample is reported and started again. Any other damage fails the work that needs
   those bytes, and nothing repairs it. A flush merges the other ranges before it reports one that it
-  can't read, and a balance that's due is still tried.
+  can't read, and a balance that's due is still tried. That range's files pile up until the damaged one
+  is restored. A `run` doesn't try its merge again unless the range's bounds change.
 - A log that has lost its end is reported only if `receipt` shows that. From a power cut until the next
   write, the receipt may be missing or behind, and such a loss then looks like a crash. Removing the
   receipt accepts the loss. A damaged one counts as missing, and isn't reported. A write makes no third

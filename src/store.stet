@@ -57,6 +57,7 @@ pub type Store {
   pending: SortedMap<Card, Record>,  // The newest record in the log for each card.
   files: FileCache,
   traffic: Traffic,
+  failed_merges: Map<Span, BadFile> = Map(),  // The ranges that a flush has found damage in.
 }
 
 pub fn create(folder: Path) {
@@ -299,6 +300,13 @@ pub fn Store.flush(edit self) {
     range = @manifest.layout.ranges[at]
     if range.references.size <= merge_policy.max_references { continue }
 
+    // A merge may rewrite most of the range before it meets the damage, so a long run tries it
+    // once.
+    if @failed_merges.get(range.span) is some(file) {
+      bad_files.push(file)
+      continue
+    }
+
     @files.open_all(range.references) catch e {
       match e {
         BadFile(file) => bad_files.push(file)
@@ -310,7 +318,10 @@ pub fn Store.flush(edit self) {
 
     references = range.merge_order(each => @files.estimate_bytes(each))
     count = merge_policy.count_to_merge(references.map(each => @files.estimate_bytes(each)))
-    @merge_newest(at, count) catch BadFile(file) { bad_files.push(file) }
+    @merge_newest(at, count) catch BadFile(file) {
+      @failed_merges[range.span] = file
+      bad_files.push(file)
+    }
   }
 
   // A caller may go on after a bad file, so one mustn't hide any other failure.

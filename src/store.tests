@@ -285,6 +285,28 @@ test "damage in one range stops no upkeep in the others" {
   }
 }
 
+test "a merge that met damage isn't tried again until the store is next opened" {
+  create("db")
+  var members = open("db", :change, Settings { flush_bytes: 1 })
+  for round in 1..=10 {
+    _ = members.serve([:put(1, "v{round}")])
+    if round <= merge_policy.max_references {
+      members.maintain()
+      continue
+    }
+
+    // The ninth round damages the file, and the tenth repairs it, which only a read would show.
+    edit contents = Fs.files.get("db/000002.sorted") else panic("the first flush wrote it")
+    contents[0] ^= 1
+    expect members.maintain() fails BadFile(:damaged(2))
+  }
+
+  _ = take members
+  carry_out(:flush)
+  expect manifest.load("db").layout.files().size == 1
+  expect scanned()[1] == "v10"
+}
+
 test "a scan shows the store as it was, and holds up no write or merge" {
   create_shared_store()
   before = scanned()
