@@ -613,3 +613,19 @@ test "a merge of more files than may be open loses nothing, wherever it's killed
 
   expect changes > 36
 }
+
+test "a balance and then a merge cure a scan that has too many files" {
+  records = create_crowded_store(100, 2)
+  var sampled = Traffic()
+  for record in records { sampled.record(record.card) }
+  traffic.save("db", sampled)
+
+  with Disk = OpenLimit { limit: 32 } {
+    expect all_records(open("db", :inspect)) fails io.Error { reason: :too_many, .. }
+
+    var members = open("db", :change, tiny)
+    _ = members.balance()
+    members.merge(cards.all_cards)
+    expect all_records(members) == records
+  }
+}
