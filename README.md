@@ -101,6 +101,8 @@ They don't cover the bytes in those files, or show that a command succeeds or ne
 - **Splits and joins** leave every card with exactly the same files to be read from, so a join exposes
   nothing new and loses nothing. They write no file but the manifest, and save that at most once. What
   a join saves has the card's range and the next as one.
+- **The limit on ranges.** A split is refused for having too many exactly when the store has 64 or more,
+  and never saves more than 64.
 - **The split point.** No other point in a range divides its sampled traffic more evenly than the one
   that a split saves. Of equally even points, it chooses the one nearest the middle by the size
   estimates that it's given, if those never fall as the point rises. The estimates, and that a split
@@ -118,6 +120,8 @@ They don't cover the bytes in those files, or show that a command succeeds or ne
   read from before.
 - **File numbers.** A flush or a merge gives each new file a number above every number in use, and
   sorted files with different numbers have different names. So none replaces a shared file.
+- **Open files.** The cache of sorted files never keeps more of them open than the number that it's
+  given. That the commands give it one that fits the system's limit is only tested.
 - **Cleanup** never removes the log or a sorted file that the manifest names, and goes by a new
   manifest only once that's saved. That it removes the unused ones, and leaves every other file in the
   folder, is only tested.
@@ -142,5 +146,10 @@ They don't cover the bytes in those files, or show that a command succeeds or ne
 - That a load in card order rewrites each record only a few times, that damage in one range stops no
   merge in another, and that a flush gets back the room that a killed run left.
 - That `run` answers every `get` in order across its groups, and changes nothing if any line is bad.
+- That `run` goes on past a damaged or missing sorted file with one warning, and stops for any other
+  failure. Whichever change to the disk fails, its answers and the line that it names match what
+  survives a power cut.
+- That a merge, a flush, a split, a balance, gets and `ranges` work on more files than may be open, that
+  such a merge loses nothing wherever it's killed, and that a balance and a merge cure a scan.
 - The sampling, what `ranges` shows, which ranges count as busy or quiet, and when the store flushes,
   merges and balances by itself.
