@@ -1,21 +1,34 @@
 # Notes
 
 ## Open questions about the spec
-There are none.
+- Should the store merge by itself after snapshots? A snapshot empties the log and may merge nothing. So
+  if one is taken before each 1 MiB of writes, the log never fills, no merge is set off, and small files
+  pile up. For now the store merges only when it did before, and a `flush` now and then clears them.
 
 ## Rules that must always hold
 1. Every possible card number belongs to exactly one range, even after a kill during a split.
 2. Rejoining ranges never brings back an old record from outside a reference's clipped bounds.
 3. A split divides the range's sampled traffic as evenly as any split could.
 4. A card reads as what was last written for it, whatever was split, joined or merged since, however
-   many files a merge took, and wherever it was killed.
+   many files a merge took, and wherever it was killed. A restore counts as a write to each card in its
+   span, and nothing else brings an old record back.
 5. A write that was reported as done survives a kill or a power cut. That includes every write of a run
    that exits with 0, or up to the line that a stopped run names.
-6. A split or a join rewrites no records, and no file is removed while a range still refers to it.
+6. A split or a join rewrites no records, and a snapshot or a restore only those in the log. No file is
+   removed while a range or a snapshot still refers to it.
 7. A damaged file is reported, and never read as records or passed over for an older record.
-8. A flush or a merge moves no range's bounds, and merging a range leaves the others' references alone.
-9. A new file's number is above every number in use.
+8. A flush, a merge or a restore moves no range's bounds, and merging a range leaves the others'
+   references alone.
+9. A new file's number is above every number in use, by a range or by a snapshot.
 10. No split leaves a store with more than 64 ranges.
+11. Until it's dropped, a snapshot reads exactly as the store did when it was taken, whatever is
+    written, split, joined, merged, restored or dropped since.
+12. A restore changes no card outside its span, and within it exposes no record that the snapshot didn't
+    show, even after later joins and merges.
+13. After a kill or a power cut, a snapshot, a restore or a drop is whole or not made. One that was
+    reported as done survives.
+14. A restore changes nothing if the snapshot's data for its span is damaged or missing, and it needs
+    none of the sorted files that it replaces.
 
 ## Other rules
 - A card number is a whole number of up to 19 digits, so 0042 and 42 are the same card.
@@ -23,8 +36,8 @@ There are none.
 - Busy and quiet are shares of the recent requests, and not rates, so a store that nobody uses keeps
   its ranges.
 - Only writes or the `merge` command end sharing, so ranges that are only read go on sharing files.
-- Each `put`, `get` and `delete` counts as traffic, and a `scan` doesn't. A request stays in the sample
-  for about 20,000 later ones.
+- Each `put`, `get` and `delete` counts as traffic, and a `scan` doesn't, nor anything to do with a
+  snapshot, even `get --at`. A request stays in the sample for about 20,000 later ones.
 - A range is busy if it has over 25% of the sample, and is split if that takes at least 2% off it. Two
   neighbors are quiet if they have at most 10% between them. A sample of under 100 changes nothing.
 - A store with 64 ranges or more refuses every `split` for that reason, even in a range of one card. A
@@ -39,19 +52,28 @@ There are none.
   in groups of 10,000 requests, each whole or not at all, so a failure may leave the first groups
   made. It prints its answers at the end. If only that printing fails, it exits with 3 and names no
   line, since every request was carried out.
-- A write that's reported as failed may still have been made.
+- A write, a snapshot, a restore or a drop that's reported as failed by the disk may still have been made.
 - If upkeep fails after a command's last request, as on a full disk, the command warns and succeeds.
   If it fails between two groups of a `run`, the run stops there and fails, unless the cause is a
   damaged or missing sorted file. Then it goes on, and warns only of the first such file, once.
 - A damaged traffic sample is reported and started again. Any other damage fails the work that needs
   those bytes, and nothing repairs it. A flush merges the other ranges before it reports one that it
   can't read, and a balance that's due is still tried. That range's files pile up until the damaged one
-  is restored. A `run` doesn't try its merge again unless the range's bounds change.
+  is put back, or a `restore` covers every card from its first to its last. A `run` doesn't try its
+  merge again unless the range's bounds change.
 - A log that has lost its end is reported only if `receipt` shows that. From a power cut until the next
   write, the receipt may be missing or behind, and such a loss then looks like a crash. Removing the
   receipt accepts the loss. A damaged one counts as missing, and isn't reported. A write makes no third
   sync for the receipt.
 - Copy a store only while no command is changing it, or the copy may be reported as damaged.
-- Commands on a store take turns, except that `scan` and `ranges` can run together. A scan shows the
-  store as it was at its start, and holds nobody up while it prints.
+- Commands on a store take turns, except that `scan`, `ranges`, `snapshots` and `get --at` can run
+  together. A scan shows the store as it was at its start, and holds nobody up while it prints.
 - `init` needs a folder that's empty or missing. Deleting a card that has no record succeeds.
+- `snapshots` counts whole files by their sizes on the disk, without reading them. A missing one counts
+  as nothing, so the names can still be listed in a damaged store.
+- `snapshots` and reads with `--at` don't need the log, so they work if it's damaged. `snapshot`,
+  `restore` and `drop` don't.
+- A restore checks the index of each of the snapshot's files that reaches into its span, and each block
+  that does, even if newer records hide all of that block's. Damage elsewhere doesn't stop it.
+- If a drop or a restore is killed once it's made, the files that it had yet to remove go at the next
+  flush, merge, snapshot, restore or drop.
