@@ -15,6 +15,14 @@ pub fn remove_unused(folder: Path, current: Manifest) {
     }
   }
 
+  claim before remove(_, name) {
+    every _, snapshot in current.snapshots {
+      every range in snapshot.ranges {
+        every reference in range.references { name != sorted_files.name(reference.file) }
+      }
+    }
+  }
+
   used = names_in_use(current)
   unused = io.list_names(folder).filter(name => is_removable(name) and not used.has(name))
   for name in unused { remove(folder, name) }
@@ -32,7 +40,7 @@ fn remove(folder: Path, name: Str) {
 fn path_in(folder: Path, name: Str) -> Path { "{folder}/{name}" }
 
 fn names_in_use(current: Manifest) -> Set<Text> {
-  var names = Set.of(current.layout.files().map(file => sorted_files.name(file)))
+  var names = Set.of(current.files().map(file => sorted_files.name(file)))
   names.add(write_log.name(current.log))
   names
 }

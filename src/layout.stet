@@ -18,6 +18,20 @@ pub spec fn Layout.exposes(self, file: FileNumber, card: Card) -> Bool {
   any range in @ranges { exposes(range.references, file, card) }
 }
 
+// Whether the number is above that of every file that a range refers to.
+pub spec fn Layout.is_below(self, number: FileNumber) -> Bool {
+  every range in @ranges {
+    every reference in range.references { reference.file < number }
+  }
+}
+
+// Whether the set has every file that a range refers to.
+pub spec fn Layout.is_among(self, files: Set<FileNumber>) -> Bool {
+  every range in @ranges {
+    every reference in range.references { files.has(reference.file) }
+  }
+}
+
 // Returns the position of the card's range. Every card has one, and only one.
 pub fn Layout.find(self, card: Card) -> Size {
   claim never panics
@@ -98,9 +112,7 @@ pub fn Layout.set_references(edit self, at: Size, references: [Reference]) {
 
 // Returns every file that a range refers to.
 pub fn Layout.files(self) -> Set<FileNumber> {
-  claim every range in @ranges {
-    every reference in range.references { result.has(reference.file) }
-  }
+  claim @is_among(result)
 
   var files = Set<FileNumber>()
   for at, range in @ranges {

@@ -6,8 +6,8 @@ import ./cards { Card, Details, Record, Span, all_cards, last_card }
 import ./checksums { Damaged }
 import ./overview { span_text }
 import ./request_lines { BadLine, each_request }
-import ./store { Change, FolderProblem, Refusal, Request, Settings, Store }
-import ./manifest
+import ./store { Change, FolderProblem, NameProblem, Refusal, Request, Settings, Store }
+import ./manifest { SnapshotName }
 import ./sorted_files { BadFile }
 import ./write_log
 import ./traffic
@@ -29,7 +29,8 @@ claim never uses files except [
   cleanup.remove_unused,
 ]
 
-claim never uses manifest.save except [store.create, store.Store.commit]
+claim never uses manifest.save except [store.create, store.Store.replace_manifest]
+claim never uses store.Store.replace_manifest except [store.Store.commit, store.Store.take_snapshot]
 claim never uses sorted_files.open except [file_cache.FileCache.open]
 claim never uses sorted_files.write except [store.Store.add_file]
 claim never uses write_log.create except [store.create, store.Store.empty_log]
@@ -39,6 +40,8 @@ claim never uses sorted_files.SortedFile.read_block except [
   store.Store.serve,
   store.Store.scan,
   store.Store.merge_newest,
+  store.get_at,
+  store.scan_at,
 ]
 
 claim never uses sorted_files.SortedFile.decode_block except [sorted_files.SortedFile.read_block]
@@ -56,23 +59,31 @@ data Options {
 type Command =
   | init  // make an empty store
   | put(card: Card, details: Details)  // write a card's record
-  | get(card: Card)  // print a card's record
+  | get(card: Card, Get)  // print a card's record
   | delete(card: Card)  // delete a card's record
   | run(file: cli.File?)  // carry out a put, get or delete from each line
-  | scan(Bounds)  // list records in card order
+  | scan(Scan)  // list records in card order
   | ranges  // show the ranges, their sizes and the files that they share
   | split(card: Card)  // split the card's range, where its traffic divides most evenly
   | join(card: Card)  // join the card's range with the next one
   | balance  // split the busy ranges, and join the quiet ones
   | flush  // move the log's writes into sorted files
   | merge(card: Card?)  // give the card's range, or every range, a file of its own
+  | snapshot(name: SnapshotName)  // keep every record as it is now
 
-data Bounds {
+data Get {
+  at: SnapshotName?,  // read from this snapshot
+}
+
+data Scan {
+  at: SnapshotName?,     // read from this snapshot
   from: Card = 0,        // the first card to list
   to: Card = last_card,  // the last card to list
 } where from <= to, "--from is above --to"
 
 Options is cli.Cli { folder as "STORE", command as "COMMAND" }
+Get is cli.Cli { at as "--at NAME" }
+Scan is cli.Cli { at as "--at NAME" }
 
 type NoRecord { card: Card }
 type NotUtf8 {}
@@ -88,9 +99,13 @@ fn run(folder: Path, settings: Settings, command: Command, edit stopped_after: S
     :init => store.create(folder)
     :put(card, details) => _ = serve(folder, settings, :put(card, as_typed(details)))
     :delete(card) => _ = serve(folder, settings, :delete(card))
-    :get(card) => {
-      answers = serve(folder, settings, :get(card))
-      details = answers[0].details else fail NoRecord { card }
+    :get(card, options) => {
+      record = match options.at {
+        some(name) => store.get_at(folder, name, card, settings)
+        none => serve(folder, settings, :get(card))[0]
+      }
+
+      details = record.details else fail NoRecord { card }
       io.write_stdout("{details}\n")
     }
     :run(file) => {
@@ -104,9 +119,8 @@ fn run(folder: Path, settings: Settings, command: Command, edit stopped_after: S
 
       io.write_stdout(finished.answers)
     }
-    :scan(bounds) => io.with_stdout(print => {
-      span = Span { first: bounds.from, last: bounds.to }
-      store.open(folder, :inspect).scan(span, (card, details) => print("{card} {details}\n"))
+    :scan(options) => io.with_stdout(print => {
+      scan(folder, options, (card, details) => print("{card} {details}\n"))
     })
     :ranges => io.write_stdout(overview.text(summaries(folder)))
     :split(card) => reorganize(folder, settings, (edit members) => [members.split(card)])
@@ -120,6 +134,18 @@ fn run(folder: Path, settings: Settings, command: Command, edit stopped_after: S
       members.merge(card.map(only => Span { first: only, last: only }) else all_cards)
       []
     })
+    :snapshot(name) => reorganize(folder, settings, (edit members) => {
+      members.take_snapshot(name)
+      []
+    })
+  }
+}
+
+fn scan<E>(folder: Path, options: Scan, visit: fn(Card, Details) fails E) {
+  span = Span { first: options.from, last: options.to }
+  match options.at {
+    some(name) => store.scan_at(folder, name, span, visit)
+    none => store.open(folder, :inspect).scan(span, visit)
   }
 }
 
@@ -218,6 +244,8 @@ fn main() -> u8 {
       Refusal(:too_many_ranges) => report(1, "a store can have at most {store.max_ranges} ranges")
       Refusal(:only_one_card) => report(1, "a range of one card can't be split")
       Refusal(:no_next_range) => report(1, "the last range has no next one to join")
+      NameProblem(:in_use(name)) => report(1, "there's already a snapshot {name}")
+      NameProblem(:unknown(name)) => report(1, "there's no snapshot {name}")
       FolderProblem(:not_empty) => report(1, "a new store needs an empty folder")
       NotUtf8(_) => report(2, "DETAILS must be UTF-8 text")
       BadLine(line) =>

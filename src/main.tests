@@ -31,6 +31,17 @@ fn file_names() -> List<Text> {
     .sorted()
 }
 
+fn all_files() -> List<(Text, List<u8>?)> {
+  file_names().map(name => (name, read_file_bytes("db/{name}")))
+}
+
+// Runs a command that has to end this way, and leave every file as it was.
+fn expect_no_change(command: Str, expected: CommandResult) {
+  before = all_files()
+  expect run_command("db {command}") == expected
+  expect all_files() == before
+}
+
 fn sorted_names() -> List<Text> { file_names().filter(name => name.ends_with(".sorted")) }
 
 fn damage(path: Str, at: Size) {
@@ -841,9 +852,7 @@ fn divide_into(count: Size) {
 }
 
 fn expect_split_refused(card: Card) {
-  before = file_names().map(name => (name, read_file_bytes("db/{name}")))
-  expect run_command("db split {card}") == failure(1, "a store can have at most 64 ranges")
-  expect file_names().map(name => (name, read_file_bytes("db/{name}"))) == before
+  expect_no_change("split {card}", failure(1, "a store can have at most 64 ranges"))
 }
 
 test "a split makes a 64th range, but no more until some are joined" with scenarios {
@@ -930,5 +939,68 @@ test "two runs at once lose neither's writes" with scenarios {
       first_input: "get 2\nput 1 Ada\n",
       second_input: "get 1\nput 2 Bob\n",
     )
+  })
+}
+
+test "a snapshot keeps the files' records and the log's, whatever comes after" with scenarios {
+  with_store(() => {
+    for command in ["put 1 Ada", "put 2 Bob", "flush", "delete 2", "put 3 Cy"] { _ = db(command) }
+    expect db("snapshot friday") == ""
+    for command in ["put 1 Di", "put 2 Ed", "delete 3", "split 1", "merge", "join 1", "merge"] {
+      _ = db(command)
+      expect db("scan --at friday") == "1 Ada\n3 Cy\n"
+      expect db("scan --at friday --from 2 --to 3") == "3 Cy\n"
+      expect db("get 1 --at friday") == "Ada\n"
+      expect run_command("db get --at friday 2") == failure(1, "card 2 has no record")
+    }
+
+    expect db("scan") == "1 Di\n2 Ed\n"
+  })
+}
+
+// Each is followed by the name of a snapshot that has to be there.
+const uses_of_a_name: List<Text> = ["get 1 --at", "scan --at"]
+
+test "a name is 1 to 40 small letters, digits and dashes, and starts with no dash" with scenarios {
+  with_store(() => {
+    for good in ["a", "0", "z9-", "help", "manifest", "x".repeat(40)] { _ = db("snapshot {good}") }
+    for bad in ["''", "-", "-a", "-1", "A", "a_b", "a.b", "a/b", "'a b'", "é", "x".repeat(41)] {
+      for command in uses_of_a_name + ["snapshot", "snapshot --"] {
+        expect run_command("db {command} {bad}").exit_code == 2
+      }
+    }
+  })
+}
+
+test "a name that's in use or unknown is refused, and not even the log is flushed" with scenarios {
+  with_store(() => {
+    for command in ["put 1 Ada", "snapshot friday", "put 1 Bob"] { _ = db(command) }
+    expect_no_change("snapshot friday", failure(1, "there's already a snapshot friday"))
+    for command in uses_of_a_name {
+      expect_no_change("{command} fri", failure(1, "there's no snapshot fri"))
+    }
+  })
+}
+
+test "a snapshot neither merges nor reads a sorted file" with scenarios {
+  with_store(() => {
+    ruin_the_only_file()
+    for round in 1..=10 {
+      for command in ["put 1 v{round}", "snapshot s{round}"] { _ = db(command) }
+    }
+
+    expect sorted_names().size == 11
+    expect db("get 1 --at s4") == "v4\n"
+    expect run_command("db {each("get 7", "scan")} --at s4")
+      == failure(3, "the store's file 000002.sorted is damaged")
+  })
+}
+
+test "reading a snapshot isn't traffic, and doesn't need the log" with scenarios {
+  with_store(() => {
+    for command in ["put 1 Ada", "snapshot friday", "put 1 Bob"] { _ = db(command) }
+    if each(false, true) { damage("db/000003.log", 0) }
+    expect_no_change("get 1 --at friday", CommandResult { stdout: "Ada\n" })
+    expect_no_change("scan --at friday", CommandResult { stdout: "1 Ada\n" })
   })
 }

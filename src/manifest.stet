@@ -9,27 +9,45 @@ import ./ranges { FileNumber, Reference, exposes }
 
 const name = "manifest"
 
+pub type SnapshotName = Text
+  where is_snapshot_name(it), "must be 1 to 40 of a-z, 0-9 and -, and not begin with -"
+
+fn is_snapshot_name(text: Str) -> Bool {
+  1 <= text.size <= 40
+    and not text.starts_with("-")
+    and text.bytes.all(byte => byte is 'a'..='z' | '0'..='9' | '-')
+}
+
 // Logs and sorted files are numbered in one series. A new file's number is above every number in
 // use, so its records count as the newest, and it never takes the name of a file that's needed.
 pub type Manifest {
   pub readonly layout: Layout,
   pub readonly log: FileNumber,
   pub readonly next_file: FileNumber,
+
+  // A snapshot is the layout from a time when the log was empty. The oldest is first.
+  pub readonly snapshots: Map<SnapshotName, Layout> = Map(),
 }
   claim @log < @next_file
   claim every range in @layout.ranges {
     every reference in range.references { reference.file < @next_file }
+  }
+  claim every _, snapshot in @snapshots {
+    every range in snapshot.ranges {
+      every reference in range.references { reference.file < @next_file }
+    }
   }
 
 Manifest is Bytes { is_saved = true }
 
 pub fn Manifest.new() -> Manifest { Manifest { layout: Layout(), log: 1, next_file: 2 } }
 
-// Whether the number is above the log's, and that of every file that a range refers to.
+// Whether the number is above the log's, and that of every file that a range or a snapshot refers
+// to.
 pub spec fn Manifest.is_below(self, number: FileNumber) -> Bool {
-  @log < number and every range in @layout.ranges {
-    every reference in range.references { reference.file < number }
-  }
+  @log < number
+    and @layout.is_below(number)
+    and every _, snapshot in @snapshots { snapshot.is_below(number) }
 }
 
 // Each card is read from the same log and the same files.
@@ -55,6 +73,17 @@ pub spec fn only_adds_files(before: Manifest, after: Manifest) -> Bool {
     and every file: FileNumber, card: Card {
       if before.layout.exposes(file, card) { after.layout.exposes(file, card) }
     }
+}
+
+// Every snapshot but this one is as it was, and there's no other new one.
+pub spec fn keeps_other_snapshots(
+  before: Manifest,
+  after: Manifest,
+  changed: SnapshotName,
+) -> Bool {
+  every other: SnapshotName {
+    other == changed or after.snapshots.get(other) == before.snapshots.get(other)
+  }
 }
 
 pub fn Manifest.split(edit self, at: Size, cut: Card) {
@@ -147,6 +176,22 @@ pub fn Manifest.start_log(edit self) {
 
   @log = @next_file
   @next_file += 1
+}
+
+pub fn Manifest.add_snapshot(edit self, added: SnapshotName) {
+  require not @snapshots.has(added)
+
+  @snapshots[added] = @layout
+}
+
+// Returns every file that a range or a snapshot refers to.
+pub fn Manifest.files(self) -> Set<FileNumber> {
+  claim @layout.is_among(result)
+  claim every _, snapshot in @snapshots { snapshot.is_among(result) }
+
+  var files = @layout.files()
+  for _, snapshot in @snapshots { files.add_all(snapshot.files()) }
+  files
 }
 
 // Decoding tests the claims on Manifest, Layout and Range, so one that breaks them can't load.

@@ -3,13 +3,25 @@ import system { FakeDisk }
 with Fs, Disk, FileInfo, FileControl = FakeDisk.new()
 
 // This is saved as a Manifest is, but has none of its rules.
-data LooseManifest { layout: Layout, log: FileNumber, next_file: FileNumber }
+data LooseManifest {
+  layout: Layout,
+  log: FileNumber,
+  next_file: FileNumber,
+  snapshots: Map<Text, Layout> = Map(),
+}
+
 LooseManifest is Bytes
 
-fn save_numbered(file: FileNumber, log: FileNumber, next_file: FileNumber) {
+fn layout_of(file: FileNumber) -> Layout {
   var layout = Layout()
   layout.set_references(0, [Reference { file, clip: cards.all_cards }])
-  io.save(name, checksums.seal(bytes.encode(LooseManifest { layout, log, next_file })))
+  layout
+}
+
+fn LooseManifest.save(self) { io.save(name, checksums.seal(bytes.encode(self))) }
+
+fn save_numbered(file: FileNumber, log: FileNumber, next_file: FileNumber) {
+  LooseManifest { layout: layout_of(file), log, next_file }.save()
 }
 
 test "a manifest whose next number is in use doesn't load" {
@@ -18,6 +30,17 @@ test "a manifest whose next number is in use doesn't load" {
 
   (file, log) = each((4, 3), (2, 4))
   save_numbered(file, log, 4)
+  expect load(".") fails Damaged { name: "manifest" }
+}
+
+test "a manifest whose next number is in use by a snapshot doesn't load" {
+  var loose = LooseManifest { layout: Layout(), log: 3, next_file: 4 }
+  loose.snapshots["friday"] = layout_of(2)
+  loose.save()
+  expect load(".").files() == Set.of([2])
+
+  loose.snapshots["monday"] = layout_of(4)
+  loose.save()
   expect load(".") fails Damaged { name: "manifest" }
 }
 

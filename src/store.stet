@@ -1,4 +1,6 @@
 // The storage engine. A store is a folder with a manifest, a log and sorted files.
+part snapshots
+
 import file_trees
 import io
 import sorted { SortedMap }
@@ -6,8 +8,10 @@ import ./balance_policy
 import ./cards { Card, Details, Record, Span }
 import ./cleanup
 import ./file_cache { FileCache }
-import ./layout { differs_only_at, has_same_bounds }
-import ./manifest { Manifest, only_adds_files, revives_nothing, shows_the_same }
+import ./layout { Layout, differs_only_at, has_same_bounds }
+import ./manifest {
+  Manifest, SnapshotName, keeps_other_snapshots, only_adds_files, revives_nothing, shows_the_same,
+}
 import ./merge_policy
 import ./merger { Merger }
 import ./overview { RangeSummary, SizedReference }
@@ -76,11 +80,7 @@ pub fn create(folder: Path) {
 
 // Waits for any other run that's changing the store.
 pub fn open(folder: Path, access: Access, settings: Settings = Settings {}) -> Store {
-  (lock, current) = {
-    (io.lock("{folder}/", shared: access is :inspect), manifest.load(folder))
-  } catch io.Error { reason: :missing, .. } {
-    fail FolderProblem.no_store
-  }
+  (lock, current) = lock_and_load(folder, access)
 
   // An earlier run may have been killed before its manifest was durable. Nothing may be built on
   // one that a power cut could take back.
@@ -100,17 +100,25 @@ pub fn open(folder: Path, access: Access, settings: Settings = Settings {}) -> S
   }
 }
 
-// Whether the manifest shows all that the file holds within the clip.
-spec fn may_read(current: Manifest, file: SortedFile, clip: Span) -> Bool {
+fn lock_and_load(folder: Path, access: Access) -> (io.Lock, Manifest) {
+  {
+    (io.lock("{folder}/", shared: access is :inspect), manifest.load(folder))
+  } catch io.Error { reason: :missing, .. } {
+    fail FolderProblem.no_store
+  }
+}
+
+// Whether the layout shows all that the file holds within the clip.
+spec fn may_read(shown: Layout, file: SortedFile, clip: Span) -> Bool {
   every card: Card {
-    if clip.has(card) { current.layout.exposes(file.number, card) }
+    if clip.has(card) { shown.exposes(file.number, card) }
   }
 }
 
 // Carries out the requests in order, and returns a record for each `get`. When it returns, all of
 // the writes are durable. If it fails, either all of them were made or none.
 pub fn Store.serve(edit self, requests: [Request]) -> List<Record> {
-  claim before SortedFile.read_block(file, _, clip) { may_read(old @manifest, file, clip) }
+  claim before SortedFile.read_block(file, _, clip) { may_read(old @manifest.layout, file, clip) }
 
   var answers = List<Record>(), writes = List<Record>()
   for request in requests {
@@ -133,9 +141,13 @@ fn Store.write(edit self, record: Record, edit writes: List<Record>) {
 
 fn Store.newest_record(edit self, card: Card) -> Record {
   if @pending.get(card) is some(record) { return record }
-  for number in @manifest.layout.files_for(card) {
-    @files.open(number)
-    if @files.opened(number).get(card) is some(record) { return record }
+  newest_in_files(@manifest.layout, edit @files, card)
+}
+
+fn newest_in_files(shown: Layout, edit files: FileCache, card: Card) -> Record {
+  for number in shown.files_for(card) {
+    files.open(number)
+    if files.opened(number).get(card) is some(record) { return record }
   }
 
   Record { card, details: none }
@@ -145,19 +157,28 @@ fn Store.newest_record(edit self, card: Card) -> Record {
 // the store first, so a slow reader holds nobody up. Its files stay readable even if they're
 // removed.
 pub fn Store.scan<E>(take self, span: Span, visit: fn(Card, Details) fails E) {
-  claim before SortedFile.read_block(file, _, clip) { may_read(@manifest, file, clip) }
+  claim before SortedFile.read_block(file, _, clip) { may_read(@manifest.layout, file, clip) }
 
-  parts = @manifest.layout.ranges.filter_map(
-    range => Range(try range.span.overlap(span), range.references)
-  )
+  scan_layout(@folder, take @lock, @manifest.layout, @pending, span, visit)
+}
+
+fn scan_layout<E>(
+  folder: Path,
+  take lock: io.Lock,
+  shown: Layout,
+  pending: SortedMap<Card, Record>,
+  span: Span,
+  visit: fn(Card, Details) fails E,
+) {
+  parts = shown.ranges.filter_map(range => Range(try range.span.overlap(span), range.references))
 
   // Only a handle keeps a removed file readable, so here every file has one.
-  var files = FileCache(@folder, max_handles: @manifest.layout.files().size)
+  var files = FileCache(folder, max_handles: shown.files().size)
   for part in parts { files.open_all(part.references) }
-  _ = take @lock
+  _ = take lock
 
   for part in parts {
-    entries = @pending.iter().at_least(part.span.first).at_most(part.span.last)
+    entries = pending.iter().at_least(part.span.first).at_most(part.span.last)
     var records = Merger(entries.map((_, record) => record), part.references, files)
     while records.next() is some(record) {
       if record.details is some(details) { visit(record.card, details) }
@@ -385,7 +406,7 @@ fn Store.is_merged(edit self, range: Range) -> Bool {
 // Replaces the first `count` references in a range's merge order with one file. They have to be the
 // newest for their cards, since the new file's number makes it newer than all that are left.
 fn Store.merge_newest(edit self, at: Size, count: Size) {
-  claim before SortedFile.read_block(file, _, clip) { may_read(old @manifest, file, clip) }
+  claim before SortedFile.read_block(file, _, clip) { may_read(old @manifest.layout, file, clip) }
 
   // Whatever the range stops referring to has been given to the merger.
   claim before manifest.save(_, next) {
@@ -447,9 +468,18 @@ fn Store.add_file<E>(
   if written is some(clip) { next.add_file(at, clip) }
 }
 
-// Every file that `next` names has to be durable already.
+// Every change to the manifest comes through here, except those in snapshots.stet.
 fn Store.commit(edit self, take next: Manifest) {
   proved require revives_nothing(@manifest, next)
+  proved require identical(next.snapshots, @manifest.snapshots)
+  claim before manifest.save(_, saved) { saved == next }
+  claim @manifest == if succeeds { next } else { old @manifest }
+
+  @replace_manifest(next)
+}
+
+// Every file that `next` names has to be durable already.
+fn Store.replace_manifest(edit self, take next: Manifest) {
   claim before manifest.save(_, saved) { saved == next }
   claim @manifest == if succeeds { next } else { old @manifest }
 

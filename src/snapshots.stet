@@ -1,0 +1,35 @@
+// Snapshots keep the store as it was, by holding references to its sorted files.
+part of store
+
+pub type NameProblem = in_use(SnapshotName) | unknown(SnapshotName)
+
+fn find_snapshot(current: Manifest, name: SnapshotName) -> read Layout {
+  current.snapshots.get(name) else fail NameProblem.unknown(name)
+}
+
+pub fn Store.take_snapshot(edit self, name: SnapshotName) {
+  if @manifest.snapshots.has(name) { fail NameProblem.in_use(name) }
+
+  @empty_log()
+  var next = copy @manifest
+  next.add_snapshot(name)
+  @replace_manifest(next)
+}
+
+// Returns the card's record as it was in the snapshot. That needs neither the log nor the sample.
+pub fn get_at(
+  folder: Path,
+  name: SnapshotName,
+  card: Card,
+  settings: Settings = Settings {},
+) -> Record {
+  (_lock, current) = lock_and_load(folder, :inspect)
+  var files = FileCache(folder, settings.max_handles)
+  newest_in_files(find_snapshot(current, name), edit files, card)
+}
+
+// This is `Store.scan` for a snapshot. It finishes even if that's dropped meanwhile.
+pub fn scan_at<E>(folder: Path, name: SnapshotName, span: Span, visit: fn(Card, Details) fails E) {
+  (lock, current) = lock_and_load(folder, :inspect)
+  scan_layout(folder, lock, find_snapshot(current, name), SortedMap.new(), span, visit)
+}
