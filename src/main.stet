@@ -30,11 +30,22 @@ claim never uses files except [
 ]
 
 claim never uses manifest.save except [store.create, store.Store.replace_manifest]
-claim never uses store.Store.replace_manifest except [store.Store.commit, store.Store.take_snapshot]
+
+claim never uses store.Store.replace_manifest except [
+  store.Store.commit,
+  store.Store.take_snapshot,
+  store.Store.drop_snapshot,
+]
+
 claim never uses sorted_files.open except [file_cache.FileCache.open]
 claim never uses sorted_files.write except [store.Store.add_file]
 claim never uses write_log.create except [store.create, store.Store.empty_log]
-claim never uses cleanup.remove_unused except [store.Store.empty_log, store.Store.merge_newest]
+
+claim never uses cleanup.remove_unused except [
+  store.Store.empty_log,
+  store.Store.merge_newest,
+  store.Store.drop_snapshot,
+]
 
 claim never uses sorted_files.SortedFile.read_block except [
   store.Store.serve,
@@ -70,6 +81,8 @@ type Command =
   | flush  // move the log's writes into sorted files
   | merge(card: Card?)  // give the card's range, or every range, a file of its own
   | snapshot(name: SnapshotName)  // keep every record as it is now
+  | snapshots  // list the snapshots, and the room that dropping each would free
+  | drop(name: SnapshotName)  // remove a snapshot
 
 data Get {
   at: SnapshotName?,  // read from this snapshot
@@ -136,6 +149,11 @@ fn run(folder: Path, settings: Settings, command: Command, edit stopped_after: S
     })
     :snapshot(name) => reorganize(folder, settings, (edit members) => {
       members.take_snapshot(name)
+      []
+    })
+    :snapshots => io.write_stdout(overview.snapshots_text(store.snapshot_summaries(folder)))
+    :drop(name) => reorganize(folder, settings, (edit members) => {
+      members.drop_snapshot(name)
       []
     })
   }

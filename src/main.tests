@@ -959,7 +959,7 @@ test "a snapshot keeps the files' records and the log's, whatever comes after" w
 }
 
 // Each is followed by the name of a snapshot that has to be there.
-const uses_of_a_name: List<Text> = ["get 1 --at", "scan --at"]
+const uses_of_a_name: List<Text> = ["get 1 --at", "scan --at", "drop"]
 
 test "a name is 1 to 40 small letters, digits and dashes, and starts with no dash" with scenarios {
   with_store(() => {
@@ -1002,5 +1002,53 @@ test "reading a snapshot isn't traffic, and doesn't need the log" with scenarios
     if each(false, true) { damage("db/000003.log", 0) }
     expect_no_change("get 1 --at friday", CommandResult { stdout: "Ada\n" })
     expect_no_change("scan --at friday", CommandResult { stdout: "1 Ada\n" })
+    expect_no_change("snapshots", CommandResult { stdout: "friday 0 B\n" })
+  })
+}
+
+test "snapshots are listed oldest first, and a dropped one's name can be used again"
+    with scenarios {
+  with_store(() => {
+    expect db("snapshots") == ""
+    for name in ["d", "b", "c", "a"] { _ = db("snapshot {name}") }
+    expect db("drop d") == ""
+    expect run_command("db scan --at d") == failure(1, "there's no snapshot d")
+
+    for command in ["put 1 Ada", "snapshot d"] { _ = db(command) }
+    expect db("snapshots") == "b 0 B\nc 0 B\na 0 B\nd 0 B\n"
+    expect (db("scan --at a"), db("scan --at d")) == ("", "1 Ada\n")
+  })
+}
+
+test "a snapshot's size is that of the files which only it holds, and a drop removes those"
+    with scenarios {
+  with_store(() => {
+    write_blocks([1, 2])
+    for command in ["split 1", "snapshot a", "put 1 Ada", "snapshot b", "merge 1"] {
+      _ = db(command)
+    }
+
+    // The upper range still refers to a part of file 2.
+    expect read_file_bytes("db/000004.sorted")?.size == 53
+    expect db("snapshots") == "a 0 B\nb 53 B\n"
+    _ = db("merge")
+    expect db("snapshots") == "a 0 B\nb 53 B\n"
+
+    _ = db("drop b")
+    expect db("snapshots") == "a 9.8 KiB\n"
+    expect sorted_names() == ["000002.sorted", "000006.sorted", "000007.sorted"]
+    _ = db("drop a")
+    expect sorted_names() == ["000006.sorted", "000007.sorted"]
+  })
+}
+
+test "a snapshot whose file is harmed can be listed and dropped" with scenarios {
+  (harm, size) = each((Harm.bad_block, 53), (Harm.bad_index, 8), (Harm.missing, 0))
+  with_store(() => {
+    for command in ["put 1 Ada", "snapshot a", "delete 1", "merge"] { _ = db(command) }
+    _ = harm.apply_to("000002.sorted")
+    expect db("snapshots") == "a {size} B\n"
+    _ = db("drop a")
+    expect sorted_names() == []
   })
 }

@@ -184,6 +184,10 @@ pub fn Manifest.add_snapshot(edit self, added: SnapshotName) {
   @snapshots[added] = @layout
 }
 
+pub fn Manifest.drop_snapshot(edit self, dropped: SnapshotName) {
+  @snapshots.retain((other, _) => other != dropped)
+}
+
 // Returns every file that a range or a snapshot refers to.
 pub fn Manifest.files(self) -> Set<FileNumber> {
   claim @layout.is_among(result)
@@ -192,6 +196,19 @@ pub fn Manifest.files(self) -> Set<FileNumber> {
   var files = @layout.files()
   for _, snapshot in @snapshots { files.add_all(snapshot.files()) }
   files
+}
+
+// Returns the files that each snapshot alone refers to, oldest snapshot first.
+pub fn Manifest.exclusive_files(self) -> List<(SnapshotName, List<FileNumber>)> {
+  var holders = Map<FileNumber, Int>()
+  for file in @layout.files() { holders.increment(file) }
+  for _, snapshot in @snapshots {
+    for file in snapshot.files() { holders.increment(file) }
+  }
+
+  @snapshots.map(
+    (each, snapshot) => (each, snapshot.files().keys().filter(file => holders.get(file) == 1))
+  )
 }
 
 // Decoding tests the claims on Manifest, Layout and Range, so one that breaks them can't load.

@@ -1,7 +1,8 @@
-// What the `ranges` command shows.
+// What the `ranges` and `snapshots` commands show.
 import printf
 import unicode
 import ./cards { Span }
+import ./manifest { SnapshotName }
 import ./ranges { Reference }
 import ./sorted_files
 
@@ -56,6 +57,13 @@ fn shared_table(summaries: [RangeSummary]) -> Text {
 
   if rows.size == 1 { return "No files are shared.\n" }
   unicode.format_table(rows, [:left, :right, :left, :right])
+}
+
+// `exclusive_bytes` is the size of the files that dropping only this snapshot would remove.
+pub data SnapshotSummary { name: SnapshotName, exclusive_bytes: Int }
+
+pub fn snapshots_text(summaries: [SnapshotSummary]) -> Text {
+  summaries.map(summary => "{summary.name} {size_text(summary.exclusive_bytes)}\n").join("")
 }
 
 pub fn span_text(span: Span) -> Text { "{span.first}-{span.last}" }

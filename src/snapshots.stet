@@ -16,6 +16,24 @@ pub fn Store.take_snapshot(edit self, name: SnapshotName) {
   @replace_manifest(next)
 }
 
+pub fn Store.drop_snapshot(edit self, name: SnapshotName) {
+  if not @manifest.snapshots.has(name) { fail NameProblem.unknown(name) }
+
+  var next = copy @manifest
+  next.drop_snapshot(name)
+  @replace_manifest(next)
+  @remove_unused()
+}
+
+// The oldest is first.
+pub fn snapshot_summaries(folder: Path) -> List<SnapshotSummary> {
+  (_lock, current) = lock_and_load(folder, :inspect)
+  current.exclusive_files().map(((name, files)) => SnapshotSummary {
+    name,
+    exclusive_bytes: files.map(file => sorted_files.size_on_disk(folder, file)).sum(),
+  })
+}
+
 // Returns the card's record as it was in the snapshot. That needs neither the log nor the sample.
 pub fn get_at(
   folder: Path,

@@ -96,6 +96,12 @@ fn span_of(blocks: [BlockEntry]) -> Span {
   Span { first: blocks[0].span.first, last: blocks[blocks.size - 1].span.last }
 }
 
+// A missing file takes up no room.
+pub fn size_on_disk(folder: Path, number: FileNumber) -> Size {
+  stat = io.stat("{folder}/{name(number)}") else return 0
+  Size(stat.size)
+}
+
 // Opens the file, and reads its index but none of its records.
 pub fn open(folder: Path, number: FileNumber) -> SortedFile {
   claim if succeeds { result.number == number }

@@ -14,7 +14,7 @@ import ./manifest {
 }
 import ./merge_policy
 import ./merger { Merger }
-import ./overview { RangeSummary, SizedReference }
+import ./overview { RangeSummary, SizedReference, SnapshotSummary }
 import ./ranges { FileNumber, Range, exposes }
 import ./sorted_files { BadFile, SortedFile }
 import ./split_point { is_most_even }
