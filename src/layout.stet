@@ -1,6 +1,6 @@
 // How the cards are divided into ranges. Nothing here touches a file.
 import bytes { Bytes }
-import ./cards { Card, all_cards, last_card }
+import ./cards { Card, Span, all_cards, last_card }
 import ./ranges { FileNumber, Range, Reference, exposes }
 
 // The ranges are in order, and leave no gap and no overlap.
@@ -108,6 +108,40 @@ pub fn Layout.set_references(edit self, at: Size, references: [Reference]) {
   }
 
   @ranges[at] = Range(@ranges[at].span, references)
+}
+
+// Returns the span as one range, however many it reaches into.
+pub fn Layout.extract(self, span: Span) -> Range {
+  claim result.span == span
+  claim every file: FileNumber, card: Card {
+    exposes(result.references, file, card) == (span.has(card) and @exposes(file, card))
+  }
+
+  var whole = copy self
+  while whole.ranges.size > 1 {
+    invariant every file: FileNumber, card: Card {
+      whole.exposes(file, card) == @exposes(file, card)
+    }
+
+    whole.join(0)
+  }
+
+  Range(span, whole.ranges[0].references)
+}
+
+// Has the part's cards read from its files, in place of those that they had.
+pub fn Layout.overlay(edit self, part: Range) {
+  claim has_same_bounds(old self, self)
+  claim every file: FileNumber, card: Card {
+    @exposes(file, card)
+      == if part.span.has(card) {
+        exposes(part.references, file, card)
+      } else {
+        (old self).exposes(file, card)
+      }
+  }
+
+  @ranges = @ranges.map(range => range.overlay(part))
 }
 
 // Returns every file that a range refers to.

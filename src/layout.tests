@@ -44,3 +44,18 @@ test "a saved layout with a gap, an overlap or a clip outside its range doesn't 
   expect not can_load(9, 9, 9)
   expect not can_load(9, 10, 10)
 }
+
+test "a span is carried over between layouts whose ranges differ" {
+  var before = Layout(), after = Layout()
+  before.set_references(0, [Reference { file: 1, clip: all_cards }])
+  before.split(0, 5)
+  after.set_references(0, [Reference { file: 2, clip: all_cards }])
+  after.split(0, 7)
+
+  span = Span { first: each(0, 1, 4, 5, 6), last: each(6, 7, 8, last_card - 1, last_card) }
+  after.overlay(before.extract(span))
+  expect after.ranges.map(range => range.span.first) == [0, 7]
+  for card in List.filled_by(10, at => Card(at)) + [last_card - 1, last_card] {
+    expect after.files_for(card) == [if span.has(card) { 1 } else { 2 }]
+  }
+}

@@ -83,6 +83,25 @@ fn add_or_extend(edit references: List<Reference>, added: Reference) {
   }
 }
 
+// Returns this range, with the cards that it shares with `part` read from that one's files only.
+pub fn Range.overlay(self, part: Range) -> Range {
+  claim result.span == @span
+  claim every file: FileNumber, card: Card {
+    exposes(result.references, file, card)
+      == if part.span.has(card) {
+        @span.has(card) and exposes(part.references, file, card)
+      } else {
+        exposes(@references, file, card)
+      }
+  }
+
+  common = @span.overlap(part.span) else return self
+  var whole = Range(common, part.references)
+  if @span.first < common.first { whole = @split(common.first).0.join(whole) }
+  if common.last < @span.last { whole = whole.join(@split(common.last + 1).1) }
+  whole
+}
+
 // Returns the files that may hold the card's record, newest first.
 pub fn Range.files_for(self, card: Card) -> List<FileNumber> {
   claim every file: FileNumber { result.has(file) == exposes(@references, file, card) }

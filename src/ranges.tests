@@ -32,3 +32,13 @@ test "a join leaves the gap where a merge replaced the shared file" {
 }
 
 test "a card is looked for in the newest file first" { expect two_files().files_for(65) == [2, 1] }
+
+test "an overlay leaves a gap in the clips that it covers, even where it has no file" {
+  expect two_files().overlay(Range(span(50, 70), [reference(3, 55, 56)]))
+    == Range(span(0, 99), [reference(1, 10, 49), reference(3, 55, 56), reference(1, 71, 90)])
+}
+
+test "overlaying a range with a part of itself doesn't cut up its clips" {
+  part = Range(span(each(0, 10, 11, 60), each(60, 65, 90, 99)), two_files().references)
+  expect two_files().overlay(part) == two_files()
+}
