@@ -34,6 +34,7 @@ claim never uses manifest.save except [store.create, store.Store.replace_manifes
 claim never uses store.Store.replace_manifest except [
   store.Store.commit,
   store.Store.take_snapshot,
+  store.Store.restore,
   store.Store.drop_snapshot,
 ]
 
@@ -44,6 +45,7 @@ claim never uses write_log.create except [store.create, store.Store.empty_log]
 claim never uses cleanup.remove_unused except [
   store.Store.empty_log,
   store.Store.merge_newest,
+  store.Store.restore,
   store.Store.drop_snapshot,
 ]
 
@@ -51,6 +53,7 @@ claim never uses sorted_files.SortedFile.read_block except [
   store.Store.serve,
   store.Store.scan,
   store.Store.merge_newest,
+  store.Store.restore,
   store.get_at,
   store.scan_at,
 ]
@@ -83,6 +86,7 @@ type Command =
   | snapshot(name: SnapshotName)  // keep every record as it is now
   | snapshots  // list the snapshots, and the room that dropping each would free
   | drop(name: SnapshotName)  // remove a snapshot
+  | restore(name: SnapshotName, Restore)  // make cards read as they do in a snapshot
 
 data Get {
   at: SnapshotName?,  // read from this snapshot
@@ -92,6 +96,11 @@ data Scan {
   at: SnapshotName?,     // read from this snapshot
   from: Card = 0,        // the first card to list
   to: Card = last_card,  // the last card to list
+} where from <= to, "--from is above --to"
+
+data Restore {
+  from: Card = 0,        // the first card to restore
+  to: Card = last_card,  // the last card to restore
 } where from <= to, "--from is above --to"
 
 Options is cli.Cli { folder as "STORE", command as "COMMAND" }
@@ -156,6 +165,9 @@ fn run(folder: Path, settings: Settings, command: Command, edit stopped_after: S
       members.drop_snapshot(name)
       []
     })
+    :restore(name, bounds) => reorganize(folder, settings, (edit members) => {
+      [members.restore(name, Span { first: bounds.from, last: bounds.to })]
+    })
   }
 }
 
@@ -178,6 +190,7 @@ fn change_text(change: Change) -> Text {
   match change {
     :split(low, high) => "split into {span_text(low)} and {span_text(high)}"
     :joined(low, high) => "joined {span_text(low)} and {span_text(high)}"
+    :restored(span, name) => "restored {span_text(span)} from {name}"
   }
 }
 

@@ -959,7 +959,7 @@ test "a snapshot keeps the files' records and the log's, whatever comes after" w
 }
 
 // Each is followed by the name of a snapshot that has to be there.
-const uses_of_a_name: List<Text> = ["get 1 --at", "scan --at", "drop"]
+const uses_of_a_name: List<Text> = ["get 1 --at", "scan --at", "drop", "restore"]
 
 test "a name is 1 to 40 small letters, digits and dashes, and starts with no dash" with scenarios {
   with_store(() => {
@@ -1050,5 +1050,152 @@ test "a snapshot whose file is harmed can be listed and dropped" with scenarios 
     expect db("snapshots") == "a {size} B\n"
     _ = db("drop a")
     expect sorted_names() == []
+  })
+}
+
+test "a wrong promotion is undone within a span, and the other cards are left" with scenarios {
+  with_store(() => {
+    members = """
+      put 4 Ann, 10 points
+      put 5 Bob, 20 points
+      put 6 Cy, 30 points
+      put 8 Di, 40 points
+      put 9 Ed, 50 points
+      put 10 Flo, 60 points
+      delete 6
+      """
+    promotion = """
+      put 4 Ann, 11 points
+      put 5 Bob, 999 points
+      put 6 Cy, 999 points
+      put 7 Stray, 999 points
+      delete 8
+      delete 9
+      put 11 Gus, 0 points
+      get 5
+      get 8
+      """
+    expect db("run", input: members) == ""
+    expect db("snapshot before-promo") == ""
+    expect db("run", input: promotion) == "5 Bob, 999 points\n8\n"
+
+    _ = db(each("merge", "flush", "split 5"))  // A split leaves the promotion in the log.
+    expect db("restore before-promo --from 005 --to 8") == "restored 5-8 from before-promo\n"
+    expect db("scan")
+      == "4 Ann, 11 points\n5 Bob, 20 points\n8 Di, 40 points\n10 Flo, 60 points\n11 Gus, 0 points\n"
+    expect db("scan --at before-promo --to 9")
+      == "4 Ann, 10 points\n5 Bob, 20 points\n8 Di, 40 points\n9 Ed, 50 points\n"
+  })
+}
+
+test "a restore can be undone from a newer snapshot, and later writes win over it" with scenarios {
+  with_store(() => {
+    for command in ["put 1 Ada", "snapshot old", "delete 1", "put 2 Bob", "snapshot new"] {
+      _ = db(command)
+    }
+
+    expect run_command("db restore old --from 2 --to 1").exit_code == 2
+    expect db("restore old") == "restored 0-9999999999999999999 from old\n"
+    expect db("scan") == "1 Ada\n"
+    _ = db("restore new")
+    expect db("scan") == "2 Bob\n"
+    for command in ["put 2 Cy", "flush", "drop old", "drop new", "merge"] {
+      _ = db(command)
+      expect db("scan") == "2 Cy\n"
+    }
+  })
+}
+
+test "a restore gives today's ranges clips of the snapshot's files, and writes no file"
+    with scenarios {
+  with_store(() => {
+    start_promotion()
+    for command in ["snapshot friday", "split 1", "merge"] { _ = db(command) }
+    _ = db("restore friday --from 7")
+    expect sorted_names() == ["000002.sorted", "000004.sorted"]
+    expect db("ranges") == """
+      RANGE  CARDS                  TRAFFIC  SIZE  IN LOG  FILES
+          1  0-7                        65%  48 B       0  2 4
+          2  8-9999999999999999999      35%   7 B       0  2
+
+      SHARED FILE    RANGE  CLIPPED TO  SIZE
+      000002.sorted      1  7-7          7 B
+      000002.sorted      2  8-8          7 B
+
+      """
+
+    _ = db("merge 1")
+    expect db("ranges").ends_with("No files are shared.\n")
+  })
+}
+
+test "a restore from a harmed file names it, and changes nothing" with scenarios {
+  // File 4 hides all that file 2 has for the span, but a scan would still need file 2.
+  (harm, name) = (each(Harm.all), each("000002.sorted", "000004.sorted"))
+  with_store(() => {
+    overwrite_in_a_second_file()
+    for command in ["snapshot friday", "merge", "put 3 Cy"] { _ = db(command) }
+    _ = harm.apply_to(name)
+    message = match harm {
+      :bad_block | :bad_index => "the store's file {name} is damaged"
+      :missing => "db/{name}: no such file or folder"
+    }
+
+    expect_no_change("restore friday", failure(3, message))
+    expect db("restore friday --from 2 --to 3") == "restored 2-3 from friday\n"
+  })
+}
+
+test "a restore checks each block in its span, and no other" with scenarios {
+  with_store(() => {
+    write_blocks([1, 2, 3])
+    _ = db("snapshot friday")
+    damage("db/000002.sorted", 7_500)
+    for bounds in ["", "--to 2", "--from 2"] {
+      expect_no_change(
+        "restore friday {bounds}",
+        failure(3, "the store's file 000002.sorted is damaged"),
+      )
+    }
+
+    for bounds in ["--to 1", "--from 3"] { _ = db("restore friday {bounds}") }
+  })
+}
+
+test "restoring all of a harmed file's cards cures the store" with scenarios {
+  with_store(() => {
+    for command in [
+      "put 1 Ada", "put 2 Bob", "snapshot friday", "put 2 Cy", "put 3 Di", "flush", "put 4 Ed",
+    ] {
+      _ = db(command)
+    }
+
+    _ = each(Harm.all).apply_to("000004.sorted")
+    _ = db("restore friday --from 2 --to 2")
+    expect (db("get 2"), run_command("db get 3").exit_code) == ("Bob\n", 3)
+
+    for command in ["restore friday --from 2 --to 3", "ranges", "merge"] {
+      _ = db(command)
+      expect db("scan") == "1 Ada\n2 Bob\n4 Ed\n"
+      expect not sorted_names().has("000004.sorted")
+    }
+  })
+}
+
+test "a snapshot, a restore and a drop aren't traffic" with scenarios {
+  with_store(() => {
+    _ = db("put 1 Ada")
+    before = read_file_bytes("db/traffic")
+    for command in ["snapshot a", "restore a", "drop a"] { _ = db(command) }
+    expect read_file_bytes("db/traffic") == before
+  })
+}
+
+test "a store that the first version wrote has no snapshots, and can take one" with scenarios {
+  with_store(() => {
+    for (name, contents) in first_version { write_file("db/{name}", contents) }
+    expect db("snapshots") == ""
+    for command in ["snapshot a", "put 2 Bob", "delete 8", "merge", "restore a"] { _ = db(command) }
+    expect db("scan") == "1 old\n3 new\n4 old\n5 old\n6 old\n8 newer\n"
   })
 }

@@ -188,6 +188,12 @@ pub fn Manifest.drop_snapshot(edit self, dropped: SnapshotName) {
   @snapshots.retain((other, _) => other != dropped)
 }
 
+// Has the span's cards read from the files that they had in the snapshot.
+pub fn Manifest.restore(edit self, source: SnapshotName, span: Span) {
+  snapshot = @snapshots.get(source) else panic("the caller has found the snapshot")
+  @layout.overlay(snapshot.extract(span))
+}
+
 // Returns every file that a range or a snapshot refers to.
 pub fn Manifest.files(self) -> Set<FileNumber> {
   claim @layout.is_among(result)

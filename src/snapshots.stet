@@ -25,6 +25,23 @@ pub fn Store.drop_snapshot(edit self, name: SnapshotName) {
   @remove_unused()
 }
 
+// Makes each card in the span read as it does in the snapshot. It reads none of the files that it
+// replaces, so it can cure damage to them.
+pub fn Store.restore(edit self, name: SnapshotName, span: Span) -> Change {
+  for reference in find_snapshot(@manifest, name).extract(span).references {
+    @files.open(reference.file)
+    @files.opened(reference.file).check(reference.clip)
+  }
+
+  @empty_log()  // Otherwise the log's writes would hide the restored records.
+  var next = copy @manifest
+  next.restore(name, span)
+  @replace_manifest(next)
+  @failed_merges.clear()
+  @remove_unused()
+  :restored(span, name)
+}
+
 // The oldest is first.
 pub fn snapshot_summaries(folder: Path) -> List<SnapshotSummary> {
   (_lock, current) = lock_and_load(folder, :inspect)

@@ -189,3 +189,9 @@ pub fn SortedFile.get(self, card: Card) -> Record? {
   var found = @read_block(at, only)
   found.pop()
 }
+
+// Fails if any block that reaches into the clip is damaged.
+pub fn SortedFile.check(self, clip: Span) {
+  (first, end) = @blocks_in(clip)
+  for at in first..end { _ = @read_block(at, clip) }
+}

@@ -31,7 +31,10 @@ pub type FolderProblem = no_store | not_empty
 
 pub type Refusal = too_many_ranges | only_one_card | no_next_range
 
-pub type Change = split(low: Span, high: Span) | joined(low: Span, high: Span)
+pub type Change =
+  | split(low: Span, high: Span)
+  | joined(low: Span, high: Span)
+  | restored(Span, SnapshotName)
 
 pub type Request = put(Card, Details) | delete(Card) | get(Card)
 
