@@ -115,30 +115,30 @@ test "every card reads as it was last written" (steps: List<Step>, first: Member
   check_steps(steps, first, last)
 }
 
+fn random_step(edit rng: random.Rng) -> Step {
+  member = Member(rng.below(card_count))
+  choices: List<Step> = [
+    :put(member),
+    :put_from(member),
+    :delete(member),
+    :delete(member),
+    :get(member),
+    :split(member),
+    :split(member),
+    :join(member),
+    :join(member),
+    :merge(member),
+    :merge_newest(member, 2),
+    :flush,
+    :reopen,
+  ]
+  choices[rng.below(choices.size)]
+}
+
 // Generated lists of steps are short, and it takes many to leave clips with gaps between them.
 test "every card reads as it was last written, over a long history" {
   var rng = random.new(each(0..10))
-  steps = List.filled_by(300, _ => {
-    member = Member(rng.below(card_count))
-    choices: List<Step> = [
-      :put(member),
-      :put_from(member),
-      :delete(member),
-      :delete(member),
-      :get(member),
-      :split(member),
-      :split(member),
-      :join(member),
-      :join(member),
-      :merge(member),
-      :merge_newest(member, 2),
-      :flush,
-      :reopen,
-    ]
-    choices[rng.below(choices.size)]
-  })
-
-  check_steps(steps, 3, 12)
+  check_steps(List.filled_by(300, _ => random_step(edit rng)), 3, 12)
 }
 
 test "puts, gets and deletes are sampled from one run to the next" {
@@ -628,4 +628,108 @@ test "a balance and then a merge cure a scan that has too many files" {
     members.merge(cards.all_cards)
     expect all_records(members) == records
   }
+}
+
+type Day = friday | monday | sunday
+
+fn Day.snapshot(self) -> SnapshotName { SnapshotName("{@name}") }
+
+type Event = step(Step) | snapshot(Day) | drop(Day) | restore(Day, Member, Member)
+
+// A snapshot is a copy of the model. The oldest is first.
+data History { now: Model, snapshots: List<(SnapshotName, Model)> = [] }
+
+fn History.find(self, day: Day) -> Size? { @snapshots.find_where(((name, _)) => name == day.name) }
+
+fn History.apply(edit self, edit members: Store, event: Event, version: Details) {
+  match event {
+    :step(step) => take_step(edit members, edit @now, step, version)
+    :snapshot(day) => {
+      if @find(day) is not none {
+        expect members.take_snapshot(day.snapshot()) fails NameProblem(:in_use(_))
+        return
+      }
+
+      members.take_snapshot(day.snapshot())
+      @snapshots.push((day.snapshot(), @now))
+    }
+    :drop(day) => {
+      at = @find(day) else {
+        expect members.drop_snapshot(day.snapshot()) fails NameProblem(:unknown(_))
+        return
+      }
+
+      members.drop_snapshot(day.snapshot())
+      _ = @snapshots.remove(at)
+    }
+    :restore(day, one, other) => {
+      (first, last) = (min(one, other), max(one, other))
+      span = Span { first: card_of(first), last: card_of(last) }
+      at = @find(day) else {
+        expect members.restore(day.snapshot(), span) fails NameProblem(:unknown(_))
+        return
+      }
+
+      _ = members.restore(day.snapshot(), span)
+      for member in first..=last { @now[member] = @snapshots[at].1[member] }
+    }
+  }
+}
+
+fn History.expect_snapshots_match(self) {
+  expect snapshot_summaries("db").map(summary => summary.name) == @snapshots.map(each => each.0)
+  for (name, model) in @snapshots {
+    records = List.filled_by(card_count, at => Record { card: card_of(at), details: model[at] })
+    expect records.map(record => get_at("db", name, record.card, tiny)) == records
+
+    var found = List<Record>()
+    scan_at("db", name, cards.all_cards, (card, details) => found.push(Record { card, details }))
+    expect found == records.filter(record => record.details is not none)
+  }
+}
+
+fn bytes_in_sorted_files() -> Int {
+  io.list("db").filter(entry => entry.name.ends_with(".sorted")).sum(entry => Int(entry.stat.size))
+}
+
+fn check_events(events: [Event]) {
+  create("db")
+  var history = History { now: List.filled(card_count, none) }
+  for version, event in events {
+    (summaries, bytes_before) = (snapshot_summaries("db"), bytes_in_sorted_files())
+    dropped = if event is :drop(day) { history.find(day) } else { none }
+
+    var members = open("db", :change, tiny)
+    history.apply(edit members, event, "v{version}")
+    expect_matches(edit members, history.now)
+    _ = take members
+
+    expect_scan_matches(history.now, 0, card_count - 1)
+    history.expect_snapshots_match()
+    if dropped is some(at) {
+      expect bytes_before - bytes_in_sorted_files() == summaries[at].exclusive_bytes
+    }
+  }
+}
+
+test "a snapshot reads as the store did, and a restore as a write of its span" (
+  events: List<Event>,
+) {
+  check_events(events)
+}
+
+test "snapshots and restores match the model over a long history" {
+  var rng = random.new(each(0..20))
+  check_events(List.filled_by(300, _ => {
+    (member, day) = (Member(rng.below(card_count)), Day.all[rng.below(Day.all.size)])
+    choices: List<Event> = [
+      :snapshot(day),
+      :snapshot(day),
+      :drop(day),
+      :restore(day, member, member),
+      :restore(day, member, Member(rng.below(card_count))),
+    ]
+
+    if rng.below(3) == 0 { choices[rng.below(choices.size)] } else { :step(random_step(edit rng)) }
+  }))
 }
