@@ -1199,3 +1199,56 @@ test "a store that the first version wrote has no snapshots, and can take one" w
     expect db("scan") == "1 old\n3 new\n4 old\n5 old\n6 old\n8 newer\n"
   })
 }
+
+// Leaves a snapshot with a file of its own, two ranges, and a write in the log for each.
+fn move_on_from_friday() {
+  for command in [
+    "put 1 Ada", "put 5 Di", "snapshot friday", "put 1 Al", "merge", "split 1", "put 2 Bo",
+    "put 6 Ed",
+  ] {
+    _ = db(command)
+  }
+}
+
+const snapshot_reads: List<Text> = ["db scan", "db scan --at friday", "db scan --at monday"]
+
+test "whatever fails, a snapshot, a restore or a drop is made whole or not at all" with scenarios {
+  with_store(() => {
+    move_on_from_friday()
+    command = each("db snapshot monday", "db restore friday --to 5", "db drop friday")
+
+    // A drop may be stopped once it's made, but before it has removed its file. Trying it again is
+    // then refused, and a refusal has to change nothing.
+    leftovers: List<Text> = if command == "db drop friday" { ["db/000002.sorted"] } else { [] }
+    check_all_or_nothing(command, reads: snapshot_reads, ignored_files: leftovers)
+  })
+}
+
+test "a file that a killed drop left goes at the next cleanup" with scenarios {
+  with_store(() => {
+    move_on_from_friday()
+    left = read_file_bytes("db/000002.sorted") else panic("the snapshot holds it")
+    for command in ["snapshot monday", "drop friday"] { _ = db(command) }
+    write_file("db/000002.sorted", left)
+
+    expect_no_change("drop friday", failure(1, "there's no snapshot friday"))
+    _ = db(each("flush", "merge", "snapshot sunday", "restore monday", "drop monday"))
+    expect not sorted_names().has("000002.sorted")
+  })
+}
+
+test "a command on a snapshot takes turns with one that changes the store" with scenarios {
+  first = each(
+    "snapshot monday",
+    "restore friday --to 5",
+    "drop friday",
+    "snapshots",
+    "get 1 --at friday",
+    "scan --at friday",
+  )
+  second = each("snapshot monday", "restore friday", "drop friday", "put 1 Bob", "merge")
+  with_store(() => {
+    move_on_from_friday()
+    check_concurrent("db {first}", "db {second}", reads: snapshot_reads + ["db snapshots"])
+  })
+}

@@ -733,3 +733,120 @@ test "snapshots and restores match the model over a long history" {
     if rng.below(3) == 0 { choices[rng.below(choices.size)] } else { :step(random_step(edit rng)) }
   }))
 }
+
+// Each is the work of one run.
+type Errand = snapshot | restore | drop | merge
+
+fn Errand.run(self, name: SnapshotName) {
+  var members = open("db", :change)
+  match self {
+    :snapshot => members.take_snapshot(name) catch NameProblem(:in_use(_)) {}
+    :restore => _ = members.restore(name, Span {
+      first: 2,
+      last: 7,
+    }) catch NameProblem(:unknown(_)) {
+      return
+    }
+    :drop => members.drop_snapshot(name) catch NameProblem(:unknown(_)) {}
+    :merge => members.merge(cards.all_cards)
+  }
+}
+
+fn Errand.outcome(self, name: SnapshotName, take history: History) -> History {
+  found = history.snapshots.find_where(each => each.0 == name)
+  match (self, found) {
+    (:snapshot, none) => history.snapshots.push((name, history.now))
+    (:restore, some(at)) => for card in 2..=7 { history.now[card] = history.snapshots[at].1[card] }
+    (:drop, some(at)) => _ = history.snapshots.remove(at)
+    else => {}
+  }
+
+  history
+}
+
+test "a scan of a snapshot holds nobody up, and finishes after the snapshot is dropped" {
+  create_shared_store()
+  carry_out(:write_bob)  // This gives the second range a file that the first doesn't open.
+  before = scanned()
+  Errand.snapshot.run("friday")
+  files = manifest.load("db").files()
+
+  var found: Model = List.filled(10, none)
+  scan_at("db", "friday", cards.all_cards, (card, details) => {
+    if card == 0 {
+      for job in [Job.write_ada, :merge] { carry_out(job) }
+      Errand.drop.run("friday")
+      expect files.all(file => not io.exists("db/{sorted_files.name(file)}"))
+    }
+
+    found[Int(card)] = details
+  })
+
+  expect found == before
+}
+
+// Returns what the store and each of its snapshots read as.
+fn scanned_history() -> History {
+  var history = History { now: scanned() }
+  for summary in snapshot_summaries("db") {
+    var found: Model = List.filled(10, none)
+    scan_at("db", summary.name, cards.all_cards, (card, details) => found[Int(card)] = details)
+    history.snapshots.push((summary.name, found))
+  }
+
+  history
+}
+
+// This is `check_power_cuts_during`, but it looks at the snapshots too.
+fn Errand.check_power_cuts(self, name: SnapshotName, before: [History]) {
+  after = before.map(history => @outcome(name, history))
+  var changes = 0, is_done = false
+  while not is_done {
+    with Fs, Disk, FileInfo, FileControl = Disk.at_snapshot() {
+      Disk.power_loss_after = changes
+      is_done = {
+        @run(name)
+        true
+      } catch io.Error(_) {
+        false
+      }
+
+      for seed in 0..32 {
+        with Fs, Disk, FileInfo, FileControl = Disk.at_snapshot() {
+          Disk.restart(seed)
+          found = scanned_history()
+          expect after.has(found) or (not is_done and before.has(found))
+        }
+      }
+    }
+
+    changes += 1
+  }
+}
+
+test "a kill and then a power cut leave a snapshot, a restore or a drop whole or not made" {
+  set_time_limit(120s)
+  (killed, next) = (each(Errand.all), each(Errand.all))
+  name: SnapshotName = if killed is :snapshot { "monday" } else { "friday" }
+  create_shared_store()
+  Errand.snapshot.run("friday")
+  for job in [Job.write_ada, :merge, :write_bob] { carry_out(job) }
+
+  start = scanned_history()
+  before = [start, killed.outcome(name, start)]
+  var changes = 0, is_killed = true
+  while is_killed {
+    with Fs, Disk, FileInfo, FileControl = Disk.at_snapshot() {
+      Disk.snapshot_at = changes
+      killed.run(name)
+      is_killed = Disk.has_snapshot()
+      with Fs, Disk, FileInfo, FileControl = Disk.at_snapshot() {
+        next.check_power_cuts(name, if is_killed { before[..] } else { before[1..] })
+      }
+    }
+
+    changes += 1
+  }
+
+  expect changes > 1
+}
