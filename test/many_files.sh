@@ -32,3 +32,18 @@ for command in merge flush; do
   [ "$(file_count)" -le 16 ]
   store scan | cmp - expected
 done
+
+# A restore checks every one of those files.
+rm -rf members
+mv crowded members
+store snapshot crowded
+store delete 101
+store merge
+[ "$(store get 101 --at crowded)" = 'member 101' ]
+{ store scan --at crowded --to 3199; store scan --at crowded --from 3200; } | cmp - expected
+store snapshots | grep -q '^crowded .* KiB$'
+store restore crowded > /dev/null
+store drop crowded
+[ "$(file_count)" -eq 1261 ]
+store merge
+store scan | cmp - expected
