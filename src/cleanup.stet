@@ -40,6 +40,11 @@ fn remove(folder: Path, name: Str) {
 fn path_in(folder: Path, name: Str) -> Path { "{folder}/{name}" }
 
 fn names_in_use(current: Manifest) -> Set<Text> {
+  claim result.has(write_log.name(current.log))
+  claim every file: FileNumber {
+    if current.files().has(file) { result.has(sorted_files.name(file)) }
+  }
+
   var names = Set.of(current.files().map(file => sorted_files.name(file)))
   names.add(write_log.name(current.log))
   names

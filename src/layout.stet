@@ -142,6 +142,9 @@ pub fn Layout.overlay(edit self, part: Range) {
   }
 
   @ranges = @ranges.map(range => range.overlay(part))
+  prove every file: FileNumber, card: Card {
+    if exposes(part.references, file, card) { exposes(@ranges[@find(card)].references, file, card) }
+  }
 }
 
 // Returns every file that a range refers to.

@@ -34,10 +34,11 @@ claim never uses manifest.save except [store.create, store.Store.replace_manifes
 claim never uses store.Store.replace_manifest except [
   store.Store.commit,
   store.Store.take_snapshot,
-  store.Store.restore,
+  store.Store.commit_restore,
   store.Store.drop_snapshot,
 ]
 
+claim never uses store.Store.commit_restore except [store.Store.restore]
 claim never uses sorted_files.open except [file_cache.FileCache.open]
 claim never uses sorted_files.write except [store.Store.add_file]
 claim never uses write_log.create except [store.create, store.Store.empty_log]
@@ -45,7 +46,7 @@ claim never uses write_log.create except [store.create, store.Store.empty_log]
 claim never uses cleanup.remove_unused except [
   store.Store.empty_log,
   store.Store.merge_newest,
-  store.Store.restore,
+  store.Store.commit_restore,
   store.Store.drop_snapshot,
 ]
 

@@ -86,6 +86,18 @@ pub spec fn keeps_other_snapshots(
   }
 }
 
+// Each card in the span is read from just the files that it had in the snapshot, and each other
+// card from the files that it had before.
+pub spec fn restores_only(before: Layout, after: Layout, snapshot: Layout, span: Span) -> Bool {
+  has_same_bounds(before, after) and every file: FileNumber, card: Card {
+    if span.has(card) {
+      after.exposes(file, card) == snapshot.exposes(file, card)
+    } else {
+      after.exposes(file, card) == before.exposes(file, card)
+    }
+  }
+}
+
 pub fn Manifest.split(edit self, at: Size, cut: Card) {
   claim shows_the_same(old self, self) and @next_file == old @next_file
   claim @layout.ranges.size == old @layout.ranges.size + 1
@@ -180,18 +192,27 @@ pub fn Manifest.start_log(edit self) {
 
 pub fn Manifest.add_snapshot(edit self, added: SnapshotName) {
   require not @snapshots.has(added)
+  claim @layout == old @layout and @log == old @log and @next_file == old @next_file
+  claim @snapshots.get(added) == @layout and keeps_other_snapshots(old self, self, added)
 
   @snapshots[added] = @layout
 }
 
 pub fn Manifest.drop_snapshot(edit self, dropped: SnapshotName) {
+  claim @layout == old @layout and @log == old @log and @next_file == old @next_file
+  claim not @snapshots.has(dropped) and keeps_other_snapshots(old self, self, dropped)
+
   @snapshots.retain((other, _) => other != dropped)
 }
 
 // Has the span's cards read from the files that they had in the snapshot.
 pub fn Manifest.restore(edit self, source: SnapshotName, span: Span) {
+  claim identical(@snapshots, old @snapshots) and @log == old @log and @next_file == old @next_file
+  claim @snapshots.get(source) is some(was) and restores_only(old @layout, @layout, was, span)
+
   snapshot = @snapshots.get(source) else panic("the caller has found the snapshot")
   @layout.overlay(snapshot.extract(span))
+  proof exposes_every_file(@layout)
 }
 
 // Returns every file that a range or a snapshot refers to.

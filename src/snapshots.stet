@@ -7,7 +7,30 @@ fn find_snapshot(current: Manifest, name: SnapshotName) -> read Layout {
   current.snapshots.get(name) else fail NameProblem.unknown(name)
 }
 
+spec fn may_read_at(current: Manifest, name: SnapshotName, file: SortedFile, clip: Span) -> Bool {
+  current.snapshots.get(name) is some(snapshot) and may_read(snapshot, file, clip)
+}
+
 pub fn Store.take_snapshot(edit self, name: SnapshotName) {
+  claim never uses files except [Store.empty_log, manifest.save]
+  claim (fails NameProblem(_)) == old @manifest.snapshots.has(name)
+  claim if fails NameProblem(_) { Store.empty_log never called and manifest.save never called }
+  claim before manifest.save(_, next) {
+    only_adds_files(old @manifest, next) and keeps_other_snapshots(old @manifest, next, name)
+  }
+
+  claim before Store.replace_manifest(members, next) {
+    if next.snapshots.has(name) {
+      members.pending.is_empty()
+        and shows_the_same(members.manifest, next)
+        and next.snapshots.get(name) == members.manifest.layout
+    }
+  }
+
+  claim if succeeds {
+    @manifest.snapshots.has(name) and last manifest.save(_, @manifest) returned _
+  }
+
   if @manifest.snapshots.has(name) { fail NameProblem.in_use(name) }
 
   @empty_log()
@@ -17,6 +40,20 @@ pub fn Store.take_snapshot(edit self, name: SnapshotName) {
 }
 
 pub fn Store.drop_snapshot(edit self, name: SnapshotName) {
+  claim never uses files except [manifest.save, cleanup.remove_unused]
+  claim (fails NameProblem(_)) == not old @manifest.snapshots.has(name)
+  claim if fails NameProblem(_) { manifest.save never called }
+  claim before manifest.save(_, next) {
+    shows_the_same(old @manifest, next)
+      and revives_nothing(old @manifest, next)
+      and keeps_other_snapshots(old @manifest, next, name)
+  }
+
+  claim before cleanup.remove_unused(_, current) { last manifest.save(_, current) returned _ }
+  claim if succeeds {
+    not @manifest.snapshots.has(name) and last manifest.save(_, @manifest) returned _
+  }
+
   if not @manifest.snapshots.has(name) { fail NameProblem.unknown(name) }
 
   var next = copy @manifest
@@ -28,22 +65,58 @@ pub fn Store.drop_snapshot(edit self, name: SnapshotName) {
 // Makes each card in the span read as it does in the snapshot. It reads none of the files that it
 // replaces, so it can cure damage to them.
 pub fn Store.restore(edit self, name: SnapshotName, span: Span) -> Change {
-  for reference in find_snapshot(@manifest, name).extract(span).references {
-    @files.open(reference.file)
-    @files.opened(reference.file).check(reference.clip)
+  claim never uses files except [files.read, Store.empty_log, Store.commit_restore]
+  claim (fails NameProblem(_)) == not old @manifest.snapshots.has(name)
+  claim before Store.empty_log(_) { check_span returned _ }
+  claim before Store.commit_restore(_, source, restored) {
+    check_span returned _ and source == name and restored == span
   }
 
-  @empty_log()  // Otherwise the log's writes would hide the restored records.
+  claim before SortedFile.read_block(file, _, clip) { may_read_at(old @manifest, name, file, clip) }
+
+  claim if succeeds { Store.commit_restore returned _ }
+
+  check_span(find_snapshot(@manifest, name), edit @files, span)
+  @empty_log()
+  @commit_restore(name, span)
+  :restored(span, name)
+}
+
+// Fails if any of the layout's data for the span is damaged or missing.
+fn check_span(shown: Layout, edit files: FileCache, span: Span) {
+  for reference in shown.extract(span).references {
+    files.open(reference.file)
+    files.opened(reference.file).check(reference.clip)
+  }
+}
+
+// This is the only change to the manifest that brings old records back.
+fn Store.commit_restore(edit self, name: SnapshotName, span: Span) {
+  proved require @pending.is_empty()  // A write in the log would hide a restored record.
+  claim never uses files except [manifest.save, cleanup.remove_unused]
+  claim before manifest.save(_, next) {
+    spec was = old @manifest
+    next.log == was.log
+      and next.next_file == was.next_file
+      and identical(next.snapshots, was.snapshots)
+      and was.snapshots.get(name) is some(snapshot)
+      and restores_only(was.layout, next.layout, snapshot, span)
+  }
+
+  claim before cleanup.remove_unused(_, current) { last manifest.save(_, current) returned _ }
+  claim if succeeds { manifest.save returned _ }
+
   var next = copy @manifest
   next.restore(name, span)
   @replace_manifest(next)
   @failed_merges.clear()
   @remove_unused()
-  :restored(span, name)
 }
 
 // The oldest is first.
 pub fn snapshot_summaries(folder: Path) -> List<SnapshotSummary> {
+  claim never uses files except [files.read, io.lock]
+
   (_lock, current) = lock_and_load(folder, :inspect)
   current.exclusive_files().map(((name, files)) => SnapshotSummary {
     name,
@@ -58,6 +131,11 @@ pub fn get_at(
   card: Card,
   settings: Settings = Settings {},
 ) -> Record {
+  claim never uses files except [files.read, io.lock]
+  claim before SortedFile.read_block(file, _, clip) {
+    last manifest.load returned loaded and may_read_at(loaded, name, file, clip)
+  }
+
   (_lock, current) = lock_and_load(folder, :inspect)
   var files = FileCache(folder, settings.max_handles)
   newest_in_files(find_snapshot(current, name), edit files, card)
@@ -65,6 +143,10 @@ pub fn get_at(
 
 // This is `Store.scan` for a snapshot. It finishes even if that's dropped meanwhile.
 pub fn scan_at<E>(folder: Path, name: SnapshotName, span: Span, visit: fn(Card, Details) fails E) {
+  claim before SortedFile.read_block(file, _, clip) {
+    last manifest.load returned loaded and may_read_at(loaded, name, file, clip)
+  }
+
   (lock, current) = lock_and_load(folder, :inspect)
   scan_layout(folder, lock, find_snapshot(current, name), SortedMap.new(), span, visit)
 }

@@ -10,7 +10,8 @@ import ./cleanup
 import ./file_cache { FileCache }
 import ./layout { Layout, differs_only_at, has_same_bounds }
 import ./manifest {
-  Manifest, SnapshotName, keeps_other_snapshots, only_adds_files, revives_nothing, shows_the_same,
+  Manifest, SnapshotName, keeps_other_snapshots, only_adds_files, restores_only, revives_nothing,
+  shows_the_same,
 }
 import ./merge_policy
 import ./merger { Merger }
@@ -173,6 +174,8 @@ fn scan_layout<E>(
   span: Span,
   visit: fn(Card, Details) fails E,
 ) {
+  claim before SortedFile.read_block(file, _, clip) { may_read(shown, file, clip) }
+
   parts = shown.ranges.filter_map(range => Range(try range.span.overlap(span), range.references))
 
   // Only a handle keeps a removed file readable, so here every file has one.
@@ -357,7 +360,10 @@ pub fn Store.flush(edit self) {
 fn Store.empty_log(edit self) {
   claim before write_log.create(_, number) { (old @manifest).is_below(number) }
   claim before manifest.save(_, next) { only_adds_files(old @manifest, next) }
+  claim before manifest.save(_, next) { identical(next.snapshots, old @manifest.snapshots) }
   claim only_adds_files(old @manifest, @manifest)
+  claim identical(@manifest.snapshots, old @manifest.snapshots)
+  claim if succeeds { @pending.is_empty() }
   claim before cleanup.remove_unused(_, current) {
     last manifest.save(_, current) returned _
       or (current == old @manifest
@@ -466,6 +472,7 @@ fn Store.add_file<E>(
 
   claim next.log == old next.log and only_adds_files(old next, next)
   claim differs_only_at(old next.layout, next.layout, at)
+  claim identical(next.snapshots, old next.snapshots)
 
   written = sorted_files.write(@folder, next.next_file, @settings.block_bytes, records)
   if written is some(clip) { next.add_file(at, clip) }
@@ -476,7 +483,7 @@ fn Store.commit(edit self, take next: Manifest) {
   proved require revives_nothing(@manifest, next)
   proved require identical(next.snapshots, @manifest.snapshots)
   claim before manifest.save(_, saved) { saved == next }
-  claim @manifest == if succeeds { next } else { old @manifest }
+  claim identical(@manifest, if succeeds { next } else { old @manifest })
 
   @replace_manifest(next)
 }
@@ -484,7 +491,7 @@ fn Store.commit(edit self, take next: Manifest) {
 // Every file that `next` names has to be durable already.
 fn Store.replace_manifest(edit self, take next: Manifest) {
   claim before manifest.save(_, saved) { saved == next }
-  claim @manifest == if succeeds { next } else { old @manifest }
+  claim identical(@manifest, if succeeds { next } else { old @manifest })
 
   manifest.save(@folder, next)
   @manifest = next
