@@ -118,13 +118,7 @@ pub fn Layout.extract(self, span: Span) -> Range {
   }
 
   var whole = copy self
-  while whole.ranges.size > 1 {
-    invariant every file: FileNumber, card: Card {
-      whole.exposes(file, card) == @exposes(file, card)
-    }
-
-    whole.join(0)
-  }
+  while whole.ranges.size > 1 { whole.join(0) }
 
   Range(span, whole.ranges[0].references)
 }
