@@ -3,7 +3,8 @@
 A storage engine for a supermarket's loyalty records, with a command that drives it. The records are
 divided by card number into ranges. Busy ranges are split and quiet neighbors are joined without
 rewriting a record: ranges hold clipped references to immutable sorted files, which they share until
-a later merge gives each one files of its own.
+a later merge gives each one files of its own. Snapshots share the same files, so that a span of cards can
+be put back as it was.
 
 ## Try it
 Build it with `stet build`, and put tmp/main on your PATH as `loyalty`. Then load 2,000 members, and
@@ -39,6 +40,29 @@ $ loyalty members scan --to 1002
 1002 Member 1002, 0 points
 ```
 
+## Undo a promotion
+Take a snapshot before the promotion. This one spoils a record and adds a stray card, so restore its
+span. The other cards keep what has been written since.
+
+```console
+$ loyalty members snapshot before-promo
+$ printf 'put 2999 Member 2999, 999 points\nput 3000 Stray, 999 points\n' | loyalty members run
+$ loyalty members put 2998 'Member 2998, 5 points'
+$ loyalty members restore before-promo --from 2999 --to 3000
+restored 2999-3000 from before-promo
+$ loyalty members scan --from 2998
+2998 Member 2998, 5 points
+2999 Member 2999, 0 points
+$ loyalty members snapshots
+before-promo 0 B
+$ loyalty members drop before-promo
+```
+
+A restore keeps every snapshot, so take one first if you may want to undo the restore.
+
+**A snapshot is no backup.** It shares the store's files, so if one of those is lost or damaged, the
+snapshot loses it too.
+
 ## Commands
 Each follows `loyalty STORE`, where STORE is a folder.
 
@@ -54,6 +78,11 @@ Each follows `loyalty STORE`, where STORE is a folder.
 | `balance` | Splits the busy ranges and joins the quiet ones. The store does this itself every 10,000 requests |
 | `flush` | Moves the log's writes into sorted files. The store does this itself at 1 MiB, or at `--flush-bytes N` |
 | `merge [CARD]` | Rewrites the card's range, or every range, as one file of its own |
+| `snapshot NAME` | Keeps every record as it is now. A name has 1 to 40 characters from a-z, 0-9 and `-`, and doesn't begin with `-` |
+| `get CARD --at NAME`, `scan --at NAME` | Answers as it would have when the snapshot was taken |
+| `snapshots` | Lists the snapshots, oldest first, each with the size of the files that dropping only that one would remove |
+| `restore NAME [--from CARD] [--to CARD]` | Makes each card in the span read as in the snapshot. It first checks the snapshot's data for the span, and changes nothing if any is damaged or missing. It doesn't need the files that it replaces, so restoring all the cards of a newer file that's damaged or missing cures the store |
+| `drop NAME` | Removes the snapshot, and the files that only it refers to |
 
 It exits with 1 if there's no such record or the command is refused, with 2 for a bad command or
 line, and with 3 if the store is missing or damaged or a file or the output can't be read or
@@ -67,7 +96,8 @@ error, where N is the line of their last request. The next group is whole or not
 later is made.
 
 On one machine, ten million records took about 450 MB of disk and under 10 s to load, in random order
-or in card order. A split of that store took 4 ms, and merging all of it took 1 s.
+or in card order. A split of that store took 4 ms, and merging all of it took 1 s. On a slower
+machine, a snapshot of it took 14 ms, restoring 30,000 cards 5 ms, and restoring them all 0.5 s.
 
 ## Limits
 A store can have at most 64 ranges. An older one with more can do everything but `split`.
@@ -78,19 +108,26 @@ commands keep at most 512 sorted files open, and work under that limit however m
 
 **The cure is `balance`, and then `merge`,** which leaves under 20 ranges with at most one file each.
 A balance needs a sample of 100 requests. So if an older store with over a thousand ranges has lost its
-sample, `run` that many gets first.
+sample, `run` that many gets first. A snapshot's files are never merged, so if it has too many,
+scan it in parts with `--from` and `--to`.
+
+`snapshot` and `restore` empty the log into small files, and merge none. If you use them often, run
+`flush` now and then, which merges in any range that has too many.
+
+An older store opens with no snapshots. Once this version has saved a store's manifest, older versions
+report that as damaged, so they can't remove a snapshot's files.
 
 ## How it's stored
-- `manifest` has the ranges and their references. It's replaced in one step, and it's all that a split
-  or a join writes.
+- `manifest` has the ranges and their references, and a copy of those for each snapshot. It's replaced
+  in one step, and it's all that a split or a join writes.
 - `NNNNNN.sorted` has blocks of records and an index. A higher number is newer.
 - `NNNNNN.log` has the writes since the last flush.
 - `receipt` has the log's size when a write last finished. A shorter log is damaged. If it's longer,
   as after a crash, the next write first saves a new copy of it.
 - `traffic` has a sample of up to 1,024 recent requests.
 
-src/store.stet is the engine. src/ranges.stet, src/layout.stet and src/split_point.stet have the
-rules for splits and joins.
+src/store.stet is the engine, and src/snapshots.stet is its part for snapshots. src/ranges.stet,
+src/layout.stet and src/split_point.stet have the rules for splits, joins and restores.
 
 ## What's proved
 The proofs are about which files are read, written and removed, and what the manifest says of them.
@@ -108,7 +145,8 @@ They don't cover the bytes in those files, or show that a command succeeds or ne
   estimates that it's given, if those never fall as the point rises. The estimates, and that a split
   takes them from the file indexes, are only tested.
 - **Reads.** A `get`, a scan and a merge take from each file only the cards that the manifest's clips
-  of that file cover, and nothing else calls the code that decodes a file's records. The files listed for a card's lookup are
+  of that file cover. With `--at`, and in a restore's check, those are the snapshot's clips. Nothing
+  else calls the code that decodes a file's records. The files listed for a card's lookup are
   exactly those whose clips cover it, newest first. That a read finds every record within the clips,
   and keeps the newest, is only tested.
 - **Flushes.** Moving the log into files keeps every range's bounds and every card's files, and adds
@@ -116,15 +154,23 @@ They don't cover the bytes in those files, or show that a command succeeds or ne
 - **Merges.** Merging a range changes no bounds and no other range's references. It drops only
   references that it took as input, and no card keeps a file that's newer than one that it loses. That
   the merged file has the right records and deletions is only tested.
-- **Old records.** No change to the manifest lets a card be read from an existing file that it wasn't
-  read from before.
-- **File numbers.** A flush or a merge gives each new file a number above every number in use, and
-  sorted files with different numbers have different names. So none replaces a shared file.
+- **Old records.** No change to the manifest but a restore lets a card be read from an existing file
+  that it wasn't read from before.
+- **Snapshots.** A snapshot gets exactly the store's ranges and references, at a time when the store
+  holds no unflushed write. No command changes them, and only its own `drop` removes them. Taking or
+  dropping one loses none of a card's files, and reports success only once its manifest is saved.
+- **Restores.** What a restore saves has each card in its span read from exactly the snapshot's files,
+  with no unflushed write to hide them. Every other card keeps the files that it had once the log was
+  flushed, and the ranges keep their bounds. A restore writes nothing until its check has passed. That
+  the check finds all damage in the span is only tested.
+- **File numbers.** A flush or a merge gives each new file a number above every number in use, even by
+  a snapshot, and sorted files with different numbers have different names. So none replaces a shared
+  file.
 - **Open files.** The cache of sorted files never keeps more of them open than the number that it's
   given. That the commands give it one that fits the system's limit is only tested.
-- **Cleanup** never removes the log or a sorted file that the manifest names, and goes by a new
-  manifest only once that's saved. That it removes the unused ones, and leaves every other file in the
-  folder, is only tested.
+- **Cleanup** never removes the log or a sorted file that a range or a snapshot refers to, and goes by a
+  new manifest only once that's saved. That it removes the unused ones, and leaves every other file in
+  the folder, is only tested.
 
 ## What's checked as it runs
 - A manifest is checked for the rules on ranges and file numbers whenever it's loaded, and is reported
@@ -137,6 +183,13 @@ They don't cover the bytes in those files, or show that a command succeeds or ne
   This is compared with a simple model, and a script runs a million members through the built program.
 - That a kill, a power cut or a failing disk at any file operation leaves a split, a join or a write
   whole or not made, and loses nothing in a flush, a merge or a balance. These run on a simulated disk.
+- That a snapshot's records read as the store's did, and a restore's as a write of its span, whatever
+  is done later, and that `snapshots` shows what a drop then frees. These are compared with the model
+  too, and a script undoes a promotion among 3 million members.
+- That a kill, a power cut or a failing disk leaves a snapshot, a restore or a drop whole or not made,
+  and that one that's done survives.
+- That a restore cures damage to the files that it replaces, that a scan outlives its snapshot, and that
+  nothing to do with a snapshot counts as traffic.
 - That a write that's done survives a power cut, whatever series of kills, failed syncs and other
   failed calls came before it.
 - That commands which run at once act as if they took turns, and that a scan holds nobody up.
