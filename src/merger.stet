@@ -15,8 +15,20 @@ spec fn Source.reference(self) -> Reference? {
   Reference { file: blocks.file.number, clip: blocks.clip }
 }
 
+// A source's next card, and its position among the sources.
+data Head { card: Card, source: Size }
+
+fn is_before(one: Head, other: Head) -> Bool { (one.card, one.source) < (other.card, other.source) }
+
 // The newest source is first. Each file is read through the clip of a reference to that file.
-pub type Merger { sources: List<Source>, pub readonly references: [Reference] }
+pub type Merger {
+  sources: List<Source>,
+  pub readonly references: [Reference],
+
+  // Restores can cut a range into thousands of clips, so a record mustn't cost a look at each.
+  heads: Heap<Head>,
+  to_advance: List<Size>,  // The sources whose next cards have yet to be put in `heads`.
+}
   claim every source in @sources {
     if source.reference() is some(reference) { @references.has(reference) }
   }
@@ -44,7 +56,8 @@ pub fn Merger.new(
     sources.push(Source { buffered: [], blocks: Blocks { file, clip: reference.clip, next, end } })
   }
 
-  Merger { sources, references }
+  to_advance = List.filled_by(sources.size, at => Size(at))
+  Merger { sources, references, heads: Heap(), to_advance }
 }
 
 fn Source.next_card(edit self) -> Card? {
@@ -70,17 +83,18 @@ pub fn Merger.next(edit self) -> Record? {
     (old self).references.has(Reference { file: file.number, clip })
   }
 
-  var lowest: Card? = none
-  for edit source in @sources {
-    if source.next_card() is some(card) { lowest = min(card, lowest else card) }
+  for source in @to_advance {
+    if @sources[source].next_card() is some(card) { @heads.push(Head { card, source }, is_before) }
   }
 
-  card = try lowest
+  @to_advance.clear()
+  card = (try @heads.peek()).card
+  while @heads.peek()?.card == card and @heads.pop(is_before) is some(head) {
+    @to_advance.push(head.source)
+  }
+
   var newest: Record? = none
-  for edit source in reverse @sources {
-    if source.buffered.last()?.card == card { newest = source.buffered.pop() }
-  }
-
+  for source in reverse @to_advance { newest = @sources[source].buffered.pop() }
   newest
 }
 

@@ -24,6 +24,10 @@ ls members/*.sorted > before
 [ "$(wc -c < "$(ls members/*.sorted | comm -13 before -)")" -lt 100 ]
 store scan | cmp - expected
 
+# Restores of single cards cut the files into a thousand clips, which mustn't slow a scan much.
+for card in $(seq 10000 10000 5000000); do store restore friday --from "$card" --to "$card"; done > /dev/null
+timeout 30 "$PROGRAM" members scan | cmp - expected
+
 # A scan that's stalled on its reader holds nobody up, and outlives its snapshot.
 store scan --at friday | {
   read -r first
