@@ -1,9 +1,13 @@
 # Notes
 
 ## Open questions about the spec
-- Should the store merge by itself after snapshots? A snapshot empties the log and may merge nothing. So
-  if one is taken before each 1 MiB of writes, the log never fills, no merge is set off, and small files
-  pile up. For now the store merges only when it did before, and a `flush` now and then clears them.
+- May a split divide the traffic less evenly, so as to start on a round number? The ticket on round
+  numbers moves every split to the nearest multiple of 1,000 in its range. But SPEC.md and rule 3 say
+  that a split is as even as possible, and the ticket doesn't mention that. For now rule 3 wins where
+  they clash: a split takes the nearest multiple that's just as even, and stays where it was if there's
+  none. So a promotion within one batch is still split inside that batch. If round numbers matter more,
+  say how uneven a split may be, since a balance would join a half that's left quiet, and split it again
+  without end.
 
 ## Rules that must always hold
 1. Every possible card number belongs to exactly one range, even after a kill during a split.
@@ -29,6 +33,8 @@
     reported as done survives.
 14. A restore changes nothing if the snapshot's data for its span is damaged or missing, and it needs
     none of the sorted files that it replaces.
+15. However often snapshots are taken between writes, an undamaged store's ranges don't pile up files,
+    and nobody has to run `flush` for that.
 
 ## Other rules
 - A card number is a whole number of up to 19 digits, so 0042 and 42 are the same card.
@@ -43,9 +49,14 @@
 - A store with 64 ranges or more refuses every `split` for that reason, even in a range of one card. A
   balance joins before it splits, so it's never refused.
 - A balance may undo a split or a join that was made by hand. Size alone never causes a split.
-- If neither traffic nor data prefers a split point, it's midway between those that would do.
+- If neither traffic nor data prefers a split point, it's midway between those that would do. From
+  wherever it is, it then moves to the nearest multiple of 1,000 that divides the traffic as evenly, if
+  there's one. Of two that are equally near, it takes the lower.
 - After a flush, a range with more than 8 references has some of them merged: the newest, and of
   those that have no card in common, the smallest.
+- The upkeep after the first write to an empty log merges in the same way, whatever emptied the log, and
+  leaves that write in it. As with a flush, that comes before any balance, and a merge that fails or is
+  killed isn't tried again until the log is next emptied.
 - A range's estimated size counts its clips of sorted files, with their overwritten and deleted
   records. Writes that are still in the log are counted apart, under IN LOG.
 - `run` reads all of its input into memory, and changes nothing if a line is bad. It makes its writes
