@@ -73,7 +73,7 @@ Each follows `loyalty STORE`, where STORE is a folder.
 | `run [FILE]` | Carries out one of those three from each line of the file or standard input. For a `get` it prints `CARD DETAILS`, or just `CARD` if there's no record |
 | `scan [--from CARD] [--to CARD]` | Lists records in card order |
 | `ranges` | Shows the ranges, their traffic and estimated sizes, and the files that they share |
-| `split CARD` | Splits the card's range where its sampled traffic divides most evenly. Among such points, the file indexes choose the one nearest the middle of its data. It's refused if the store has 64 ranges or more |
+| `split CARD` | Splits the card's range where its sampled traffic divides most evenly. Among such points, the file indexes choose the one nearest the middle of its data, which is then rounded, as below. It's refused if the store has 64 ranges or more |
 | `join CARD` | Joins the card's range with the next one |
 | `balance` | Splits the busy ranges and joins the quiet ones. The store does this itself every 10,000 requests |
 | `flush` | Moves the log's writes into sorted files. The store does this itself at 1 MiB, or at `--flush-bytes N` |
@@ -87,6 +87,16 @@ Each follows `loyalty STORE`, where STORE is a folder.
 It exits with 1 if there's no such record or the command is refused, with 2 for a bad command or
 line, and with 3 if the store is missing or damaged or a file or the output can't be read or
 written. A `scan` whose reader closes the pipe ends quietly with 141.
+
+**A new range starts on a multiple of 1,000** where it can, whether `split` or a balance makes it. The
+split point moves to the nearest multiple that divides the sampled traffic just as evenly, or to the lower
+of two that are equally near. So 4600 becomes 5000, or 4000 if only that is as even. A new range doesn't
+start on a round number when:
+- no multiple would leave each half a card number, as in the range 2000-2999.
+- every multiple would divide the traffic less evenly. That's usual when the busy cards are close
+  together, as in the promotion above, which is split at 2540.
+
+The lower half keeps the range's first card, and the bounds that a store already has aren't rounded.
 
 A `run` is made in groups of 10,000 requests. If the upkeep between them meets a damaged or missing
 sorted file, it warns once that upkeep was put off, and goes on. A `get` that needs the damaged bytes

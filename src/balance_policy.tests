@@ -44,7 +44,11 @@ test "balancing comes to an end, with few ranges" (cuts: List<Card>, bursts: Lis
 
   while next_move(layout.ranges.map(range => range.span), sample) is some(move) {
     match move {
-      :split(at) => layout.split(at, split_point.choose(sample, layout.ranges[at].span, 0, _ => 0))
+      :split(at) => {
+        span = layout.ranges[at].span
+        exact = split_point.choose(sample, span, 0, _ => 0)
+        layout.split(at, split_point.round(sample, span, exact))
+      }
       :join(at) => layout.join(at)
     }
 

@@ -565,6 +565,58 @@ test "balance splits until no range is busy" with scenarios {
   })
 }
 
+test "new ranges start on a multiple of 1,000, if the range has one" with scenarios {
+  members = [(1_200, "Ann"), (8_000, "Bob"), (20_600, "Cy"), (31_100, "Di")]
+  var input = ""
+  for points in 1..=25 {
+    for (card, name) in members { input.add("put {card} {name}, {points} points\n") }
+  }
+
+  with_store(() => {
+    _ = db("run", input: input)
+    expect db("balance") == """
+      split into 0-13999 and 14000-9999999999999999999
+      split into 0-4999 and 5000-13999
+      split into 14000-25999 and 26000-9999999999999999999
+
+      """
+    expect db("split 1200") == "split into 0-1999 and 2000-4999\n"
+    expect db("split 2000") == "split into 2000-2999 and 3000-4999\n"
+    expect db("split 2999") == "split into 2000-2499 and 2500-2999\n"
+    expect db("split 0") == "split into 0-999 and 1000-1999\n"
+    expect db("scan")
+      == "1200 Ann, 25 points\n8000 Bob, 25 points\n20600 Cy, 25 points\n31100 Di, 25 points\n"
+  })
+}
+
+test "a split is rounded from the middle of the data, and rewrites none of it" with scenarios {
+  with_store(() => {
+    write_blocks([1_100, 2_300, 4_599, 4_600, 7_000, 90_000])
+    sample_only(0, 100_000)
+    (files, records) = (file_names(), db("scan"))
+    expect db("split 0") == "split into 0-4999 and 5000-9999999999999999999\n"
+    expect (file_names(), db("scan")) == (files, records)
+  })
+}
+
+test "the store's own balance rounds its splits, and leaves the bounds that it had" with scenarios {
+  with_store(() => {
+    sample_only(14_299, 14_300)
+    _ = db("split 0")
+    _ = db("run", input: "get 1200\nget 8000\nget 20600\nget 31100\n".repeat(2_500))
+    expect range_starts() == ["0", "5000", "14300", "26000"]
+  })
+}
+
+// A cut at 4000 or 5000 would take nothing off the range, so the balance would never be done.
+test "a promotion within one batch is still divided evenly" with scenarios {
+  with_store(() => {
+    _ = db("run", input: gets(4_400, 4_799, 400))
+    _ = db("balance")
+    expect range_starts() == ["0", "4500", "4600", "4700"]
+  })
+}
+
 test "balance joins quiet neighbors, and leaves the others" with scenarios {
   with_store(() => {
     sample_only(1, 2)

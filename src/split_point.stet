@@ -1,6 +1,9 @@
 // Chooses where to split a range. A cut is the first card of the upper half.
 import ./cards { Card, Span }
 
+// Cards are issued in batches, each of which begins at a multiple of this.
+const batch_size = 1_000
+
 // How many more of the sampled requests one half would have than the other.
 pub spec fn imbalance(sample: [Card], span: Span, cut: Card) -> Int {
   lower = sample.count(card => span.first <= card < cut)
@@ -131,5 +134,36 @@ pub fn choose(sample: [Card], span: Span, total_bytes: Int, bytes_below: fn(Card
     low - 1
   } else {
     low
+  }
+}
+
+// Whether the cut is on a round number, and no cut divides the sampled requests more evenly.
+pub spec fn is_round_and_even(sample: [Card], span: Span, cut: Card) -> Bool {
+  cut % 1_000 == 0 and is_most_even(sample, span, cut)
+}
+
+spec fn distance(one: Int, other: Int) -> Int { max(one - other, other - one) }
+
+// Moves a cut that's as even as any to the nearest start of a batch that's just as even, or to the
+// lower of two. If there's none, the cut stays, since an even split matters more than a round one.
+pub fn round(sample: [Card], span: Span, cut: Card) -> Card {
+  proved require is_most_even(sample, span, cut)
+  claim result == cut or is_round_and_even(sample, span, result)
+  claim every other: Card {
+    if is_round_and_even(sample, span, other) {
+      is_round_and_even(sample, span, result)
+        and distance(result, cut) <= distance(other, cut)
+        and (result <= other or distance(result, cut) < distance(other, cut))
+    }
+  }
+
+  cuts = even_cuts(sample, span)
+  below = cut - cut % batch_size
+  above = below + batch_size
+  match (below >= cuts.first, above <= cuts.last) {
+    (true, true) => if cut - below <= above - cut { below } else { above }
+    (true, false) => below
+    (false, true) => above
+    (false, false) => cut
   }
 }

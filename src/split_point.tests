@@ -40,3 +40,22 @@ test "a range of two cards at the very end has one cut" {
   last = cards.last_card
   expect choose([last, last], Span { first: last - 1, last }, 0, _ => 0) == last
 }
+
+test "a cut moves to the nearest multiple of 1,000, or the lower of two" {
+  expect round([], cards.all_cards, each(4_000, 4_001, 4_500)) == 4_000
+  expect round([], cards.all_cards, each(4_501, 4_600, 4_999)) == 5_000
+}
+
+test "a round cut leaves each half at least one card" {
+  expect round([], Span { first: 4_000, last: 5_000 }, 4_001) == 5_000
+  expect round([], Span { first: 3_999, last: 4_999 }, 4_999) == 4_000
+  expect round([], Span { first: 4_000, last: 4_999 }, 4_600) == 4_600
+  expect round([], cards.all_cards, 1) == 1_000
+  expect round([], cards.all_cards, cards.last_card) == 9_999_999_999_999_999_000
+}
+
+test "a cut moves only to where the traffic divides as evenly" {
+  expect round([4_100, 5_000], cards.all_cards, 4_200) == 5_000
+  expect round([3_999, 4_999], cards.all_cards, 4_900) == 4_000
+  expect round([4_000, 4_999], cards.all_cards, 4_600) == 4_600
+}

@@ -18,7 +18,7 @@ import ./merger { Merger }
 import ./overview { RangeSummary, SizedReference, SnapshotSummary }
 import ./ranges { FileNumber, Range, exposes }
 import ./sorted_files { BadFile, SortedFile }
-import ./split_point { is_most_even }
+import ./split_point { is_most_even, is_round_and_even }
 import ./traffic { Traffic }
 import ./write_log { WriteLog }
 
@@ -223,6 +223,15 @@ pub fn Store.split(edit self, member: Card) -> Change {
     )
   }
 
+  claim before manifest.save(_, next) {
+    spec at = (old @manifest).layout.find(member)
+    every cut: Card {
+      if is_round_and_even(old @traffic.sample, (old @manifest).layout.ranges[at].span, cut) {
+        next.layout.ranges[at + 1].span.first % 1_000 == 0
+      }
+    }
+  }
+
   claim before manifest.save(_, next) { next.layout.ranges.size <= 64 }
   claim (fails Refusal(:too_many_ranges)) == (old @manifest.layout.ranges.size >= 64)
 
@@ -239,12 +248,14 @@ pub fn Store.split(edit self, member: Card) -> Change {
 fn Store.choose_cut(edit self, range: Range) -> Card {
   if range.span.first == range.span.last { fail Refusal.only_one_card }
   @files.open_all(range.references)
-  split_point.choose(
+  exact = split_point.choose(
     @traffic.sample,
     range.span,
     @estimate_bytes(range),
     cut => @estimate_bytes(range.split(cut).0),
   )
+
+  split_point.round(@traffic.sample, range.span, exact)
 }
 
 fn Store.estimate_bytes(self, range: Range) -> Int {
