@@ -60,6 +60,10 @@ $ loyalty members drop before-promo
 
 A restore keeps every snapshot, so take one first if you may want to undo the restore.
 
+`snapshot` and `restore` empty the log into small files, and merge none. The upkeep after the next `put`,
+`delete` or `run` that writes merges in any range with more than 8 references, as a flush would, so you
+needn't run `flush`. A snapshot still holds the files that were merged, until it's dropped.
+
 **A snapshot is no backup.** It shares the store's files, so if one of those is lost or damaged, the
 snapshot loses it too.
 
@@ -120,9 +124,6 @@ commands keep at most 512 sorted files open, and work under that limit however m
 A balance needs a sample of 100 requests. So if an older store with over a thousand ranges has lost its
 sample, `run` that many gets first. A snapshot's files are never merged, so if it has too many,
 scan it in parts with `--from` and `--to`.
-
-`snapshot` and `restore` empty the log into small files, and merge none. If you use them often, run
-`flush` now and then, which merges in any range that has too many.
 
 An older store opens with no snapshots. Once this version has saved a store's manifest, older versions
 report that as damaged, so they can't remove a snapshot's files.

@@ -1038,7 +1038,10 @@ test "a snapshot neither merges nor reads a sorted file" with scenarios {
   with_store(() => {
     ruin_the_only_file()
     for round in 1..=10 {
-      for command in ["put 1 v{round}", "snapshot s{round}"] { _ = db(command) }
+      // It's the put that tries a merge, once the range has nine files.
+      expect run_command("db put 1 v{round}")
+        == CommandResult { stderr: if round > 8 { file_2_warning } else { "" } }
+      _ = db("snapshot s{round}")
     }
 
     expect sorted_names().size == 11
@@ -1302,5 +1305,127 @@ test "a command on a snapshot takes turns with one that changes the store" with 
   with_store(() => {
     move_on_from_friday()
     check_concurrent("db {first}", "db {second}", reads: snapshot_reads + ["db snapshots"])
+  })
+}
+
+fn reference_counts() -> List<Size> {
+  saved_manifest().layout.ranges.map(range => Size(range.references.size))
+}
+
+// Leaves three ranges that have had a ninth file put in each by this command, and an empty log.
+fn crowd_three_ranges(command: Str = "snapshot monday") {
+  fill_three_ranges()
+  _ = db("snapshot friday")
+  _ = db("run", input: "put 0 new\nput 2 new\nput 4 new\n")
+  _ = db(command)
+  expect reference_counts() == [9, 9, 9]
+}
+
+test "the next write after a snapshot or a restore merges in every crowded range" with scenarios {
+  with_store(() => {
+    crowd_three_ranges(each("snapshot monday", "restore friday --from 9"))
+    write_file("requests", "get 0\n".repeat(each(0, 10_000)) + "put 1 Ada\n")
+    (write, record) = each(("put 1 Ada", "1 Ada\n"), ("delete 1", ""), ("run requests", "1 Ada\n"))
+    log = saved_manifest().log
+    _ = db(write)
+
+    expect reference_counts().all(count => count <= 2) and saved_manifest().log == log
+    expect db("scan") == "0 new\n{record}2 new\n3 old\n4 new\n5 old\n"
+    expect db("scan --at friday") == "0 old\n1 old\n2 old\n3 old\n4 old\n5 old\n"
+  })
+}
+
+test "other commands merge nothing after a snapshot, and leave that to the write" with scenarios {
+  with_store(() => {
+    crowd_three_ranges()
+    for command in ["get 1", "scan", "snapshot sunday", "restore monday", "drop monday"] {
+      _ = db(command)
+    }
+
+    _ = db("run", input: "get 1\n")
+    expect reference_counts() == [9, 9, 9]
+    _ = db("put 1 Ada")
+    expect reference_counts() == [1, 1, 1]
+  })
+}
+
+test "a write merges no range of 8 references, and none if the log has other writes"
+    with scenarios {
+  with_store(() => {
+    fill_three_ranges()
+    for command in ["snapshot friday", "put 1 Ada", "join 0", "put 1 Bob"] { _ = db(command) }
+    expect reference_counts() == [16, 8]
+  })
+}
+
+test "the clips that restores leave are merged too" with scenarios {
+  with_store(() => {
+    _ = db("run", input: puts("old", 90))
+    _ = db("snapshot friday")
+    _ = db("run", input: puts("new", 90))
+    for card in 20..40 by 2 { _ = db("restore friday --from {card} --to {card}") }
+    records = db("scan")
+    expect reference_counts()[0] > 8
+
+    _ = db("put 100 Ada")
+    expect reference_counts()[0] <= 8 and db("scan") == records + "100 Ada\n"
+  })
+}
+
+test "if a write's merge meets a harmed file, it warns once and merges the other ranges"
+    with scenarios {
+  with_store(() => {
+    crowd_three_ranges()
+    warning = each(Harm.all).apply_to(oldest_file_of(0))
+    expect run_command("db run", input: "put 2 Bob\n".repeat(each(1, 20_001)) + "get 2\n")
+      == CommandResult { stdout: "2 Bob\n", stderr: warning }
+    expect saved_manifest().layout.files_for(1).size == 8
+    expect saved_manifest().layout.files_for(2).size == 1
+    _ = db("put 1 Ada")
+  })
+}
+
+test "if a write's merge fails otherwise, a put warns, a run stops, and a later merge catches up"
+    with scenarios {
+  with_store(() => {
+    crowd_three_ranges()
+    path = "db/{oldest_file_of(0)}"
+    scenarios.main_host().edit_disk((edit disk) => disk.denied = [path])
+    if each(false, true) {
+      result = run_command("db put 1 1")
+      expect result.exit_code == 0
+      expect result.stderr.starts_with("loyalty: upkeep was put off: \"{path}\": ")
+    } else {
+      result = run_command("db run", input: numbered_groups(2))
+      expect result.stderr.starts_with("loyalty: {path}: ")
+      expect check_finished_groups(result) == 1
+    }
+
+    scenarios.main_host().edit_disk((edit disk) => disk.denied = [])
+    for command in ["snapshot sunday", "put 0 Ada"] { _ = db(command) }
+    expect reference_counts().all(count => count <= 8) and db("get 1") == "1\n"
+  })
+}
+
+test "whatever fails, a write that sets off a merge after a snapshot is safe" with scenarios {
+  with_store(() => {
+    for card in 1..=8 { _ = db("--flush-bytes 1 put {card} old") }
+    for command in ["delete 2", "snapshot friday"] { _ = db(command) }
+
+    // As with a flush, a merge that was missed waits until the log is next emptied. So trying the
+    // write again may leave another manifest. store.tests checks that the merge does catch up.
+    check_all_or_nothing(
+      "db delete 1",
+      reads: ["db scan", "db scan --at friday"],
+      ignored_files: log_size + ["db/manifest"],
+    )
+  })
+}
+
+test "a write that merges after a snapshot takes turns with other commands" with scenarios {
+  second = each("put 1 Bob", "snapshot sunday", "restore friday", "drop friday", "scan")
+  with_store(() => {
+    crowd_three_ranges()
+    check_concurrent("db put 1 Ada", "db {second}", reads: snapshot_reads + ["db ranges"])
   })
 }

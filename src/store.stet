@@ -65,7 +65,11 @@ pub type Store {
   pending: SortedMap<Card, Record>,  // The newest record in the log for each card.
   files: FileCache,
   traffic: Traffic,
-  failed_merges: Map<Span, BadFile> = Map(),  // The ranges that a flush has found damage in.
+  failed_merges: Map<Span, BadFile> = Map(),  // The ranges that upkeep has found damage in.
+
+  // A snapshot or a restore empties the log and merges nothing, so the log may never fill. The
+  // first write to an empty log sets this, to have its upkeep merge anyway.
+  is_merge_due: Bool = false,
 }
 
 pub fn create(folder: Path) {
@@ -124,6 +128,7 @@ spec fn may_read(shown: Layout, file: SortedFile, clip: Span) -> Bool {
 pub fn Store.serve(edit self, requests: [Request]) -> List<Record> {
   claim before SortedFile.read_block(file, _, clip) { may_read(old @manifest.layout, file, clip) }
 
+  was_log_empty = @pending.is_empty()
   var answers = List<Record>(), writes = List<Record>()
   for request in requests {
     @traffic.record(request.card())
@@ -134,7 +139,11 @@ pub fn Store.serve(edit self, requests: [Request]) -> List<Record> {
     }
   }
 
-  if not writes.is_empty() { @log.append(writes) }
+  if not writes.is_empty() {
+    @log.append(writes)
+    if was_log_empty { @is_merge_due = true }
+  }
+
   answers
 }
 
@@ -300,7 +309,7 @@ pub fn Store.balance(edit self) -> List<Change> {
 // Does the upkeep that's due. Call it after `serve`.
 pub fn Store.maintain(edit self) {
   // The sample is saved either way, or a balance that fails would never see the traffic move on.
-  @flush_and_balance_if_due() catch e {
+  @do_upkeep() catch e {
     traffic.save(@folder, @traffic)
     fail e
   }
@@ -308,16 +317,18 @@ pub fn Store.maintain(edit self) {
   traffic.save(@folder, @traffic)
 }
 
-fn Store.flush_and_balance_if_due(edit self) {
+fn Store.do_upkeep(edit self) {
   // A bad file that stops one of these every time mustn't hold up the other.
-  if @log.size >= @settings.flush_bytes {
-    @flush() catch BadFile(file) {
-      @balance_if_due()
-      fail file
-    }
+  @flush_or_merge_if_due() catch BadFile(file) {
+    @balance_if_due()
+    fail file
   }
 
   @balance_if_due()
+}
+
+fn Store.flush_or_merge_if_due(edit self) {
+  if @log.size >= @settings.flush_bytes { @flush() } else if @is_merge_due { @merge_crowded() }
 }
 
 fn Store.balance_if_due(edit self) {
@@ -327,12 +338,19 @@ fn Store.balance_if_due(edit self) {
   }
 }
 
-// Empties the log, and then merges in any range that has too many files. A range that can't be read
-// is reported last, so that the others' files don't pile up too.
 pub fn Store.flush(edit self) {
   claim before manifest.save(_, next) { has_same_bounds(old @manifest.layout, next.layout) }
 
   @empty_log()
+  @merge_crowded()
+}
+
+// Merges in any range that has too many files. A range that can't be read is reported last, so that
+// the others' files don't pile up too.
+fn Store.merge_crowded(edit self) {
+  claim before manifest.save(_, next) { has_same_bounds(old @manifest.layout, next.layout) }
+
+  @is_merge_due = false
   var bad_files = List<BadFile>(), unopened = List<io.Error>()
   for at in 0..@manifest.layout.ranges.size {
     range = @manifest.layout.ranges[at]

@@ -734,6 +734,24 @@ test "snapshots and restores match the model over a long history" {
   }))
 }
 
+test "however often snapshots are taken between writes, no range's files pile up" {
+  var rng = random.new(each(0..5))
+  create("db")
+  var members = open("db", :change), model: Model = List.filled(card_count, none)
+  for card in [Card(0), cards.last_card] { _ = members.split(card) }
+  for night in 0..60 {
+    for _ in 0..=rng.below(3) {
+      member = Member(rng.below(card_count))
+      choices: List<Step> = [:put(member), :put_from(member), :delete(member)]
+      take_step(edit members, edit model, choices[rng.below(choices.size)], "v{night}")
+      expect members.manifest.layout.ranges.all(range => range.references.size <= 8)
+    }
+
+    members.take_snapshot(SnapshotName("night-{night}"))
+    expect_matches(edit members, model)
+  }
+}
+
 // Each is the work of one run.
 type Errand = snapshot | restore | drop | merge
 
@@ -762,6 +780,40 @@ fn Errand.outcome(self, name: SnapshotName, take history: History) -> History {
   }
 
   history
+}
+
+fn put_with_upkeep(card: Card) {
+  var members = open("db", :change)
+  _ = members.serve([:put(card, "Ada")])
+  members.maintain()
+}
+
+test "wherever a write or its merge is killed, the write after the next snapshot catches up" {
+  create("db")
+  for card in 0..9 {
+    put_with_upkeep(Card(card))
+    Errand.snapshot.run(SnapshotName("night-{card}"))
+  }
+
+  expect manifest.load("db").layout.files().size == 9
+  var changes = 0, is_killed = true
+  while is_killed {
+    with Fs, Disk, FileInfo, FileControl = Disk.at_snapshot() {
+      Disk.snapshot_at = changes
+      put_with_upkeep(0)
+      is_killed = Disk.has_snapshot()
+      with Fs, Disk, FileInfo, FileControl = Disk.at_snapshot() {
+        Errand.snapshot.run("friday")
+        put_with_upkeep(9)
+        expect manifest.load("db").layout.files().size <= 2
+        expect scanned().all(details => details == "Ada")
+      }
+    }
+
+    changes += 1
+  }
+
+  expect changes > 1
 }
 
 test "a scan of a snapshot holds nobody up, and finishes after the snapshot is dropped" {

@@ -13,11 +13,16 @@ for step in 6400 3200 1600 800 400 200; do
   for card in $(seq 0 "$step" 6300); do store split "$card" > /dev/null; done
 done
 
-# Merging one range empties the log into all of them, so each of the others ends up with 20 files.
+# Merging one range empties the log into all of them. The others' first files are missing until the
+# end, so upkeep can't merge those ranges, and each ends up with 20 files.
+mkdir missing
 for round in $(seq 20); do
-  seq "$round" 100 6399 | sed 's/.*/put & member &/' | tee -a load | store run
+  seq "$round" 100 6399 | sed 's/.*/put & member &/' | tee -a load | store run 2>> warnings
   store merge 0
+  if [ "$round" -eq 1 ]; then mv $(ls members/*.sorted | tail -n 63) missing; fi
 done
+mv missing/* members
+[ "$(grep -c 'upkeep was put off' warnings)" -eq 11 ]
 cut -d' ' -f2- load | sort -n > expected
 
 # The store joins its quiet ranges, and the joined one refers to nearly all of the files.
