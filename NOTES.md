@@ -55,8 +55,8 @@
 - After a flush, a range with more than 8 references has some of them merged: the newest, and of
   those that have no card in common, the smallest.
 - The upkeep after the first write to an empty log merges in the same way, whatever emptied the log, and
-  leaves that write in it. As with a flush, that comes before any balance, and a merge that fails or is
-  killed isn't tried again until the log is next emptied.
+  leaves that write in it. As with a flush, that comes before any balance, and a merge that fails, or
+  whose command fails or is killed first, isn't tried again until the log is next emptied.
 - A range's estimated size counts its clips of sorted files, with their overwritten and deleted
   records. Writes that are still in the log are counted apart, under IN LOG.
 - `run` reads all of its input into memory, and changes nothing if a line is bad. It makes its writes

@@ -98,7 +98,7 @@ of two that are equally near. So 4600 becomes 5000, or 4000 if only that is as e
 start on a round number when:
 - no multiple would leave each half a card number, as in the range 2000-2999.
 - every multiple would divide the traffic less evenly. That's usual when the busy cards are close
-  together, as in the promotion above, which is split at 2540.
+  together, as in the promotion above, which is split at 2540, or during a load in card order.
 
 The lower half keeps the range's first card, and the bounds that a store already has aren't rounded.
 
@@ -152,9 +152,11 @@ They don't cover the bytes in those files, or show that a command succeeds or ne
 - **The limit on ranges.** A split is refused for having too many exactly when the store has 64 or more,
   and never saves more than 64.
 - **The split point.** No other point in a range divides its sampled traffic more evenly than the one
-  that a split saves. Of equally even points, it chooses the one nearest the middle by the size
-  estimates that it's given, if those never fall as the point rises. The estimates, and that a split
-  takes them from the file indexes, are only tested.
+  that a split saves, and that one is a multiple of 1,000 if any multiple is as even. Of equally even
+  points, it first chooses the one nearest the middle by the size estimates that it's given, if those
+  never fall as the point rises. Rounding takes the equally even multiple that's nearest the point that
+  it's given, or the lower of two, and otherwise leaves the point alone. The estimates, that a split
+  takes them from the file indexes, and that it rounds the point which they chose, are only tested.
 - **Reads.** A `get`, a scan and a merge take from each file only the cards that the manifest's clips
   of that file cover. With `--at`, and in a restore's check, those are the snapshot's clips. Nothing
   else calls the code that decodes a file's records. The files listed for a card's lookup are
@@ -165,6 +167,10 @@ They don't cover the bytes in those files, or show that a command succeeds or ne
 - **Merges.** Merging a range changes no bounds and no other range's references. It drops only
   references that it took as input, and no card keeps a file that's newer than one that it loses. That
   the merged file has the right records and deletions is only tested.
+- **Files don't pile up.** A write to an empty log, as after a snapshot or a restore, makes a merge due.
+  Upkeep that succeeds has then made that merge, which leaves no range with more than 8 references, and
+  nor does a flush. A balance that follows may join two into one with more. That each command does its
+  upkeep is only tested.
 - **Old records.** No change to the manifest but a restore lets a card be read from an existing file
   that it wasn't read from before.
 - **Snapshots.** A snapshot gets exactly the store's ranges and references, at a time when the store
@@ -199,6 +205,9 @@ They don't cover the bytes in those files, or show that a command succeeds or ne
   too, and a script undoes a promotion among 3 million members.
 - That a kill, a power cut or a failing disk leaves a snapshot, a restore or a drop whole or not made,
   and that one that's done survives.
+- That a snapshot and a restore merge nothing, that a merge which fails or is killed after them loses
+  nothing, and that the write after the next snapshot catches up. A script takes a snapshot after each
+  2,000 puts, 200 times, and then scans with 1,024 files allowed.
 - That a restore cures damage to the files that it replaces, that a scan outlives its snapshot, and that
   nothing to do with a snapshot counts as traffic.
 - That a write that's done survives a power cut, whatever series of kills, failed syncs and other

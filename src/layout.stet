@@ -102,6 +102,7 @@ pub spec fn differs_only_at(before: Layout, after: Layout, at: Size) -> Bool {
 pub fn Layout.set_references(edit self, at: Size, references: [Reference]) {
   require at < @ranges.size
   claim differs_only_at(old self, self, at)
+  claim @ranges[at].references.size <= references.size
   claim every file: FileNumber, card: Card {
     exposes(@ranges[at].references, file, card)
       == (@ranges[at].span.has(card) and exposes(references, file, card))

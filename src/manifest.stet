@@ -128,6 +128,7 @@ pub fn Manifest.add_file(edit self, at: Size, clip: Span) {
   require at < @layout.ranges.size
   claim @log == old @log and @next_file == old @next_file + 1
   claim differs_only_at(old @layout, @layout, at)
+  claim @layout.ranges[at].references.size <= old @layout.ranges[at].references.size + 1
   claim every file: FileNumber, card: Card {
     spec is_added = file == old @next_file and clip.has(card) and @layout.ranges[at].span.has(card)
     @layout.exposes(file, card) == ((old @layout).exposes(file, card) or is_added)
@@ -149,6 +150,7 @@ pub fn Manifest.take_newest(
   require at < @layout.ranges.size
   claim @log == old @log and @next_file == old @next_file
   claim differs_only_at(old @layout, @layout, at)
+  claim @layout.ranges[at].references.size <= old @layout.ranges[at].references.size - count
   claim every file: FileNumber, card: Card {
     (old @layout).exposes(file, card)
       == (@layout.exposes(file, card) or exposes(result, file, card))

@@ -22,7 +22,7 @@ pub spec fn exposes(references: [Reference], file: FileNumber, card: Card) -> Bo
 
 // Returns the range of these cards, with as much of each reference as lies within them.
 pub fn Range.new(span: Span, references: [Reference]) -> Range {
-  claim result.span == span
+  claim result.span == span and result.references.size <= references.size
   claim every file: FileNumber, card: Card {
     exposes(result.references, file, card) == (span.has(card) and exposes(references, file, card))
   }

@@ -127,6 +127,11 @@ spec fn may_read(shown: Layout, file: SortedFile, clip: Span) -> Bool {
 // the writes are durable. If it fails, either all of them were made or none.
 pub fn Store.serve(edit self, requests: [Request]) -> List<Record> {
   claim before SortedFile.read_block(file, _, clip) { may_read(old @manifest.layout, file, clip) }
+  claim if succeeds
+      and old @pending.is_empty()
+      and requests.any(request => request is not :get(_)) {
+    @is_merge_due
+  }
 
   was_log_empty = @pending.is_empty()
   var answers = List<Record>(), writes = List<Record>()
@@ -308,6 +313,8 @@ pub fn Store.balance(edit self) -> List<Change> {
 
 // Does the upkeep that's due. Call it after `serve`.
 pub fn Store.maintain(edit self) {
+  claim if succeeds and old @is_merge_due { Store.merge_crowded returned _ }
+
   // The sample is saved either way, or a balance that fails would never see the traffic move on.
   @do_upkeep() catch e {
     traffic.save(@folder, @traffic)
@@ -327,7 +334,13 @@ fn Store.do_upkeep(edit self) {
   @balance_if_due()
 }
 
+spec fn is_uncrowded(ranges: [Range]) -> Bool {
+  every range in ranges { range.references.size <= 8 }
+}
+
 fn Store.flush_or_merge_if_due(edit self) {
+  claim if succeeds and old @is_merge_due { is_uncrowded(@manifest.layout.ranges) }
+
   if @log.size >= @settings.flush_bytes { @flush() } else if @is_merge_due { @merge_crowded() }
 }
 
@@ -340,6 +353,7 @@ fn Store.balance_if_due(edit self) {
 
 pub fn Store.flush(edit self) {
   claim before manifest.save(_, next) { has_same_bounds(old @manifest.layout, next.layout) }
+  claim if succeeds { is_uncrowded(@manifest.layout.ranges) }
 
   @empty_log()
   @merge_crowded()
@@ -349,10 +363,16 @@ pub fn Store.flush(edit self) {
 // the others' files don't pile up too.
 fn Store.merge_crowded(edit self) {
   claim before manifest.save(_, next) { has_same_bounds(old @manifest.layout, next.layout) }
+  claim if succeeds { is_uncrowded(@manifest.layout.ranges) }
 
   @is_merge_due = false
   var bad_files = List<BadFile>(), unopened = List<io.Error>()
   for at in 0..@manifest.layout.ranges.size {
+    invariant has_same_bounds(old @manifest.layout, @manifest.layout)
+    invariant if bad_files.is_empty() and unopened.is_empty() {
+      is_uncrowded(@manifest.layout.ranges[..at])
+    }
+
     range = @manifest.layout.ranges[at]
     if range.references.size <= merge_policy.max_references { continue }
 
@@ -471,7 +491,12 @@ fn Store.merge_newest(edit self, at: Size, count: Size) {
     }
   }
 
-  claim has_same_bounds(old @manifest.layout, @manifest.layout)
+  claim differs_only_at(old @manifest.layout, @manifest.layout, at)
+  claim if succeeds {
+    @manifest.layout.ranges[at].references.size
+      <= old @manifest.layout.ranges[at].references.size - count + 1
+  }
+
   claim before cleanup.remove_unused(_, current) { last manifest.save(_, current) returned _ }
 
   var next = copy @manifest
@@ -494,6 +519,7 @@ fn Store.add_file<E>(
   at: Size,
   records: fn() -> Record? fails E | io.Error,
 ) {
+  require at < next.layout.ranges.size
   proved require @manifest.next_file <= next.next_file
   claim before sorted_files.write(_, number, _, _) {
     @manifest.is_below(number) and (old next).is_below(number)
@@ -501,6 +527,7 @@ fn Store.add_file<E>(
 
   claim next.log == old next.log and only_adds_files(old next, next)
   claim differs_only_at(old next.layout, next.layout, at)
+  claim next.layout.ranges[at].references.size <= old next.layout.ranges[at].references.size + 1
   claim identical(next.snapshots, old next.snapshots)
 
   written = sorted_files.write(@folder, next.next_file, @settings.block_bytes, records)
