@@ -168,9 +168,9 @@ They don't cover the bytes in those files, or show that a command succeeds or ne
   references that it took as input, and no card keeps a file that's newer than one that it loses. That
   the merged file has the right records and deletions is only tested.
 - **Files don't pile up.** A write to an empty log, as after a snapshot or a restore, makes a merge due.
-  Upkeep that succeeds has then made that merge, which leaves no range with more than 8 references, and
-  nor does a flush. A balance that follows may join two into one with more. That each command does its
-  upkeep is only tested.
+  If the upkeep then succeeds, it has made that merge, and the merge left no range with more than 8
+  references. Nor does a flush that succeeds. A balance that follows may join two ranges into one with
+  more. That each command does its upkeep is only tested.
 - **Old records.** No change to the manifest but a restore lets a card be read from an existing file
   that it wasn't read from before.
 - **Snapshots.** A snapshot gets exactly the store's ranges and references, at a time when the store
