@@ -142,7 +142,12 @@ src/layout.stet and src/split_point.stet have the rules for splits, joins and re
 
 ## What's proved
 The proofs are about which files are read, written and removed, and what the manifest says of them.
-They don't cover the bytes in those files, or show that a command succeeds or never panics.
+They don't cover the bytes in those files, or the time and the disk space that the work takes, and they
+don't show that a command succeeds or never panics. They rely on three things that are only tested: that
+a command passes on the cards and names that you gave it, that commands take turns, and that `init`
+refuses a folder which already has a store.
+
+A *reference* lets a range read one sorted file, and its *clip* is the cards that it may read there.
 
 - **Ranges.** Every card number is in exactly one range, in any layout that the program holds or saves,
   and each reference lies within its range.
@@ -151,43 +156,43 @@ They don't cover the bytes in those files, or show that a command succeeds or ne
   a join saves has the card's range and the next as one.
 - **The limit on ranges.** A split is refused for having too many exactly when the store has 64 or more,
   and never saves more than 64.
-- **The split point.** No other point in a range divides its sampled traffic more evenly than the one
-  that a split saves, and that one is a multiple of 1,000 if any multiple is as even. Of equally even
-  points, it first chooses the one nearest the middle by the size estimates that it's given, if those
-  never fall as the point rises. Rounding takes the equally even multiple that's nearest the point that
-  it's given, or the lower of two, and otherwise leaves the point alone. The estimates, that a split
-  takes them from the file indexes, and that it rounds the point which they chose, are only tested.
+- **The split point.** No other point in the range divides its sampled traffic more evenly. If a
+  multiple of 1,000 is just as even, the split is on such a multiple.
+- **Ties between split points** are settled in two steps, and each is proved by itself. The first takes
+  the point nearest the middle of the data, by size estimates that must never fall as the point rises.
+  The second moves it to the nearest multiple of 1,000 that's just as even, or the lower of two, if
+  there's one. The estimates, and that a split feeds them through both steps, are only tested.
 - **Reads.** A `get`, a scan and a merge take from each file only the cards that the manifest's clips
   of that file cover. With `--at`, and in a restore's check, those are the snapshot's clips. Nothing
   else calls the code that decodes a file's records. The files listed for a card's lookup are
   exactly those whose clips cover it, newest first. That a read finds every record within the clips,
   and keeps the newest, is only tested.
 - **Flushes.** Moving the log into files keeps every range's bounds and every card's files, and adds
-  only new ones. That those hold the log's writes is only tested.
+  only new ones. That those hold the log's writes, and that the log on the disk is then empty, is only
+  tested. Snapshots and restores rely on both, since they move the log into files too.
 - **Merges.** Merging a range changes no bounds and no other range's references. It drops only
   references that it took as input, and no card keeps a file that's newer than one that it loses. That
   the merged file has the right records and deletions is only tested.
-- **Files don't pile up.** A write to an empty log, as after a snapshot or a restore, makes a merge due.
-  If the upkeep then succeeds, it has made that merge, and the merge left no range with more than 8
-  references. Nor does a flush that succeeds. A balance that follows may join two ranges into one with
-  more. That each command does its upkeep is only tested.
+- **Files don't pile up in a range.** No range has more than 8 references after a flush that succeeds.
+  The same goes for the merge in the upkeep after the first write to an empty log, as after a snapshot or
+  a restore. If that upkeep succeeds, it has made the merge. That each command does its upkeep is only
+  tested. A join may then make a range with more, and nothing limits the files that snapshots hold.
 - **Old records.** No change to the manifest but a restore lets a card be read from an existing file
   that it wasn't read from before.
-- **Snapshots.** A snapshot gets exactly the store's ranges and references, at a time when the store
-  holds no unflushed write. No command changes them, and only its own `drop` removes them. Taking or
+- **Snapshots.** A snapshot gets exactly the store's ranges and references, once the log has been
+  moved into files. No command changes them, and only its own `drop` removes them. Taking or
   dropping one loses none of a card's files, and reports success only once its manifest is saved.
-- **Restores.** What a restore saves has each card in its span read from exactly the snapshot's files,
-  with no unflushed write to hide them. Every other card keeps the files that it had once the log was
-  flushed, and the ranges keep their bounds. A restore writes nothing until its check has passed. That
-  the check finds all damage in the span is only tested.
+- **Restores.** Once the log has been moved into files, a restore gives each card in its span exactly the
+  snapshot's files. Every other card keeps its files, and the ranges keep their bounds. A restore writes
+  nothing until its check has passed. That the check finds all damage in the span is only tested.
 - **File numbers.** A flush or a merge gives each new file a number above every number in use, even by
   a snapshot, and sorted files with different numbers have different names. So none replaces a shared
   file.
 - **Open files.** The cache of sorted files never keeps more of them open than the number that it's
-  given. That the commands give it one that fits the system's limit is only tested.
+  given. That this fits the system's limit is only tested, and for a `scan` it may not (see Limits).
 - **Cleanup** never removes the log or a sorted file that a range or a snapshot refers to, and goes by a
-  new manifest only once that's saved. That it removes the unused ones, and leaves every other file in
-  the folder, is only tested.
+  new manifest only once that's saved. That it removes the unused ones, and leaves files with other kinds
+  of name, is only tested. It takes any name like `20270108.log` for its own, so keep your files elsewhere.
 
 ## What's checked as it runs
 - A manifest is checked for the rules on ranges and file numbers whenever it's loaded, and is reported
