@@ -92,3 +92,98 @@ These look deliberate, or nothing rules them out, but each could hurt.
    with no warning. NOTES.md says that a power cut can leave the receipt missing too.
 5. **A damaged file lets its range's files pile up,** by one for each snapshot that follows a write to
    it. After 30 there were 31. The writes warn but exit with 0, so a nightly job may not notice.
+
+## 2027-01-08, a second review, of 8492249
+The code is the same, so the bugs above are still open. I looked elsewhere, and found three more, which
+are numbered on from those. The first of them loses data.
+
+### What I tried
+All of it was on the built program.
+- Replacing the store's folder, repointing a link to it, and cutting or removing its log, each while a
+  command ran, and a copy made with hard links.
+- Up to 16 readers beside a writer, and `merge`, `balance`, `snapshot` and `drop` on a damaged store.
+- An I/O error at each file call in turn, in 11 commands on two stores, or 2,406 runs. Each exited with 0
+  or 3, and left its change whole or not made. Each that exited with 0 had the right answer.
+- Every Unicode character as details, details and names that look like options, odd paths, SIGTERM,
+  SIGINT and SIGHUP, a group of 2.2 GB, and a restore in the first version's store. All were right.
+- Five patterns of traffic over records of unequal size. The shares in `ranges` were within 3 points of
+  the true ones, and the sizes were close.
+
+### Bug 4: a command that's still running destroys a store that's moved into its store's place
+This puts a backup in place of a spoiled store, while a `merge` of the spoiled one hasn't finished.
+
+```sh
+load() { seq 0 2999999 | awk -v d="$2" '{ print "put", $1 * 7919 % 3000000, d }' | loyalty $1 run; }
+loyalty live init
+load live 'Member, 0 points'
+cp -a live backup
+loyalty backup scan | wc -l  # 3000000
+load live 'Member, spoiled'
+loyalty live merge & sleep 0.1
+mv live spoiled; mv backup live; wait
+ls live
+```
+
+- **Right:** the backup keeps its 3 million records. The merge may finish on the store that it began
+  with, or fail. Rule 6 says that no file is removed while a range refers to it. The backup was copied
+  while no command ran, as NOTES.md asks, and nothing warns against moving it.
+- **Seen:** all eight of the backup's sorted files and its log are deleted, and its manifest is
+  overwritten. Only `manifest`, `receipt` and `traffic` are left. The merge exits with 3, and says only
+  that a sorted file is missing. It happened in all 10 trials, with waits from 0.05 s to 0.35 s.
+- A `run` of nothing but gets does harm too, with `mv` or with `ln -sfn` on a link to the store. It exits
+  with 0 and no warning, and the other store then fails to open, for want of a log that it never had
+  (13 of 13 trials, with a million gets).
+- A `run` of puts usually stops with 3 and spares the backup. But in 4 of 20 trials it warned that upkeep
+  was put off, exited with 0, and left a store that can't be scanned.
+
+### Bug 5: short scans that overlap keep out every `put` and `get` for as long as they go on
+This stands for a report that lists one batch of cards at a time, with eight workers, on four cores.
+`load` is as above.
+
+```sh
+loyalty s init
+load s 'Member, 0 points'
+loyalty s flush
+seq 0 39999 | awk '{ print "put", $1 * 7919 % 3000000, "Member, 5 points" }' | loyalty s run
+for i in $(seq 8); do
+  timeout 180 sh -c 'while :; do loyalty s scan --from 5000 --to 5999; done' > /dev/null &
+done
+sleep 1; time loyalty s get 1
+```
+
+- **Right:** a second or so. Alone, the `get` and each scan take about 20 ms. NOTES.md says that commands
+  take turns, and README.md that a scan holds nobody up.
+- **Seen:** the `get` took 2 min 59 s, and so did a `put` beside it. Neither ran until the scans had
+  stopped, while scans that began long after them went ahead. Each said that it was waiting for the lock.
+- With 8 to 16 workers, a `put` was still waiting after 100 s in all four other trials. With four workers
+  the wait was under 3 s, and so it was with eight and a log of 600 KB in place of this one's 840 KB.
+
+### Bug 6: one damaged range stops `merge` from merging the sound ranges after it
+
+```sh
+loyalty m init
+printf 'put 1 Ann\nput 9000 Bob\nput 9001 Cy\nget 1\n' | loyalty m run
+loyalty m split 1
+loyalty m flush
+loyalty m delete 9000
+truncate -s 10 m/000002.sorted  # only the lower range refers to it
+loyalty m merge
+grep -l Bob m/*
+```
+
+- **Right:** it merges the upper range, and exits with 3 for the lower. README.md says that "damage in
+  one range stops no merge in another", and a flush works that way.
+- **Seen:** it exits with 3 and leaves the upper range unmerged, so Bob's deleted record stays on the
+  disk. Running it again does the same. `merge 9000` works.
+
+### For the owner to decide
+1. **`snapshot` succeeds on a store that has lost a file.** I took `mon`, wrote, merged, and removed the
+   merged file. `snapshot tue` and `drop mon` both exited with 0 and no warning, and the drop removed the
+   last sound copy of a record. A nightly job that keeps only recent snapshots would do that.
+2. **A copy made with hard links isn't a separate store.** After `cp -al`, a card that's deleted in either
+   is gone from both, with no warning, since they share a log. NOTES.md's line on copying doesn't say so.
+3. **`drop` can't free room on a disk that's quite full.** With its first write refused for lack of space,
+   it exits with 3 and keeps the snapshot. Bug 1 makes a full disk more likely.
+4. **A sorted file that's cut short stops `ranges` altogether,** so it can't show which cards to restore.
+   If that file's range is busy, it also stops the balancing of later ranges. A sound one with two thirds
+   of the traffic wasn't split in 100,000 requests, nor by `balance`, though `split` worked.
