@@ -902,3 +902,18 @@ test "a kill and then a power cut leave a snapshot, a restore or a drop whole or
 
   expect changes > 1
 }
+
+test "a merge leaves alone a backup that's moved into its store's place" {
+  create_shared_store()
+  backed_up = scanned()
+  io.rename("db", "backup")
+  create_shared_store()
+  for job in [Job.write_ada, :merge, :write_bob] { carry_out(job) }
+
+  var members = open("db", :change)
+  io.rename("db", "aside")
+  io.rename("backup", "db")
+  members.merge(cards.all_cards) catch BadFile(_) {}
+  _ = take members
+  expect scanned() == backed_up
+}
