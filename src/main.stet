@@ -14,6 +14,35 @@ import ./traffic
 import ./cleanup
 import ./file_cache
 
+// A path may lead to another store at any moment. So a command opens one folder (see `run`), and
+// reaches every file but its input through that.
+claim never uses files except [
+  io.reader_or_stdin,
+  io.Reader.read_all,
+  io.Folder.open_or_create,
+  io.Folder.open_to_edit,
+  io.Folder.open_to_read,
+  io.Folder.lock,
+  io.Folder.list,
+  io.Folder.list_names,
+  io.Folder.stat,
+  io.Folder.read,
+  io.Folder.save,
+  io.Folder.save_with,
+  io.Folder.remove,
+  io.Folder.sync,
+  io.Folder.open,
+  io.Folder.open_to_write,
+  io.Folder.open_appender,
+  io.File.size,
+  io.File.read_exact,
+  io.File.write_at,
+  io.File.resize,
+  io.Appender.cut_to,
+  io.Appender.add,
+  io.Appender.sync,
+]
+
 // Nothing else changes a file or reads a record, so the claims on these functions cover every
 // command.
 claim never uses files except [
@@ -118,6 +147,11 @@ fn as_typed(argument: Details) -> Details {
 
 // If a `run` fails after it has finished some groups, `stopped_after` is set to their last line.
 fn run(folder: Path, settings: Settings, command: Command, edit stopped_after: Size?) {
+  claim io.Folder.open_or_create.calls.size
+      + io.Folder.open_to_edit.calls.size
+      + io.Folder.open_to_read.calls.size
+    <= 1
+
   match command {
     :init => store.create(folder)
     :put(card, details) => _ = serve(folder, settings, :put(card, as_typed(details)))

@@ -2,7 +2,9 @@
 import server/scenarios {
   CommandResult, check_all_or_nothing, check_concurrent, read_file_bytes, run_command, write_file,
 }
+import file_details
 import shlex
+import sim
 
 // Runs a command that has to succeed on the store in db/, and returns what it prints.
 fn db(command: Str, input: Str = "") -> Text {
@@ -1427,5 +1429,107 @@ test "a write that merges after a snapshot takes turns with other commands" with
   with_store(() => {
     crowd_three_ranges()
     check_concurrent("db put 1 Ada", "db {second}", reads: snapshot_reads + ["db ranges"])
+  })
+}
+
+type Files = List<(Text, List<u8>)>
+
+fn files_in(folder: Str) -> Files {
+  scenarios.main_host()
+    .edit_disk(
+      disk => disk.files.filter_map(
+        (path, contents) => ("{try path.strip_prefix("{folder}/")}", copy contents)
+      )
+    )
+    .sorted()
+}
+
+fn write_files(folder: Str, files: Files) {
+  for (name, contents) in files { write_file("{folder}/{name}", contents) }
+}
+
+// The ways to put the store in other/ in place of the one at live.
+table Swap | other_after: Str {
+  move     | "live"
+  relink   | "other"
+}
+
+fn Swap.prepare(self, own: Files, other: Files) {
+  scenarios.main_host().run_function(() => {
+    for name in ["own", "other", "live"] { io.remove_tree("./{name}") }
+  })
+
+  write_files(if self is :move { "live" } else { "own" }, own)
+  write_files("other", other)
+  if self is :relink {
+    scenarios.main_host().run_function(() => file_details.make_symlink("own", "live"))
+  }
+}
+
+fn Swap.make(self) {
+  scenarios.main_host().run_function(() => match self {
+    :move => {
+      io.rename("live", "own")
+      io.rename("other", "live")
+    }
+    :relink => {
+      io.remove("live")
+      file_details.make_symlink("other", "live")
+    }
+  })
+}
+
+test "whenever another store takes its place, a command finishes on its own" with scenarios {
+  set_time_limit(120s)
+  swap = each(Swap.all)
+  command = each(
+    "--flush-bytes 1 put 1 Bob",
+    "get 1",
+    "delete 1",
+    "run requests",
+    "scan",
+    "ranges",
+    "split 1",
+    "join 1",
+    "balance",
+    "flush",
+    "merge",
+    "snapshot monday",
+    "snapshots",
+    "get 1 --at friday",
+    "scan --at friday",
+    "restore friday",
+    "drop friday",
+  )
+
+  with_store(() => {
+    write_file("requests", "get 1\nput 5 Cy\nget 5\n")
+    move_on_from_friday()
+    own = files_in("db")
+    expected = (run_command("db {command}"), files_in("db"))
+
+    // Its files have names that the first store uses too, for other records.
+    for step in ["init", "put 1 Zebedee", "snapshot friday", "put 5 Yo", "merge"] {
+      expect run_command("backup {step}").exit_code == 0
+    }
+
+    // The first operation opens the store, so until then the command has none.
+    var operation = 2
+    loop {
+      swap.prepare(own, files_in("backup"))
+      (result, swapped) = sim.pause_at_file_operation(
+        operation,
+        1m,
+        () => run_command("live {command}"),
+        _ => swap.make(),
+      )
+      if swapped is none { break }
+
+      expect files_in(swap.other_after) == files_in("backup")
+      expect (result, files_in("own")) == expected
+      operation += 1
+    }
+
+    expect operation > 2
   })
 }
