@@ -35,6 +35,8 @@
     none of the sorted files that it replaces.
 15. However often snapshots are taken between writes, an undamaged store's ranges don't pile up files,
     and nobody has to run `flush` for that.
+16. A command works on one store from start to end. It never changes a store that was put in its own
+    store's place, or answers from it.
 
 ## Other rules
 - A card number is a whole number of up to 19 digits, so 0042 and 42 are the same card.

@@ -109,6 +109,10 @@ has finished some groups, it prints their answers, and says `loyalty: stopped af
 error, where N is the line of their last request. The next group is whole or not made, and nothing
 later is made.
 
+**A command stays with the folder that it opened,** even if that's moved, or a link to it is repointed,
+while the command runs or waits for its turn. If the folder is removed, the command may stop with 3.
+STORE may be a link, but a link in place of one of the store's own files is refused, with 3.
+
 On one machine, ten million records took about 450 MB of disk and under 10 s to load, in random order
 or in card order. A split of that store took 4 ms, and merging all of it took 1 s. On a slower
 machine, a snapshot of it took 14 ms, restoring 30,000 cards 5 ms, and restoring them all 0.5 s.
@@ -149,6 +153,8 @@ refuses a folder which already has a store.
 
 A *reference* lets a range read one sorted file, and its *clip* is the cards that it may read there.
 
+- **One store.** A command opens at most one folder, and reaches every file but `run`'s input through
+  that, and never by a path.
 - **Ranges.** Every card number is in exactly one range, in any layout that the program holds or saves,
   and each reference lies within its range.
 - **Splits and joins** leave every card with exactly the same files to be read from, so a join exposes
@@ -217,6 +223,8 @@ A *reference* lets a range read one sorted file, and its *clip* is the cards tha
   nothing to do with a snapshot counts as traffic.
 - That a write that's done survives a power cut, whatever series of kills, failed syncs and other
   failed calls came before it.
+- That a command finishes on its own store, at whichever file operation another is moved or linked into
+  its place.
 - That commands which run at once act as if they took turns, and that a scan holds nobody up.
 - That a changed byte in any file but the receipt, a log that has lost its end, a missing log or a
   missing sorted file is reported, and that a store from the first version still reads.

@@ -7,15 +7,15 @@ import ./sorted_files
 import ./write_log
 
 // The manifest has to be durable already, and the caller has to hold the store's lock.
-pub fn remove_unused(folder: Path, current: Manifest) {
-  claim never uses files except [files.read, remove, io.sync]
-  claim before remove(_, name) {
+pub fn remove_unused(folder: io.Folder, current: Manifest) {
+  claim never uses files except [files.read, io.Folder.remove, io.Folder.sync]
+  claim before io.Folder.remove(_, name, _) {
     name != write_log.name(current.log) and every range in current.layout.ranges {
       every reference in range.references { name != sorted_files.name(reference.file) }
     }
   }
 
-  claim before remove(_, name) {
+  claim before io.Folder.remove(_, name, _) {
     every _, snapshot in current.snapshots {
       every range in snapshot.ranges {
         every reference in range.references { name != sorted_files.name(reference.file) }
@@ -24,20 +24,10 @@ pub fn remove_unused(folder: Path, current: Manifest) {
   }
 
   used = names_in_use(current)
-  unused = io.list_names(folder).filter(name => is_removable(name) and not used.has(name))
-  for name in unused { remove(folder, name) }
-  if not unused.is_empty() { io.sync(folder) }
+  unused = folder.list_names().filter(name => is_removable(name) and not used.has(name))
+  for name in unused { folder.remove(name, durable: false) }
+  if not unused.is_empty() { folder.sync() }
 }
-
-fn remove(folder: Path, name: Str) {
-  claim never uses files except [io.remove]
-  claim before io.remove(path, _) { path.display() == path_in(folder, name).display() }
-
-  io.remove("{folder}/{name}", durable: false)
-}
-
-// This is for the claim, which can't write out a Path.
-fn path_in(folder: Path, name: Str) -> Path { "{folder}/{name}" }
 
 fn names_in_use(current: Manifest) -> Set<Text> {
   claim result.has(write_log.name(current.log))

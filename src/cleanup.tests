@@ -3,6 +3,8 @@ import ./cards
 
 with Fs, Disk, FileInfo, FileControl = FakeDisk.new()
 
+fn db_folder() -> io.Folder { io.Folder.open_to_edit("db") }
+
 test "only the store's own unused files are removed" {
   var current = Manifest()
   current.add_file(0, cards.all_cards)
@@ -13,7 +15,7 @@ test "only the store's own unused files are removed" {
   unused: List<Text> = ["000001.log", "000002.log", "000003.sorted", "000004.sorted"]
   for name in used + foreign + unused { Fs.files["db/{name}"] = [] }
 
-  remove_unused("db", current)
+  remove_unused(db_folder(), current)
   expect io.list_names("db") == (used + foreign).sorted()
 }
 
@@ -25,7 +27,7 @@ test "what a killed save left is removed" {
     [left] = io.list_names("db") else panic("the save leaves one file")
     expect file_trees.is_unfinished(left)
 
-    remove_unused("db", Manifest())
+    remove_unused(db_folder(), Manifest())
     expect io.list_names("db") == []
   }
 }

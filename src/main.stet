@@ -19,7 +19,7 @@ import ./file_cache
 claim never uses files except [
   io.reader_or_stdin,
   io.Reader.read_all,
-  io.Folder.open_or_create,
+  io.make_folders,
   io.Folder.open_to_edit,
   io.Folder.open_to_read,
   io.Folder.lock,
@@ -47,9 +47,10 @@ claim never uses files except [
 // command.
 claim never uses files except [
   files.read,
-  io.lock,
-  io.sync,
   io.make_folders,
+  io.Folder.open_to_edit,
+  io.Folder.lock,
+  io.Folder.sync,
   manifest.save,
   sorted_files.write,
   write_log.create,
@@ -147,10 +148,7 @@ fn as_typed(argument: Details) -> Details {
 
 // If a `run` fails after it has finished some groups, `stopped_after` is set to their last line.
 fn run(folder: Path, settings: Settings, command: Command, edit stopped_after: Size?) {
-  claim io.Folder.open_or_create.calls.size
-      + io.Folder.open_to_edit.calls.size
-      + io.Folder.open_to_read.calls.size
-    <= 1
+  claim io.Folder.open_to_edit.calls.size + io.Folder.open_to_read.calls.size <= 1
 
   match command {
     :init => store.create(folder)

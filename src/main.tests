@@ -747,7 +747,7 @@ test "a get that needs the damaged file stops a run, which says how far it got" 
 }
 
 fn saved_manifest() -> manifest.Manifest {
-  scenarios.main_host().run_function(() => manifest.load("db"))
+  scenarios.main_host().run_function(() => manifest.load(io.Folder.open_to_edit("db")))
 }
 
 // Gives cards 0-1, 2-3 and 4-5 a range each, with as many files as a range has before it's merged.
@@ -902,7 +902,7 @@ test "a disk that fills during a run's upkeep stops it after that group" with sc
 fn divide_into(count: Size) {
   var divided = saved_manifest()
   for at in 0..count - 1 { divided.split(at, Card(at + 1)) }
-  scenarios.main_host().run_function(() => manifest.save("db", divided))
+  scenarios.main_host().run_function(() => manifest.save(io.Folder.open_to_edit("db"), divided))
 }
 
 fn expect_split_refused(card: Card) {
@@ -1486,7 +1486,7 @@ test "whenever another store takes its place, a command finishes on its own" wit
     "--flush-bytes 1 put 1 Bob",
     "get 1",
     "delete 1",
-    "run requests",
+    "run",
     "scan",
     "ranges",
     "split 1",
@@ -1503,10 +1503,10 @@ test "whenever another store takes its place, a command finishes on its own" wit
   )
 
   with_store(() => {
-    write_file("requests", "get 1\nput 5 Cy\nget 5\n")
+    input = "get 1\nput 5 Cy\nget 5\n"
     move_on_from_friday()
     own = files_in("db")
-    expected = (run_command("db {command}"), files_in("db"))
+    expected = (run_command("db {command}", input: input), files_in("db"))
 
     // Its files have names that the first store uses too, for other records.
     for step in ["init", "put 1 Zebedee", "snapshot friday", "put 5 Yo", "merge"] {
@@ -1520,7 +1520,7 @@ test "whenever another store takes its place, a command finishes on its own" wit
       (result, swapped) = sim.pause_at_file_operation(
         operation,
         1m,
-        () => run_command("live {command}"),
+        () => run_command("live {command}", input: input),
         _ => swap.make(),
       )
       if swapped is none { break }

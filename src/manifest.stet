@@ -241,12 +241,12 @@ pub fn Manifest.exclusive_files(self) -> List<(SnapshotName, List<FileNumber>)> 
 }
 
 // Decoding tests the claims on Manifest, Layout and Range, so one that breaks them can't load.
-pub fn load(folder: Path) -> Manifest {
-  sealed = io.read("{folder}/{name}")
+pub fn load(folder: io.Folder) -> Manifest {
+  sealed = folder.read(name)
   encoded = checksums.unseal(sealed) else fail Damaged { name }
   bytes.try_decode<Manifest>(encoded) else fail Damaged { name }
 }
 
-pub fn save(folder: Path, manifest: Manifest) {
-  io.save("{folder}/{name}", checksums.seal(bytes.encode(manifest)))
+pub fn save(folder: io.Folder, manifest: Manifest) {
+  folder.save(name, checksums.seal(bytes.encode(manifest)))
 }

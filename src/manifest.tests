@@ -2,6 +2,8 @@ import system { FakeDisk }
 
 with Fs, Disk, FileInfo, FileControl = FakeDisk.new()
 
+fn here() -> io.Folder { io.Folder.open_to_edit(".") }
+
 // This is saved as a Manifest is, but has none of its rules.
 data LooseManifest {
   layout: Layout,
@@ -26,22 +28,22 @@ fn save_numbered(file: FileNumber, log: FileNumber, next_file: FileNumber) {
 
 test "a manifest whose next number is in use doesn't load" {
   save_numbered(2, 3, 4)
-  expect load(".").next_file == 4
+  expect load(here()).next_file == 4
 
   (file, log) = each((4, 3), (2, 4))
   save_numbered(file, log, 4)
-  expect load(".") fails Damaged { name: "manifest" }
+  expect load(here()) fails Damaged { name: "manifest" }
 }
 
 test "a manifest whose next number is in use by a snapshot doesn't load" {
   var loose = LooseManifest { layout: Layout(), log: 3, next_file: 4 }
   loose.snapshots["friday"] = layout_of(2)
   loose.save()
-  expect load(".").files() == Set.of([2])
+  expect load(here()).files() == Set.of([2])
 
   loose.snapshots["monday"] = layout_of(4)
   loose.save()
-  expect load(".") fails Damaged { name: "manifest" }
+  expect load(here()) fails Damaged { name: "manifest" }
 }
 
 test "a change to any byte, or a cut at any byte, is reported" {
@@ -52,7 +54,7 @@ test "a change to any byte, or a cut at any byte, is reported" {
     changed[at] ^= 1
     for contents in [changed, copy whole[..at]] {
       io.save(name, contents)
-      expect load(".") fails Damaged { name: "manifest" }
+      expect load(here()) fails Damaged { name: "manifest" }
     }
   }
 }

@@ -1,4 +1,5 @@
 // Reads several references as one sorted sequence, with only a block of each in memory.
+import io
 import ./cards { Card, Record, Span }
 import ./file_cache { FileCache }
 import ./ranges { Reference }
@@ -60,16 +61,16 @@ pub fn Merger.new(
   Merger { sources, references, heads: Heap(), to_advance }
 }
 
-fn Source.next_card(edit self) -> Card? {
+fn Source.next_card(edit self, folder: io.Folder) -> Card? {
   claim @reference() == (old self).reference()
-  claim before SortedFile.read_block(file, _, clip) {
+  claim before SortedFile.read_block(file, _, _, clip) {
     (old self).reference() == Reference { file: file.number, clip }
   }
 
   while @buffered.is_empty() {
     edit blocks = @blocks else return none
     if blocks.next == blocks.end { return none }
-    @buffered = blocks.file.read_block(blocks.next, blocks.clip)
+    @buffered = blocks.file.read_block(folder, blocks.next, blocks.clip)
     @buffered.reverse()
     blocks.next += 1
   }
@@ -78,13 +79,15 @@ fn Source.next_card(edit self) -> Card? {
 }
 
 // Returns the newest record of the next card, even if that's a deletion.
-pub fn Merger.next(edit self) -> Record? {
-  claim before SortedFile.read_block(file, _, clip) {
+pub fn Merger.next(edit self, folder: io.Folder) -> Record? {
+  claim before SortedFile.read_block(file, _, _, clip) {
     (old self).references.has(Reference { file: file.number, clip })
   }
 
   for source in @to_advance {
-    if @sources[source].next_card() is some(card) { @heads.push(Head { card, source }, is_before) }
+    if @sources[source].next_card(folder) is some(card) {
+      @heads.push(Head { card, source }, is_before)
+    }
   }
 
   @to_advance.clear()
@@ -99,9 +102,9 @@ pub fn Merger.next(edit self) -> Record? {
 }
 
 // Returns the next record that isn't a deletion.
-pub fn Merger.next_live(edit self) -> Record? {
+pub fn Merger.next_live(edit self, folder: io.Folder) -> Record? {
   loop {
-    record = try @next()
+    record = try @next(folder)
     if record.details is not none { return record }
   }
 }

@@ -72,21 +72,23 @@ pub fn Store.restore(edit self, name: SnapshotName, span: Span) -> Change {
     check_span returned _ and source == name and restored == span
   }
 
-  claim before SortedFile.read_block(file, _, clip) { may_read_at(old @manifest, name, file, clip) }
+  claim before SortedFile.read_block(file, _, _, clip) {
+    may_read_at(old @manifest, name, file, clip)
+  }
 
   claim if succeeds { Store.commit_restore returned _ }
 
-  check_span(find_snapshot(@manifest, name), edit @files, span)
+  check_span(@folder, find_snapshot(@manifest, name), edit @files, span)
   @empty_log()
   @commit_restore(name, span)
   :restored(span, name)
 }
 
 // Fails if any of the layout's data for the span is damaged or missing.
-fn check_span(shown: Layout, edit files: FileCache, span: Span) {
+fn check_span(folder: io.Folder, shown: Layout, edit files: FileCache, span: Span) {
   for reference in shown.extract(span).references {
-    files.open(reference.file)
-    files.opened(reference.file).check(reference.clip)
+    files.open(folder, reference.file)
+    files.opened(reference.file).check(folder, reference.clip)
   }
 }
 
@@ -114,10 +116,10 @@ fn Store.commit_restore(edit self, name: SnapshotName, span: Span) {
 }
 
 // The oldest is first.
-pub fn snapshot_summaries(folder: Path) -> List<SnapshotSummary> {
-  claim never uses files except [files.read, io.lock]
+pub fn snapshot_summaries(path: Path) -> List<SnapshotSummary> {
+  claim never uses files except [files.read, io.Folder.open_to_edit, io.Folder.lock]
 
-  (_lock, current) = lock_and_load(folder, :inspect)
+  (folder, _lock, current) = lock_and_load(path, :inspect)
   current.exclusive_files().map(((name, files)) => SnapshotSummary {
     name,
     exclusive_bytes: files.map(file => sorted_files.size_on_disk(folder, file)).sum(),
@@ -126,27 +128,27 @@ pub fn snapshot_summaries(folder: Path) -> List<SnapshotSummary> {
 
 // Returns the card's record as it was in the snapshot. That needs neither the log nor the sample.
 pub fn get_at(
-  folder: Path,
+  path: Path,
   name: SnapshotName,
   card: Card,
   settings: Settings = Settings {},
 ) -> Record {
-  claim never uses files except [files.read, io.lock]
-  claim before SortedFile.read_block(file, _, clip) {
+  claim never uses files except [files.read, io.Folder.open_to_edit, io.Folder.lock]
+  claim before SortedFile.read_block(file, _, _, clip) {
     last manifest.load returned loaded and may_read_at(loaded, name, file, clip)
   }
 
-  (_lock, current) = lock_and_load(folder, :inspect)
-  var files = FileCache(folder, settings.max_handles)
-  newest_in_files(find_snapshot(current, name), edit files, card)
+  (folder, _lock, current) = lock_and_load(path, :inspect)
+  var files = FileCache(settings.max_handles)
+  newest_in_files(folder, find_snapshot(current, name), edit files, card)
 }
 
 // This is `Store.scan` for a snapshot. It finishes even if that's dropped meanwhile.
-pub fn scan_at<E>(folder: Path, name: SnapshotName, span: Span, visit: fn(Card, Details) fails E) {
-  claim before SortedFile.read_block(file, _, clip) {
+pub fn scan_at<E>(path: Path, name: SnapshotName, span: Span, visit: fn(Card, Details) fails E) {
+  claim before SortedFile.read_block(file, _, _, clip) {
     last manifest.load returned loaded and may_read_at(loaded, name, file, clip)
   }
 
-  (lock, current) = lock_and_load(folder, :inspect)
+  (folder, lock, current) = lock_and_load(path, :inspect)
   scan_layout(folder, lock, find_snapshot(current, name), SortedMap.new(), span, visit)
 }

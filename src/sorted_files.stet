@@ -21,7 +21,6 @@ Index is Bytes { is_saved = true }
 
 pub type SortedFile {
   pub readonly number: FileNumber,
-  folder: Path,
   handle: io.File?,  // Without one, the file is opened for each block that's read.
   index: Index,
 }
@@ -40,9 +39,6 @@ pub BadFile is Shown {
 
 pub fn name(number: FileNumber) -> Text { "{number.zero_pad(6)}.sorted" }
 
-// This is for the claim on `write`, which can't write out a Path.
-fn path_of(folder: Path, number: FileNumber) -> Path { "{folder}/{name(number)}" }
-
 // So a file with a new number never replaces one that's in use.
 pub proof fn names_differ(one: FileNumber, other: FileNumber) {
   claim one == other or name(one) != name(other)
@@ -51,18 +47,18 @@ pub proof fn names_differ(one: FileNumber, other: FileNumber) {
 // Saves the records that `next` gives, which have to be in card order, and returns the span from
 // the first to the last. If there are none, it makes no file.
 pub fn write<E>(
-  folder: Path,
+  folder: io.Folder,
   number: FileNumber,
   block_bytes: Size,
   next: fn() -> Record? fails E | io.Error,
 ) -> Span? {
-  claim before io.save_with(path, _, _) { path.display() == path_of(folder, number).display() }
+  claim before io.Folder.save_with(_, saved, _, _, _) { saved == name(number) }
 
   var records = next_block(block_bytes, next)
   if records.is_empty() { return none }
 
   var blocks = List<BlockEntry>(), offset = 0, has_deletions = false
-  io.save_with("{folder}/{name(number)}", add => {
+  folder.save_with(name(number), add => {
     while not records.is_empty() {
       span = Span { first: records[0].card, last: records[records.size - 1].card }
       if records.any(record => record.details is none) { has_deletions = true }
@@ -97,22 +93,22 @@ fn span_of(blocks: [BlockEntry]) -> Span {
 }
 
 // A missing file takes up no room.
-pub fn size_on_disk(folder: Path, number: FileNumber) -> Size {
-  stat = io.stat("{folder}/{name(number)}") else return 0
+pub fn size_on_disk(folder: io.Folder, number: FileNumber) -> Size {
+  stat = folder.stat(name(number)) else return 0
   Size(stat.size)
 }
 
 // Opens the file, and reads its index but none of its records.
-pub fn open(folder: Path, number: FileNumber) -> SortedFile {
+pub fn open(folder: io.Folder, number: FileNumber) -> SortedFile {
   claim if succeeds { result.number == number }
 
   handle = open_handle(folder, number)
   index = read_index(handle, number) else fail BadFile.damaged(number)
-  SortedFile { number, folder, handle, index }
+  SortedFile { number, handle, index }
 }
 
-fn open_handle(folder: Path, number: FileNumber) -> io.File {
-  io.open("{folder}/{name(number)}") catch e {
+fn open_handle(folder: io.Folder, number: FileNumber) -> io.File {
+  folder.open(name(number)) catch e {
     if e.reason is :missing { fail BadFile.missing(e) }
     fail e
   }
@@ -161,37 +157,37 @@ fn BlockEntry.estimate_offset(self, card: i128) -> Int {
 }
 
 // This is the only way to a file's records, so no caller can see past a clip.
-pub fn SortedFile.read_block(self, at: Size, clip: Span) -> List<Record> {
+pub fn SortedFile.read_block(self, folder: io.Folder, at: Size, clip: Span) -> List<Record> {
   claim if succeeds {
     every record in result { clip.has(record.card) }
   }
 
-  block = @decode_block(@index.blocks[at]) else fail BadFile.damaged(@number)
+  block = @decode_block(folder, @index.blocks[at]) else fail BadFile.damaged(@number)
   var records = take block.records
   records.retain(record => clip.has(record.card))
   records
 }
 
-fn SortedFile.decode_block(self, entry: BlockEntry) -> Block? {
+fn SortedFile.decode_block(self, folder: io.Folder, entry: BlockEntry) -> Block? {
   sealed = try match @handle {
     some(handle) => handle.read_exact(entry.offset, entry.size)
-    none => open_handle(@folder, @number).read_exact(entry.offset, entry.size)
+    none => open_handle(folder, @number).read_exact(entry.offset, entry.size)
   }
 
   place = Place { file: @number, offset: entry.offset }
   bytes.try_decode<Block>(try checksums.unseal(sealed, place))
 }
 
-pub fn SortedFile.get(self, card: Card) -> Record? {
+pub fn SortedFile.get(self, folder: io.Folder, card: Card) -> Record? {
   only = Span { first: card, last: card }
   (at, end) = @blocks_in(only)
   if at == end { return none }
-  var found = @read_block(at, only)
+  var found = @read_block(folder, at, only)
   found.pop()
 }
 
 // Fails if any block that reaches into the clip is damaged.
-pub fn SortedFile.check(self, clip: Span) {
+pub fn SortedFile.check(self, folder: io.Folder, clip: Span) {
   (first, end) = @blocks_in(clip)
-  for at in first..end { _ = @read_block(at, clip) }
+  for at in first..end { _ = @read_block(folder, at, clip) }
 }

@@ -2,16 +2,18 @@ import system { FakeDisk }
 
 with Fs, Disk, FileInfo, FileControl = FakeDisk.new()
 
+fn here() -> io.Folder { io.Folder.open_to_edit(".") }
+
 fn write_all(records: [Record], block_bytes: Size) -> Span? {
   var left = records.reversed()
-  write(".", 1, block_bytes, () => left.pop())
+  write(here(), 1, block_bytes, () => left.pop())
 }
 
 fn read_all(number: FileNumber, clip: Span) -> List<Record> {
-  file = open(".", number)
+  file = open(here(), number)
   (first, end) = file.blocks_in(clip)
   var records = List<Record>()
-  for at in first..end { records.append(file.read_block(at, clip)) }
+  for at in first..end { records.append(file.read_block(here(), at, clip)) }
   records
 }
 
@@ -26,15 +28,15 @@ test "a clip shows exactly the records within it" (given: List<Record>, clip: Sp
 
   expect span == Span { first: records[0].card, last: records[records.size - 1].card }
   expect read_all(1, clip) == records.filter(record => clip.first <= record.card <= clip.last)
-  file = open(".", 1)
-  for record in records { expect file.get(record.card) == record }
+  file = open(here(), 1)
+  for record in records { expect file.get(here(), record.card) == record }
 }
 
 fn expect_no_file(records: [Record]) { expect records.is_empty() and Fs.files.is_empty() }
 
 test "a card between records, between blocks or past the end isn't found" {
   _ = write_all(members(6), 32)
-  expect open(".", 1).get(each(5, 15, 51, cards.last_card)) is none
+  expect open(here(), 1).get(here(), each(5, 15, 51, cards.last_card)) is none
 }
 
 test "a change to any byte, or a cut at any byte, is reported" {
@@ -59,18 +61,18 @@ test "a file under another's name is reported" {
 test "a file without a handle still reads, and is reported if it goes missing" {
   _ = write_all(members(6), 32)
   open_at_start = Disk.open_count()
-  var file = open(".", 1)
+  var file = open(here(), 1)
   file.drop_handle()
-  for record in members(6) { expect file.get(record.card) == record }
+  for record in members(6) { expect file.get(here(), record.card) == record }
   expect Disk.open_count() == open_at_start
 
   io.remove("000001.sorted")
-  expect file.get(0) fails BadFile(:missing(_))
+  expect file.get(here(), 0) fails BadFile(:missing(_))
 }
 
 test "the estimates of two halves add up, and follow the records" {
   _ = write_all(members(1000), 256)
-  file = open(".", 1)
+  file = open(here(), 1)
   whole = file.estimate_bytes(cards.all_cards)
   file_size = io.read("000001.sorted").size
   expect 9 * file_size / 10 < whole < file_size

@@ -57,7 +57,7 @@ pub data Settings {
 // After a call fails, drop the store and open it again, since the disk may be ahead of it. The one
 // exception is `maintain` failing with a BadFile.
 pub type Store {
-  folder: Path,
+  folder: io.Folder,  // It stays the same folder, even if it's moved or replaced.
   settings: Settings,
   lock: io.Lock,
   manifest: Manifest,
@@ -72,11 +72,12 @@ pub type Store {
   is_merge_due: Bool = false,
 }
 
-pub fn create(folder: Path) {
-  io.make_folders(folder)
-  _lock = io.lock("{folder}/")
+pub fn create(path: Path) {
+  io.make_folders(path)
+  folder = io.Folder.open_to_edit(path)
+  _lock = folder.lock()
   first = Manifest()
-  for entry in io.list(folder) {
+  for entry in folder.list() {
     is_from_killed_create = file_trees.is_unfinished(entry.name)
       or (entry.name == write_log.name(first.log) and entry.stat.size == 0)
     if not is_from_killed_create { fail FolderProblem.not_empty }
@@ -87,15 +88,16 @@ pub fn create(folder: Path) {
 }
 
 // Waits for any other run that's changing the store.
-pub fn open(folder: Path, access: Access, settings: Settings = Settings {}) -> Store {
-  (lock, current) = lock_and_load(folder, access)
+pub fn open(path: Path, access: Access, settings: Settings = Settings {}) -> Store {
+  (folder, lock, current) = lock_and_load(path, access)
 
   // An earlier run may have been killed before its manifest was durable. Nothing may be built on
   // one that a power cut could take back.
-  if access is :change { io.sync(folder) }
+  if access is :change { folder.sync() }
 
   var pending = SortedMap.new<Card, Record>()
   log = write_log.open(folder, current.log, record => { _ = pending.put(record.card, record) })
+  sampled = traffic.load(folder)
   Store {
     folder,
     settings,
@@ -103,14 +105,21 @@ pub fn open(folder: Path, access: Access, settings: Settings = Settings {}) -> S
     manifest: current,
     log,
     pending,
-    files: FileCache(folder, settings.max_handles),
-    traffic: traffic.load(folder),
+    files: FileCache(settings.max_handles),
+    traffic: sampled,
   }
 }
 
-fn lock_and_load(folder: Path, access: Access) -> (io.Lock, Manifest) {
+fn lock_and_load(path: Path, access: Access) -> (io.Folder, io.Lock, Manifest) {
   {
-    (io.lock("{folder}/", shared: access is :inspect), manifest.load(folder))
+    folder = match access {
+      :inspect => io.Folder.open_to_read(path)
+      :change => io.Folder.open_to_edit(path)
+    }
+
+    lock = folder.lock(shared: access is :inspect)
+    current = manifest.load(folder)
+    (folder, lock, current)
   } catch io.Error { reason: :missing, .. } {
     fail FolderProblem.no_store
   }
@@ -126,7 +135,10 @@ spec fn may_read(shown: Layout, file: SortedFile, clip: Span) -> Bool {
 // Carries out the requests in order, and returns a record for each `get`. When it returns, all of
 // the writes are durable. If it fails, either all of them were made or none.
 pub fn Store.serve(edit self, requests: [Request]) -> List<Record> {
-  claim before SortedFile.read_block(file, _, clip) { may_read(old @manifest.layout, file, clip) }
+  claim before SortedFile.read_block(file, _, _, clip) {
+    may_read(old @manifest.layout, file, clip)
+  }
+
   claim if succeeds
       and old @pending.is_empty()
       and requests.any(request => request is not :get(_)) {
@@ -145,7 +157,7 @@ pub fn Store.serve(edit self, requests: [Request]) -> List<Record> {
   }
 
   if not writes.is_empty() {
-    @log.append(writes)
+    @log.append(@folder, writes)
     if was_log_empty { @is_merge_due = true }
   }
 
@@ -159,13 +171,13 @@ fn Store.write(edit self, record: Record, edit writes: List<Record>) {
 
 fn Store.newest_record(edit self, card: Card) -> Record {
   if @pending.get(card) is some(record) { return record }
-  newest_in_files(@manifest.layout, edit @files, card)
+  newest_in_files(@folder, @manifest.layout, edit @files, card)
 }
 
-fn newest_in_files(shown: Layout, edit files: FileCache, card: Card) -> Record {
+fn newest_in_files(folder: io.Folder, shown: Layout, edit files: FileCache, card: Card) -> Record {
   for number in shown.files_for(card) {
-    files.open(number)
-    if files.opened(number).get(card) is some(record) { return record }
+    files.open(folder, number)
+    if files.opened(number).get(folder, card) is some(record) { return record }
   }
 
   Record { card, details: none }
@@ -175,39 +187,39 @@ fn newest_in_files(shown: Layout, edit files: FileCache, card: Card) -> Record {
 // the store first, so a slow reader holds nobody up. Its files stay readable even if they're
 // removed.
 pub fn Store.scan<E>(take self, span: Span, visit: fn(Card, Details) fails E) {
-  claim before SortedFile.read_block(file, _, clip) { may_read(@manifest.layout, file, clip) }
+  claim before SortedFile.read_block(file, _, _, clip) { may_read(@manifest.layout, file, clip) }
 
   scan_layout(@folder, take @lock, @manifest.layout, @pending, span, visit)
 }
 
 fn scan_layout<E>(
-  folder: Path,
+  folder: io.Folder,
   take lock: io.Lock,
   shown: Layout,
   pending: SortedMap<Card, Record>,
   span: Span,
   visit: fn(Card, Details) fails E,
 ) {
-  claim before SortedFile.read_block(file, _, clip) { may_read(shown, file, clip) }
+  claim before SortedFile.read_block(file, _, _, clip) { may_read(shown, file, clip) }
 
   parts = shown.ranges.filter_map(range => Range(try range.span.overlap(span), range.references))
 
   // Only a handle keeps a removed file readable, so here every file has one.
-  var files = FileCache(folder, max_handles: shown.files().size)
-  for part in parts { files.open_all(part.references) }
+  var files = FileCache(max_handles: shown.files().size)
+  for part in parts { files.open_all(folder, part.references) }
   _ = take lock
 
   for part in parts {
     entries = pending.iter().at_least(part.span.first).at_most(part.span.last)
     var records = Merger(entries.map((_, record) => record), part.references, files)
-    while records.next() is some(record) {
+    while records.next(folder) is some(record) {
       if record.details is some(details) { visit(record.card, details) }
     }
   }
 }
 
 pub fn Store.summaries(edit self) -> List<RangeSummary> {
-  for range in @manifest.layout.ranges { @files.open_all(range.references) }
+  for range in @manifest.layout.ranges { @files.open_all(@folder, range.references) }
   @manifest.layout.ranges.map(range => RangeSummary {
     span: range.span,
     sampled_requests: @traffic.count_in(range.span),
@@ -261,7 +273,7 @@ pub fn Store.split(edit self, member: Card) -> Change {
 
 fn Store.choose_cut(edit self, range: Range) -> Card {
   if range.span.first == range.span.last { fail Refusal.only_one_card }
-  @files.open_all(range.references)
+  @files.open_all(@folder, range.references)
   exact = split_point.choose(
     @traffic.sample,
     range.span,
@@ -383,7 +395,7 @@ fn Store.merge_crowded(edit self) {
       continue
     }
 
-    @files.open_all(range.references) catch e {
+    @files.open_all(@folder, range.references) catch e {
       match e {
         BadFile(file) => bad_files.push(file)
         io.Error(failure) => unopened.push(failure)
@@ -457,14 +469,16 @@ pub fn Store.merge(edit self, span: Span) {
 
 fn Store.is_merged(edit self, range: Range) -> Bool {
   [only] = range.references else return range.references.is_empty()
-  @files.open(only.file)
+  @files.open(@folder, only.file)
   @files.opened(only.file).is_all_live(only.clip)
 }
 
 // Replaces the first `count` references in a range's merge order with one file. They have to be the
 // newest for their cards, since the new file's number makes it newer than all that are left.
 fn Store.merge_newest(edit self, at: Size, count: Size) {
-  claim before SortedFile.read_block(file, _, clip) { may_read(old @manifest.layout, file, clip) }
+  claim before SortedFile.read_block(file, _, _, clip) {
+    may_read(old @manifest.layout, file, clip)
+  }
 
   // Whatever the range stops referring to has been given to the merger.
   claim before manifest.save(_, next) {
@@ -500,13 +514,15 @@ fn Store.merge_newest(edit self, at: Size, count: Size) {
   claim before cleanup.remove_unused(_, current) { last manifest.save(_, current) returned _ }
 
   var next = copy @manifest
-  @files.open_all(next.layout.ranges[at].references)
+  @files.open_all(@folder, next.layout.ranges[at].references)
   merged = next.take_newest(at, count, reference => @files.estimate_bytes(reference))
 
   // A deletion is needed for as long as an older file may have the record that it hides.
   has_older = not next.layout.ranges[at].references.is_empty()
   var records = Merger([], merged, @files)
-  @add_file(edit next, at, () => if has_older { records.next() } else { records.next_live() })
+  @add_file(edit next, at, () => {
+    if has_older { records.next(@folder) } else { records.next_live(@folder) }
+  })
 
   @commit(next)
   @remove_unused()

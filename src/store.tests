@@ -3,6 +3,8 @@ import system { FakeDisk }
 
 with Fs, Disk, FileInfo, FileControl = FakeDisk.new()
 
+fn db_folder() -> io.Folder { io.Folder.open_to_edit("db") }
+
 // With so few cards, and blocks of three records, clips often end inside a block.
 const card_count = 16
 const tiny = Settings { flush_bytes: 200, block_bytes: 32, max_handles: 3 }
@@ -69,9 +71,9 @@ fn expect_file_of_its_own(members: Store, card: Card) {
   references = members.manifest.layout.ranges[members.manifest.layout.find(card)].references
   expect references.size <= 1
   for reference in references {
-    file = sorted_files.open("db", reference.file)
+    file = sorted_files.open(db_folder(), reference.file)
     for at in 0..file.blocks_in(cards.all_cards).1 {
-      records = file.read_block(at, cards.all_cards)
+      records = file.read_block(db_folder(), at, cards.all_cards)
       expect records.all(record => reference.clip.has(record.card) and record.details is not none)
     }
   }
@@ -278,8 +280,8 @@ test "damage in one range stops no upkeep in the others" {
 
     // It's reported once the damaged range has to be merged.
     expect has_failed == (round >= merge_policy.max_references)
-    expect traffic.load("db") == members.traffic
-    for at, range in manifest.load("db").layout.ranges {
+    expect traffic.load(db_folder()) == members.traffic
+    for at, range in manifest.load(db_folder()).layout.ranges {
       expect at == harmed or range.references.size <= merge_policy.max_references
     }
   }
@@ -303,7 +305,7 @@ test "a merge that met damage isn't tried again until the store is next opened" 
 
   _ = take members
   carry_out(:flush)
-  expect manifest.load("db").layout.files().size == 1
+  expect manifest.load(db_folder()).layout.files().size == 1
   expect scanned()[1] == "v10"
 }
 
@@ -462,7 +464,7 @@ fn room_for_flush() -> Int {
   var free_bytes = 0
   loop {
     with Fs, Disk, FileInfo, FileControl = Disk.at_snapshot() {
-      cleanup.remove_unused("db", manifest.load("db"))
+      cleanup.remove_unused(db_folder(), manifest.load(db_folder()))
       room = bytes_on_disk() + free_bytes
       Fs.free_bytes = free_bytes
       free_bytes += 50
@@ -508,9 +510,9 @@ OpenLimit is Disk {
 // new card in every range, and flushes. Returns the records in card order.
 fn create_crowded_store(range_count: Size, rounds: Size) -> List<Record> {
   create("db")
-  var divided = manifest.load("db")
+  var divided = manifest.load(db_folder())
   for at in 0..range_count - 1 { divided.split(at, Card(100 * (at + 1))) }
-  manifest.save("db", divided)
+  manifest.save(db_folder(), divided)
 
   var members = open("db", :change), records = List<Record>()
   for round in 0..rounds {
@@ -534,9 +536,9 @@ type Chore = merge | flush | split | balance | get_all | summarize
 test "a range of 1,280 files stops no work when only 1,024 may be open" {
   set_time_limit(120s)
   records = create_crowded_store(256, 5)
-  var joined = manifest.load("db")
+  var joined = manifest.load(db_folder())
   for _ in 0..255 { joined.join(0) }
-  manifest.save("db", joined)
+  manifest.save(db_folder(), joined)
 
   for chore in Chore.all {
     with Fs, Disk, FileInfo, FileControl = Disk.at_snapshot() {
@@ -618,7 +620,7 @@ test "a balance and then a merge cure a scan that has too many files" {
   records = create_crowded_store(100, 2)
   var sampled = Traffic()
   for record in records { sampled.record(record.card) }
-  traffic.save("db", sampled)
+  traffic.save(db_folder(), sampled)
 
   with Disk = OpenLimit { limit: 32 } {
     expect all_records(open("db", :inspect)) fails io.Error { reason: :too_many, .. }
@@ -795,7 +797,7 @@ test "wherever a write or its merge is killed, the write after the next snapshot
     Errand.snapshot.run(SnapshotName("night-{card}"))
   }
 
-  expect manifest.load("db").layout.files().size == 9
+  expect manifest.load(db_folder()).layout.files().size == 9
   var changes = 0, is_killed = true
   while is_killed {
     with Fs, Disk, FileInfo, FileControl = Disk.at_snapshot() {
@@ -805,7 +807,7 @@ test "wherever a write or its merge is killed, the write after the next snapshot
       with Fs, Disk, FileInfo, FileControl = Disk.at_snapshot() {
         Errand.snapshot.run("friday")
         put_with_upkeep(9)
-        expect manifest.load("db").layout.files().size <= 2
+        expect manifest.load(db_folder()).layout.files().size <= 2
         expect scanned().all(details => details == "Ada")
       }
     }
@@ -821,7 +823,7 @@ test "a scan of a snapshot holds nobody up, and finishes after the snapshot is d
   carry_out(:write_bob)  // This gives the second range a file that the first doesn't open.
   before = scanned()
   Errand.snapshot.run("friday")
-  files = manifest.load("db").files()
+  files = manifest.load(db_folder()).files()
 
   var found: Model = List.filled(10, none)
   scan_at("db", "friday", cards.all_cards, (card, details) => {
@@ -913,7 +915,7 @@ test "a merge leaves alone a backup that's moved into its store's place" {
   var members = open("db", :change)
   io.rename("db", "aside")
   io.rename("backup", "db")
-  members.merge(cards.all_cards) catch BadFile(_) {}
+  members.merge(cards.all_cards)
   _ = take members
   expect scanned() == backed_up
 }

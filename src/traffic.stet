@@ -31,8 +31,8 @@ pub fn Traffic.record(edit self, card: Card) {
 pub fn Traffic.count_in(self, span: Span) -> Size { @sample.count(card => span.has(card)) }
 
 // The sample is only a guide, so a damaged one is reported and started again.
-pub fn load(folder: Path) -> Traffic {
-  sealed = io.read("{folder}/{name}") catch io.Error { reason: :missing, .. } { return Traffic() }
+pub fn load(folder: io.Folder) -> Traffic {
+  sealed = folder.read(name) catch io.Error { reason: :missing, .. } { return Traffic() }
   decode(sealed) else {
     io.print_error("loyalty: {Damaged { name }}, so sampling starts again")
     Traffic()
@@ -41,6 +41,6 @@ pub fn load(folder: Path) -> Traffic {
 
 fn decode(sealed: [u8]) -> Traffic? { bytes.try_decode<Traffic>(try checksums.unseal(sealed)) }
 
-pub fn save(folder: Path, traffic: Traffic) {
-  io.save("{folder}/{name}", checksums.seal(bytes.encode(traffic)))
+pub fn save(folder: io.Folder, traffic: Traffic) {
+  folder.save(name, checksums.seal(bytes.encode(traffic)))
 }

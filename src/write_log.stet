@@ -17,7 +17,6 @@ Batch is Bytes { is_saved = true }
 
 // The last whole batch ends at `size`. A crash may have left part of another after it.
 pub type WriteLog {
-  folder: Path,
   number: FileNumber,
   pub readonly size: Size,
   in_doubt: List<u8>?,  // All of the batches, unless the receipt says that they're on the disk.
@@ -25,14 +24,14 @@ pub type WriteLog {
 
 pub fn name(number: FileNumber) -> Text { "{number.zero_pad(6)}.log" }
 
-pub fn create(folder: Path, number: FileNumber) -> WriteLog {
-  io.save("{folder}/{name(number)}", [])
-  WriteLog { folder, number, size: 0, in_doubt: none }
+pub fn create(folder: io.Folder, number: FileNumber) -> WriteLog {
+  folder.save(name(number), [])
+  WriteLog { number, size: 0, in_doubt: none }
 }
 
 // Passes each record to `replay`, oldest first.
-pub fn open(folder: Path, number: FileNumber, replay: fn(Record)) -> WriteLog {
-  contents = io.read("{folder}/{name(number)}")
+pub fn open(folder: io.Folder, number: FileNumber, replay: fn(Record)) -> WriteLog {
+  contents = folder.read(name(number))
   var size = 0
   while batch_at(contents, number, size) is some((encoded, end)) {
     batch = bytes.try_decode<Batch>(encoded) else fail Damaged { name: name(number) }
@@ -49,12 +48,12 @@ pub fn open(folder: Path, number: FileNumber, replay: fn(Record)) -> WriteLog {
     if batch_at(contents, number, offset) is not none { fail Damaged { name: name(number) } }
   }
 
-  WriteLog { folder, number, size, in_doubt: if size > durable { contents[..size] } else { none } }
+  WriteLog { number, size, in_doubt: if size > durable { contents[..size] } else { none } }
 }
 
 // Returns how much of the log is known to be on the disk. Another log's receipt doesn't unseal.
-fn durable_size(folder: Path, number: FileNumber) -> u64 {
-  sealed = io.read("{folder}/{receipt_name}") catch io.Error { reason: :missing, .. } { return 0 }
+fn durable_size(folder: io.Folder, number: FileNumber) -> u64 {
+  sealed = folder.read(receipt_name) catch io.Error { reason: :missing, .. } { return 0 }
   checksums.unseal(sealed, Place { file: number })?.le64(0) else 0
 }
 
@@ -68,27 +67,25 @@ fn batch_at(contents: [u8], number: FileNumber, offset: Size) -> ([u8], Size)? {
 }
 
 // Adds all of the records or none, and returns once they would survive a power cut.
-pub fn WriteLog.append(edit self, take records: List<Record>) {
-  path: Path = "{@folder}/{name(@number)}"
-
+pub fn WriteLog.append(edit self, folder: io.Folder, take records: List<Record>) {
   // An earlier run may have left a batch unsynced, or lost it to a failed sync. It still reads back
   // then, but no later sync saves it, and a power cut would take this one with it.
-  if @in_doubt is some(contents) { io.save(path, contents) }
+  if @in_doubt is some(contents) { folder.save(name(@number), contents) }
 
-  var appender = io.open_appender(path)
+  var appender = folder.open_appender(name(@number))
   appender.cut_to(@size)
   add_batch(edit appender, @number, Batch { records })
 
   // With an empty batch after them, damage to the records can't be taken for a torn write.
   add_batch(edit appender, @number, Batch { records: [] })
   (@size, @in_doubt) = (appender.size, none)
-  @write_receipt()
+  @write_receipt(folder)
 }
 
 // It's written in place, which is much quicker than a save.
-fn WriteLog.write_receipt(self) {
+fn WriteLog.write_receipt(self, folder: io.Folder) {
   receipt = checksums.seal(u64(@size).le_bytes(), Place { file: @number })
-  var file = io.open_to_write("{@folder}/{receipt_name}", durable: false)
+  var file = folder.open_to_write(receipt_name, durable: false)
   file.write_at(0, receipt)
   file.resize(receipt.size)
 }

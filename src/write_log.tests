@@ -2,29 +2,31 @@ import system { FakeDisk }
 
 with Fs, Disk, FileInfo, FileControl = FakeDisk.new()
 
+fn here() -> io.Folder { io.Folder.open_to_edit(".") }
+
 const ada = Record { card: 1, details: "Ada" }
 const bob = Record { card: 2, details: "Bob" }
 const no_ada = Record { card: 1, details: none }
 
 fn replayed() -> List<Record> {
   var records = List<Record>()
-  _ = open(".", 1, record => records.push(record))
+  _ = open(here(), 1, record => records.push(record))
   records
 }
 
 // Appends twice, and returns where the second append's records start and end.
 fn write_two() -> (Size, Size) {
-  var log = create(".", 1)
-  log.append([ada])
+  var log = create(here(), 1)
+  log.append(here(), [ada])
   start = log.size
-  log.append([bob, no_ada])
+  log.append(here(), [bob, no_ada])
   (_, end) = batch_at(io.read("000001.log"), 1, start) else panic("the batch is whole")
   (start, end)
 }
 
 test "batches are replayed in order" (batches: List<List<Record>>) {
-  var log = create(".", 1)
-  for batch in batches { log.append(batch) }
+  var log = create(here(), 1)
+  for batch in batches { log.append(here(), batch) }
   expect replayed() == batches.flat_map(batch => copy batch)
 }
 
@@ -34,11 +36,11 @@ test "a torn batch is dropped whole, and the next one takes its place" {
   for cut in start..end {
     for tail in [List<u8>(), List.filled(whole.size - cut, u8(0))] {
       io.save("000001.log", whole[..cut] + tail)
-      WriteLog { folder: ".", number: 1, size: start, in_doubt: none }.write_receipt()
+      WriteLog { number: 1, size: start, in_doubt: none }.write_receipt(here())
       expect replayed() == [ada]
 
-      var log = open(".", 1, _ => {})
-      log.append([bob])
+      var log = open(here(), 1, _ => {})
+      log.append(here(), [bob])
       expect replayed() == [ada, bob]
     }
   }
@@ -63,8 +65,8 @@ test "whatever happens to a finished log's bytes, it's reported" (
   removed: u16,
   inserted: List<u8>,
 ) {
-  var log = create(".", 1)
-  for batch in batches { log.append(batch) }
+  var log = create(here(), 1)
+  for batch in batches { log.append(here(), batch) }
   whole = io.read("000001.log")
   start = Int(at) % (whole.size + 1)
   changed = whole[..start] + inserted + whole[min(start + removed, whole.size)..]
@@ -79,8 +81,8 @@ test "whatever happens to a finished log's bytes, it's reported" (
 }
 
 fn append_in_new_run(record: Record) {
-  var log = open(".", 1, _ => {})
-  log.append([record])
+  var log = open(here(), 1, _ => {})
+  log.append(here(), [record])
 }
 
 // Returns a record whose batch, as the first in the log, ends at this offset.
@@ -105,7 +107,7 @@ test "an append doesn't build on what a failed sync lost of a killed one" {
   // empty batch, or by the records.
   killed = record_ending_at(each(1_000, 4_090, 5_000))
   failing_syncs = each(1, 100)
-  _ = create(".", 1)
+  _ = create(here(), 1)
   var changes = 0
   while killed_appending(killed, changes) is some(disk) {
     with Fs, Disk, FileInfo, FileControl = take disk {
@@ -126,7 +128,7 @@ test "an append doesn't build on what a failed sync lost of a killed one" {
 
 test "an append doesn't build on a failed sync whose run was killed too" {
   killed = record_ending_at(each(1_000, 4_090, 5_000))
-  _ = create(".", 1)
+  _ = create(here(), 1)
   var first_changes = 0
   while killed_appending(killed, first_changes) is some(first_disk) {
     for second_changes in 0..12 {
@@ -150,8 +152,8 @@ test "an append doesn't build on a failed sync whose run was killed too" {
 
 test "a batch that was cut off doesn't come back as damage" {
   first = record_ending_at(each(492, 502, 4_076))  // The empty batch reaches a sector's end.
-  var log = create(".", 1)
-  log.append([first])
+  var log = create(here(), 1)
+  log.append(here(), [first])
 
   // This is what an append leaves if its sync fails after all of its bytes have reached the disk.
   var appender = io.open_appender("000001.log")
@@ -174,11 +176,11 @@ test "a batch that was cut off doesn't come back as damage" {
 }
 
 test "the log is copied only if its receipt is missing, damaged or out of date" {
-  var log = create(".", 1)
-  log.append([ada])
+  var log = create(here(), 1)
+  log.append(here(), [ada])
   earlier = io.read(receipt_name)
-  log.append([bob])
-  expect open(".", 1, _ => {}).in_doubt is none
+  log.append(here(), [bob])
+  expect open(here(), 1, _ => {}).in_doubt is none
 
   if each(false, true) {
     io.remove(receipt_name)
@@ -186,23 +188,23 @@ test "the log is copied only if its receipt is missing, damaged or out of date" 
     io.save(receipt_name, each(earlier, [], earlier + earlier))
   }
 
-  expect open(".", 1, _ => {}).in_doubt == io.read("000001.log")
+  expect open(here(), 1, _ => {}).in_doubt == io.read("000001.log")
 
   append_in_new_run(no_ada)
   expect replayed() == [ada, bob, no_ada]
-  expect open(".", 1, _ => {}).in_doubt is none
+  expect open(here(), 1, _ => {}).in_doubt is none
 }
 
 test "a failed sync, and then a power cut, lose no earlier append" {
-  var log = create(".", 1)
-  log.append([ada])
+  var log = create(here(), 1)
+  log.append(here(), [ada])
   if each(false, true) {
-    log = open(".", 1, _ => {})
+    log = open(here(), 1, _ => {})
   }
 
   before = io.read("000001.log")
   Disk.failing_syncs = 1
-  expect log.append([bob]) fails io.Error { .. }
+  expect log.append(here(), [bob]) fails io.Error { .. }
   expect io.read("000001.log") == before
 
   Disk.restart(each(0..32))
