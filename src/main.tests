@@ -1533,3 +1533,21 @@ test "whenever another store takes its place, a command finishes on its own" wit
     expect operation > 2
   })
 }
+
+test "files and folders that are named by a date are left in the store's folder" with scenarios {
+  with_store(() => {
+    write_file(
+      "db/20270108.log",
+      "put 2 Bob, 25 points\ndelete 1\nput 3 Cy, 0 points\nget 1\nget 2\n",
+    )
+    write_file("db/270109.sorted", "get 1\nget 2\nget 3\n")
+    write_file("db/202701.log/checks.txt", "get 3\nget 4\n")
+    _ = db("run", input: "put 1 Ann, 10 points\nput 2 Bob, 20 points\n")
+    _ = db("snapshot night")
+    expect db("--flush-bytes 1 run db/20270108.log") == "1\n2 Bob, 25 points\n"
+    _ = db("merge")
+    expect db("restore night --to 1") == "restored 0-1 from night\n"
+    expect db("run db/270109.sorted") == "1 Ann, 10 points\n2 Bob, 25 points\n3 Cy, 0 points\n"
+    expect db("run db/202701.log/checks.txt") == "3 Cy, 0 points\n4\n"
+  })
+}
