@@ -1,3 +1,4 @@
+import file_details
 import random
 import system { FakeDisk }
 
@@ -918,4 +919,65 @@ test "a merge leaves alone a backup that's moved into its store's place" {
   members.merge(cards.all_cards)
   _ = take members
   expect scanned() == backed_up
+}
+
+// Leaves what another program would, if it were killed while it saved this file. Returns its name.
+fn leave_unfinished(name: Str) -> Text {
+  elsewhere = io.Folder.open_or_create("drafts/{name}")
+  var draft = ""
+  elsewhere.save_with(name, _ => draft = elsewhere.list_names()[0])
+  io.save("db/{draft}", "mine")
+  draft
+}
+
+// Adds things that a store can't have made if no command of its own could get past this number.
+// Returns their names.
+fn add_foreign_names(highest: FileNumber) -> List<Text> {
+  var names: List<Text> = [leave_unfinished("notes")]
+  for number in [highest + 1, highest + 64, 20_270_108, Int.max_value()] {
+    for name in [write_log.name(number), sorted_files.name(number)] {
+      io.save("db/{name}", "mine")
+      names.append([name, leave_unfinished(name)])
+    }
+  }
+
+  // A store makes no folder or link, whatever its number.
+  io.make_folders("db/000001.log/reports")
+  io.make_folders("db/000001.sorted")
+  file_details.make_symlink("manifest", "db/000002.log")
+  names + ["000001.log", "000001.sorted", "000002.log"]
+}
+
+test "cleanup removes all that a killed command left, even after joins, and nothing else" {
+  set_time_limit(120s)
+  (range_count, stride) = each((1, 1), (3, 1), (max_ranges + 6, 11))
+  (killed, is_joined) = (each(Job.flush, Job.merge), each(false, true))
+  records = create_crowded_store(range_count, 1)
+  Errand.snapshot.run("friday")
+  var writer = open("db", :change)
+  _ = writer.serve(records.map(record => Request.put(record.card, "new")))
+  expected = all_records(writer)
+
+  var changes = 0
+  while killed_during(killed, changes) is some(disk) {
+    with Fs, Disk, FileInfo, FileControl = take disk {
+      var members = open("db", :change)
+
+      // A flush writes a file for each range and then a log, before it saves the manifest.
+      foreign = add_foreign_names(members.manifest.next_file + range_count)
+      while is_joined and members.manifest.layout.ranges.size > 1 { _ = members.join(0) }
+      _ = take members
+      Errand.drop.run("friday")
+
+      saved = manifest.load(db_folder())
+      own = saved.files().map(file => sorted_files.name(file))
+        + [write_log.name(saved.log), "manifest", "receipt"]
+      expect io.list_names("db") == (own + foreign).sorted()
+      expect all_records(open("db", :inspect)) == expected
+    }
+
+    changes += stride
+  }
+
+  expect changes > 0
 }
