@@ -37,6 +37,7 @@
     and nobody has to run `flush` for that.
 16. A command works on one store from start to end. It never changes a store that was put in its own
     store's place, or answers from it.
+17. No command removes a file that its store can't have made.
 
 ## Other rules
 - A card number is a whole number of up to 19 digits, so 0042 and 42 are the same card.
@@ -90,3 +91,5 @@
   that does, even if newer records hide all of that block's. Damage elsewhere doesn't stop it.
 - If a drop or a restore is killed once it's made, the files that it had yet to remove go at the next
   flush, merge, snapshot, restore or drop.
+- If an older version joined ranges after a killed flush, some of that flush's files may stay until the
+  store's numbers reach theirs.

@@ -141,6 +141,18 @@ report that as damaged, so they can't remove a snapshot's files.
   as after a crash, the next write first saves a new copy of it.
 - `traffic` has a sample of up to 1,024 recent requests.
 
+**The store takes these names for its own,** and may replace or remove a file that has one:
+- `manifest`, `receipt` and `traffic`.
+- `NNNNNN.log` and `NNNNNN.sorted`, padded with zeros to six digits, from 000001 up to the highest number
+  that a killed command could have used. That's the store's next number plus its count of ranges, and a
+  join doesn't lower it. So with at most 64 ranges, it's at most 65 above the last number that was used.
+- `.NAME.*.saving~`, the unfinished save of one of those.
+
+Nothing else is removed, and nor is a folder or a link of any name. But the numbers rise by one for each
+file that's written, so an old, busy store could reach `202701.log`. It would then take a file of that
+name, and a folder would fail the flush or merge that needs its name until you moved it. A name like
+`2027-01.log` is always safe.
+
 src/store.stet is the engine, and src/snapshots.stet is its part for snapshots. src/ranges.stet,
 src/layout.stet and src/split_point.stet have the rules for splits, joins and restores.
 
@@ -197,8 +209,9 @@ A *reference* lets a range read one sorted file, and its *clip* is the cards tha
 - **Open files.** The cache of sorted files never keeps more of them open than the number that it's
   given. That this fits the system's limit is only tested, and for a `scan` it may not (see Limits).
 - **Cleanup** never removes the log or a sorted file that a range or a snapshot refers to, and goes by a
-  new manifest only once that's saved. That it removes the unused ones, and leaves files with other kinds
-  of name, is only tested. It takes any name like `20270108.log` for its own, so keep your files elsewhere.
+  new manifest only once that's saved. It removes no log or sorted file that's numbered beyond the store's
+  own names. Moving the log into files stays within those names, and a join keeps them. That cleanup
+  removes the unused files, and leaves folders, links and other kinds of name, is only tested.
 
 ## What's checked as it runs
 - A manifest is checked for the rules on ranges and file numbers whenever it's loaded, and is reported

@@ -32,4 +32,4 @@ test "what a killed save left is removed" {
   }
 }
 
-test "an empty name isn't the store's" { expect not is_removable("") }
+test "an empty name isn't the store's" { expect not is_removable("", 1) }

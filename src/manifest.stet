@@ -7,7 +7,7 @@ import ./checksums { Damaged }
 import ./layout { Layout, differs_only_at, has_same_bounds }
 import ./ranges { FileNumber, Reference, exposes }
 
-const name = "manifest"
+pub const name = "manifest"
 
 pub type SnapshotName = Text
   where is_snapshot_name(it), "must be 1 to 40 of a-z, 0-9 and -, and not begin with -"
@@ -27,6 +27,9 @@ pub type Manifest {
 
   // A snapshot is the layout from a time when the log was empty. The oldest is first.
   pub readonly snapshots: Map<SnapshotName, Layout> = Map(),
+
+  // What `highest_number` was at the last join, which would otherwise lower it.
+  highest_at_join: FileNumber = 1,
 }
   claim @log < @next_file
   claim every range in @layout.ranges {
@@ -41,6 +44,12 @@ pub type Manifest {
 Manifest is Bytes { is_saved = true }
 
 pub fn Manifest.new() -> Manifest { Manifest { layout: Layout(), log: 1, next_file: 2 } }
+
+// No command has given a file a higher number than this, even one that was killed. A flush may
+// write a file for each range, and then a log, before it saves a manifest that names them.
+pub fn Manifest.highest_number(self) -> FileNumber {
+  max(@next_file + @layout.ranges.size, @highest_at_join)
+}
 
 // Whether the number is above the log's, and that of every file that a range or a snapshot refers
 // to.
@@ -112,7 +121,9 @@ pub fn Manifest.join(edit self, at: Size) {
   claim @layout.ranges.size == old @layout.ranges.size - 1
   claim @layout.ranges[at].span.first == old @layout.ranges[at].span.first
   claim @layout.ranges[at].span.last == old @layout.ranges[at + 1].span.last
+  claim @highest_number() == (old self).highest_number()
 
+  @highest_at_join = @highest_number()
   @layout.join(at)
   proof exposes_every_file(@layout)
 }

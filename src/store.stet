@@ -420,6 +420,8 @@ fn Store.merge_crowded(edit self) {
 // Moves the log's writes into a new sorted file for each range that has any.
 fn Store.empty_log(edit self) {
   claim before write_log.create(_, number) { (old @manifest).is_below(number) }
+  claim before write_log.create(_, number) { number <= (old @manifest).highest_number() }
+  claim before sorted_files.write(_, number, _, _) { number <= (old @manifest).highest_number() }
   claim before manifest.save(_, next) { only_adds_files(old @manifest, next) }
   claim before manifest.save(_, next) { identical(next.snapshots, old @manifest.snapshots) }
   claim only_adds_files(old @manifest, @manifest)
@@ -437,7 +439,7 @@ fn Store.empty_log(edit self) {
 
   var next = copy @manifest
   for at, range in @manifest.layout.ranges {
-    invariant only_adds_files(@manifest, next)
+    invariant only_adds_files(@manifest, next) and next.next_file <= @manifest.next_file + at
 
     var entries = @pending_in(range.span)
     @add_file(edit next, at, () => entries.next()?.value)
@@ -542,6 +544,7 @@ fn Store.add_file<E>(
   }
 
   claim next.log == old next.log and only_adds_files(old next, next)
+  claim next.next_file <= old next.next_file + 1
   claim differs_only_at(old next.layout, next.layout, at)
   claim next.layout.ranges[at].references.size <= old next.layout.ranges[at].references.size + 1
   claim identical(next.snapshots, old next.snapshots)

@@ -6,7 +6,7 @@ import splitmix
 import ./cards { Card, Span }
 import ./checksums { Damaged }
 
-const name = "traffic"
+pub const name = "traffic"
 const capacity = 1024
 
 // A request stays in the sample for about this many later ones, so that an old promotion fades.
