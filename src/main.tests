@@ -1551,3 +1551,17 @@ test "files and folders that are named by a date are left in the store's folder"
     expect db("run db/202701.log/checks.txt") == "3 Cy, 0 points\n4\n"
   })
 }
+
+test "a scan that starts later doesn't get ahead of a waiting put" with scenarios {
+  with_store(() => {
+    reader = scenarios.main_host().run_function(() => store.open("db", :inspect))
+    put = scenarios.start_command("db put 1 Ada")
+    expect put.wait_for_exit(1s) is none
+    later = scenarios.start_command("db scan")
+    expect later.wait_for_exit(1s) is none
+
+    _ = take reader
+    expect (put.wait_for_exit(1s), later.wait_for_exit(1s)) == (0, 0)
+    expect later.stdout() == "1 Ada\n"
+  })
+}
