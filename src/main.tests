@@ -1565,3 +1565,70 @@ test "a scan that starts later doesn't get ahead of a waiting put" with scenario
     expect later.stdout() == "1 Ada\n"
   })
 }
+
+type Visit = put | get | scan
+data Visitor { visit: Visit, is_killed: Bool }
+type Visitors = List<Visitor> where it.size <= 24
+
+test "waiting commands go in the order that they came, and a killed one holds nobody up" (
+  first: store.Access,
+  visitors: Visitors,
+) with scenarios {
+  with_store(() => {
+    _ = db("put 1 old")
+    holder = scenarios.main_host().run_function(() => store.open("db", first))
+    var waiting = List<(scenarios.HostProcess, Text)>(), doomed = List<scenarios.HostProcess>()
+    var details = "old", must_wait = first is :change
+    for at, visitor in visitors {
+      (command, output) = match visitor.visit {
+        :put => ("put 1 v{at}", "")
+        :get => ("get 1", "{details}\n")
+        :scan => ("scan", "1 {details}\n")
+      }
+
+      process = scenarios.start_command("db {command}")
+      if visitor.visit is not :scan { must_wait = true }
+      expect (process.wait_for_exit(100ms) is none) == must_wait
+      if visitor.is_killed {
+        doomed.push(process)
+      } else {
+        waiting.push((process, output))
+        if visitor.visit is :put { details = "v{at}" }
+      }
+    }
+
+    for process in doomed { process.signal(:kill) }
+    _ = take holder
+    for (process, output) in waiting {
+      expect (process.wait_for_exit(1s), process.stdout()) == (0, output)
+    }
+  })
+}
+
+test "a reader needs no permission to write" with scenarios {
+  with_store(() => {
+    move_on_from_friday()
+    command = each("scan", "ranges", "snapshots", "get 1 --at friday", "scan --at friday")
+    stdout = db(command)
+    names = file_names()
+    scenarios.main_host().run_function(() => {
+      folder = io.Folder.open_to_edit("db")
+      for name in names { file_details.set_metadata(folder, name, mode: 0o444) }
+      file_details.set_metadata(folder, mode: 0o555)
+    })
+
+    expect run_command("db put 1 Bob").exit_code == 3
+    expect_no_change(command, CommandResult { stdout })
+  })
+}
+
+test "each command that has waited for 10 s says so" with scenarios {
+  with_store(() => {
+    _holder = scenarios.main_host().run_function(() => store.open("db", :change))
+    waiting = ["put 1 Ada", "scan"].map(command => scenarios.start_command("db {command}"))
+    expect waiting[0].wait_for_exit(9s) is none
+    expect waiting.all(process => process.stderr() == "")
+    expect waiting[0].wait_for_exit(2s) is none
+    expect waiting.all(process => process.stderr().count("waiting for the lock on db") == 1)
+  })
+}
