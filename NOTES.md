@@ -38,6 +38,7 @@
 16. A command works on one store from start to end. It never changes a store that was put in its own
     store's place, or answers from it.
 17. No command removes a file that its store can't have made.
+18. Scans, however they overlap, never keep a `put` or a `get` waiting without end, nor puts a scan.
 
 ## Other rules
 - A card number is a whole number of up to 19 digits, so 0042 and 42 are the same card.
@@ -82,6 +83,8 @@
 - Copy a store only while no command is changing it, or the copy may be reported as damaged.
 - Commands on a store take turns, except that `scan`, `ranges`, `snapshots` and `get --at` can run
   together. A scan shows the store as it was at its start, and holds nobody up while it prints.
+- A command that's suspended while it waits, as by Ctrl-Z, keeps its place, and holds up those behind it.
+  An older version's commands still take turns with this one's, but don't wait in its line.
 - `init` needs a folder that's empty or missing. Deleting a card that has no record succeeds.
 - `snapshots` counts whole files by their sizes on the disk, without reading them. A missing one counts
   as nothing, so the names can still be listed in a damaged store.

@@ -109,6 +109,10 @@ has finished some groups, it prints their answers, and says `loyalty: stopped af
 error, where N is the line of their last request. The next group is whole or not made, and nothing
 later is made.
 
+**Commands take turns in the order that they came.** `scan`, `ranges`, `snapshots` and `get --at` run
+together, and need no permission to write, but they don't get ahead of a command that's already waiting.
+One that's killed while it waits holds nobody up.
+
 **A command stays with the folder that it opened,** even if that's moved, or a link to it is repointed,
 while the command runs or waits for its turn. If the folder is removed, the command may stop with 3.
 STORE may be a link, but a link in place of one of the store's own files is refused, with 3.
@@ -238,7 +242,10 @@ A *reference* lets a range read one sorted file, and its *clip* is the cards tha
   failed calls came before it.
 - That a command finishes on its own store, at whichever file operation another is moved or linked into
   its place.
-- That commands which run at once act as if they took turns, and that a scan holds nobody up.
+- That commands which run at once act as if they took turns, and that a scan holds nobody up while it
+  prints.
+- That waiting commands go in order, even if some are killed, and that readers need no permission to
+  write. A script runs a `put` and a `get` beside 16 workers that scan, and a scan beside 16 that put.
 - That a changed byte in any file but the receipt, a log that has lost its end, a missing log or a
   missing sorted file is reported, and that a store from the first version still reads.
 - That details are stored exactly as they were given, or refused.

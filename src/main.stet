@@ -13,6 +13,7 @@ import ./write_log
 import ./traffic
 import ./cleanup
 import ./file_cache
+import ./turns
 
 // A path may lead to another store at any moment. So a command opens one folder (see `run`), and
 // reaches every file but its input through that.
@@ -22,7 +23,7 @@ claim never uses files except [
   io.make_folders,
   io.Folder.open_to_edit,
   io.Folder.open_to_read,
-  io.Folder.lock,
+  turns.wait_and_lock,
   io.Folder.list,
   io.Folder.list_names,
   io.Folder.stat,
@@ -49,7 +50,7 @@ claim never uses files except [
   files.read,
   io.make_folders,
   io.Folder.open_to_edit,
-  io.Folder.lock,
+  turns.wait_and_lock,
   io.Folder.sync,
   manifest.save,
   sorted_files.write,
@@ -59,6 +60,7 @@ claim never uses files except [
   cleanup.remove_unused,
 ]
 
+claim never uses io.Folder.lock except [turns.wait_and_lock]
 claim never uses manifest.save except [store.create, store.Store.replace_manifest]
 
 claim never uses store.Store.replace_manifest except [

@@ -117,7 +117,7 @@ fn Store.commit_restore(edit self, name: SnapshotName, span: Span) {
 
 // The oldest is first.
 pub fn snapshot_summaries(path: Path) -> List<SnapshotSummary> {
-  claim never uses files except [files.read, io.Folder.open_to_edit, io.Folder.lock]
+  claim never uses files except [files.read, io.Folder.open_to_edit, turns.wait_and_lock]
 
   (folder, _lock, current) = lock_and_load(path, :inspect)
   current.exclusive_files().map(((name, files)) => SnapshotSummary {
@@ -133,7 +133,7 @@ pub fn get_at(
   card: Card,
   settings: Settings = Settings {},
 ) -> Record {
-  claim never uses files except [files.read, io.Folder.open_to_edit, io.Folder.lock]
+  claim never uses files except [files.read, io.Folder.open_to_edit, turns.wait_and_lock]
   claim before SortedFile.read_block(file, _, _, clip) {
     last manifest.load returned loaded and may_read_at(loaded, name, file, clip)
   }

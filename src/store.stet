@@ -20,6 +20,7 @@ import ./ranges { FileNumber, Range, exposes }
 import ./sorted_files { BadFile, SortedFile }
 import ./split_point { is_most_even, is_round_and_even }
 import ./traffic { Traffic }
+import ./turns
 import ./write_log { WriteLog }
 
 // The store balances its ranges by itself after this many requests.
@@ -75,7 +76,7 @@ pub type Store {
 pub fn create(path: Path) {
   io.make_folders(path)
   folder = io.Folder.open_to_edit(path)
-  _lock = folder.lock()
+  _lock = turns.wait_and_lock(folder)
   first = Manifest()
   for entry in folder.list() {
     is_from_killed_create = file_trees.is_unfinished(entry.name)
@@ -87,7 +88,7 @@ pub fn create(path: Path) {
   manifest.save(folder, first)
 }
 
-// Waits for any other run that's changing the store.
+// Waits for its turn at the store.
 pub fn open(path: Path, access: Access, settings: Settings = Settings {}) -> Store {
   (folder, lock, current) = lock_and_load(path, access)
 
@@ -117,7 +118,7 @@ fn lock_and_load(path: Path, access: Access) -> (io.Folder, io.Lock, Manifest) {
       :change => io.Folder.open_to_edit(path)
     }
 
-    lock = folder.lock(shared: access is :inspect)
+    lock = turns.wait_and_lock(folder, shared: access is :inspect)
     current = manifest.load(folder)
     (folder, lock, current)
   } catch io.Error { reason: :missing, .. } {

@@ -1,0 +1,68 @@
+// Commands take turns at a store in the order that they came.
+//
+// The lock on the folder keeps them apart, but it goes to whoever happens to ask next. So they wait
+// in a line, and only the first asks for it. A place in the line is a shared lock on that byte of
+// the folder, which needs no file and no permission to write, and ends if its command is killed.
+import io
+import system { Disk }
+import tasks
+
+// The most bytes that one call can ask about. Places start again from 0 whenever the line is empty.
+const place_count = 1 << 61
+
+// A command that's further back than this looks less often, so that a long line costs little.
+const near_front = 16
+
+// Waits for each command that came earlier, and then locks the folder. If it fails, the folder
+// keeps its place until it's dropped.
+pub fn wait_and_lock(folder: io.Folder, shared: Bool = false) -> io.Lock {
+  claim never uses files except [Disk.lock, Disk.is_locked, io.Folder.lock]
+
+  place = end_of_line(folder)
+  set_place(folder, place, :shared)
+  wait_for_front(folder, place)
+  lock = folder.lock(shared: shared)
+  set_place(folder, place, :unlock)
+  lock
+}
+
+// Returns a place behind all that were taken when it was called. Two commands that come at the same
+// moment may get the same one, and then either goes first.
+fn end_of_line(folder: io.Folder) -> Int {
+  var low = 0, high = 0
+  while is_anyone_in(folder, high, place_count) { (low, high) = (high + 1, 2 * high + 1) }
+  while low < high {
+    middle = low + (high - low) / 2
+    if is_anyone_in(folder, middle, place_count) { low = middle + 1 } else { high = middle }
+  }
+
+  high
+}
+
+fn wait_for_front(folder: io.Folder, place: Int) {
+  start = Clock.monotonic()
+  var has_warned = false
+  while is_anyone_in(folder, 0, place) {
+    _ = tasks.sleep(if is_anyone_in(folder, 0, place - near_front) { 20ms } else { 1ms })
+
+    // The lock itself says as much, to the command at the front.
+    if not has_warned and Clock.monotonic() - start >= 10s {
+      Log.line("waiting for the lock on {folder.name}, behind other commands")
+      has_warned = true
+    }
+  }
+}
+
+// Whether another command has a place from `first` up to, but not including, `end`.
+fn is_anyone_in(folder: io.Folder, first: Int, end: Int) -> Bool {
+  if end <= first { return false }
+  match Disk.is_locked(folder.handle, first, end - first) {
+    :locked => true
+    :unlocked => false
+    :failed(reason) => fail folder.error("", reason)
+  }
+}
+
+fn set_place(folder: io.Folder, place: Int, mode: system.Lock) {
+  if Disk.lock(folder.handle, place, 1, mode) is :failed(reason) { fail folder.error("", reason) }
+}
