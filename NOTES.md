@@ -84,7 +84,6 @@
 - Commands on a store take turns, except that `scan`, `ranges`, `snapshots` and `get --at` can run
   together. A scan shows the store as it was at its start, and holds nobody up while it prints.
 - A command that's suspended while it waits, as by Ctrl-Z, keeps its place, and holds up those behind it.
-  An older version's commands still take turns with this one's, but don't wait in its line.
 - `init` needs a folder that's empty or missing. Deleting a card that has no record succeeds.
 - `snapshots` counts whole files by their sizes on the disk, without reading them. A missing one counts
   as nothing, so the names can still be listed in a damaged store.

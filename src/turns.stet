@@ -5,10 +5,13 @@
 // the folder, which needs no file and no permission to write, and ends if its command is killed.
 import io
 import system { Disk }
-import tasks
 
 // The most bytes that one call can ask about. Places start again from 0 whenever the line is empty.
 const place_count = 1 << 61
+
+// A command that needs the store to itself takes its place in this second row of bytes too. Readers
+// only wait for that row, so they don't hold each other up.
+const writers_row = place_count
 
 // A command that's further back than this looks less often, so that a long line costs little.
 const near_front = 16
@@ -20,8 +23,12 @@ pub fn wait_and_lock(folder: io.Folder, shared: Bool = false) -> io.Lock {
 
   place = end_of_line(folder)
   set_place(folder, place, :shared)
-  wait_for_front(folder, place)
+  if not shared { set_place(folder, writers_row + place, :shared) }
+
+  wait_for_front(folder, if shared { writers_row } else { 0 }, place)
   lock = folder.lock(shared: shared)
+
+  if not shared { set_place(folder, writers_row + place, :unlock) }
   set_place(folder, place, :unlock)
   lock
 }
@@ -39,11 +46,11 @@ fn end_of_line(folder: io.Folder) -> Int {
   high
 }
 
-fn wait_for_front(folder: io.Folder, place: Int) {
+fn wait_for_front(folder: io.Folder, row: Int, place: Int) {
   start = Clock.monotonic()
   var has_warned = false
-  while is_anyone_in(folder, 0, place) {
-    _ = tasks.sleep(if is_anyone_in(folder, 0, place - near_front) { 20ms } else { 1ms })
+  while is_anyone_in(folder, row, row + place) {
+    _ = Timer.sleep(if is_anyone_in(folder, row, row + place - near_front) { 20ms } else { 1ms })
 
     // The lock itself says as much, to the command at the front.
     if not has_warned and Clock.monotonic() - start >= 10s {
