@@ -1,6 +1,8 @@
+import bytes { Bytes }
 import file_details
 import random
 import system { FakeDisk }
+import ./checksums
 
 with Fs, Disk, FileInfo, FileControl = FakeDisk.new()
 
@@ -980,4 +982,47 @@ test "cleanup removes all that a killed command left, even after joins, and noth
   }
 
   expect changes > 0
+}
+
+// Leaves the store as it would be if every other card had been restored, one at a time. Returns its
+// records.
+fn create_striped_store(restores: Size) -> List<Record> {
+  create("db")
+  var members = open("db", :change, Settings { block_bytes: 256 })
+  for details in [Details("old"), "new"] {
+    _ = members.serve(List.filled_by(2 * restores, card => Request.put(Card(card), details)))
+    members.take_snapshot(SnapshotName(details))
+  }
+
+  // Real restores would each save the whole manifest.
+  saved = members.manifest
+  [new_file, old_file] = saved.layout.files_for(0) else panic("each snapshot wrote a file")
+  var striped = Layout()
+  striped.set_references(0, List.filled_by(2 * restores, card => ranges.Reference {
+    file: if card % 2 == 0 { old_file } else { new_file },
+    clip: Span { first: Card(card), last: Card(card) },
+  }))
+
+  loose = LooseManifest { layout: striped, log: saved.log, next_file: saved.next_file }
+  io.save("db/manifest", checksums.seal(bytes.encode(loose)))
+  List.filled_by(2 * restores, card => Record {
+    card: Card(card),
+    details: if card % 2 == 0 { "old" } else { "new" },
+  })
+}
+
+// This is saved as a Manifest is, but can be given any layout.
+data LooseManifest { layout: Layout, log: FileNumber, next_file: FileNumber }
+LooseManifest is Bytes
+
+// It's the time limit that this tests.
+test "after 25,000 one-card restores, a put, a flush and a merge are quick" {
+  records = create_striped_store(25_000)
+  match each(none, some(Job.flush), some(Job.merge)) {
+    some(job) => carry_out(job)
+    none => put_with_upkeep(cards.last_card)
+  }
+
+  expect manifest.load(db_folder()).layout.ranges[0].references.size <= 8
+  expect all_records(open("db", :inspect))[..records.size] == records
 }
