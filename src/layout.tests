@@ -59,3 +59,29 @@ test "a span is carried over between layouts whose ranges differ" {
     expect after.files_for(card) == [if span.has(card) { 1 } else { 2 }]
   }
 }
+
+type Operation = split | join | extract | overlay | merge_order | list_files
+
+// Restores can leave any number of clips. Work on each pair of these would pass the time limit.
+test "whatever is done to a layout is quick, even with a million clips" {
+  (operation, file_count, last) = (each(Operation.all), each(2, 1_000), Card(999_999))
+  var layout = Layout()
+  layout.set_references(0, List.filled_by(Int(last) + 1, card => Reference {
+    file: 1 + card % file_count,
+    clip: Span { first: Card(card), last: Card(card) },
+  }))
+
+  layout.split(0, 500_000)
+  middle = Span { first: 250_000, last: 250_000 }
+  match operation {
+    :split => layout.split(0, middle.first)
+    :join => layout.join(0)
+    :extract => expect layout.extract(middle).references == [Reference { file: 1, clip: middle }]
+    :overlay => layout.overlay(Range(middle, [Reference { file: 2, clip: middle }]))
+    :merge_order =>
+      expect layout.ranges[0].merge_order(each => Int(each.clip.first % 7)).size == 500_000
+    :list_files => expect layout.files().size == file_count
+  }
+
+  expect layout.ranges.sum(range => range.references.size) == 1_000_000
+}
