@@ -236,6 +236,8 @@ A *reference* lets a range read one sorted file, and its *clip* is the cards tha
 - That a snapshot and a restore merge nothing, that a merge which fails or is killed after them loses
   nothing, and that the write after the next snapshot catches up. A script takes a snapshot after each
   2,000 puts, 200 times, and then scans with 1,024 files allowed.
+- That a `put`, a `flush` and a `merge` are quick after 25,000 one-card restores, and that a join's or a
+  restore's work on the ranges is quick with a million clips.
 - That a restore cures damage to the files that it replaces, that a scan outlives its snapshot, and that
   nothing to do with a snapshot counts as traffic.
 - That a write that's done survives a power cut, whatever series of kills, failed syncs and other

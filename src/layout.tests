@@ -77,7 +77,7 @@ test "whatever is done to a layout is quick, even with a million clips" {
     :split => layout.split(0, middle.first)
     :join => layout.join(0)
     :extract => expect layout.extract(middle).references == [Reference { file: 1, clip: middle }]
-    :overlay => layout.overlay(Range(middle, [Reference { file: 2, clip: middle }]))
+    :overlay => layout.overlay(Range(middle, [Reference { file: file_count + 1, clip: middle }]))
     :merge_order =>
       expect layout.ranges[0].merge_order(each => Int(each.clip.first % 7)).size == 500_000
     :list_files => expect layout.files().size == file_count

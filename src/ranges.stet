@@ -1,6 +1,7 @@
 // One range of cards, and its references to sorted files. Nothing here touches a file.
 import bytes { Bytes }
 import ./cards { Card, Span }
+import ./merge_policy { max_references }
 
 // Files are numbered in the order that they're written, so of two records for the same card, the
 // one in the higher-numbered file is newer.
@@ -60,7 +61,15 @@ pub fn Range.join(self, next: Range) -> Range {
   }
 
   var references = copy @references
-  for reference in next.references { add_or_extend(edit references, reference) }
+  for reference in next.references {
+    // Restores can leave thousands of clips, and only those at the edge are worth a search.
+    if reference.clip.first == next.span.first {
+      add_or_extend(edit references, reference)
+    } else {
+      references.push(reference)
+    }
+  }
+
   Range(Span { first: @span.first, last: next.span.last }, references)
 }
 
@@ -114,8 +123,8 @@ pub fn Range.files_for(self, card: Card) -> List<FileNumber> {
 }
 
 // Returns the references in the order that a merge takes them. Of two that cover the same card, the
-// newer is first. Otherwise the smaller is, since after a join a large file may be newer than small
-// ones that it has no card in common with.
+// newer is first. Otherwise the largest are last, since after a join a large file may be newer than
+// small ones that it has no card in common with.
 pub fn Range.merge_order(self, size_of: fn(Reference) -> Int) -> List<Reference> {
   claim result.size == @references.size
   claim every reference: Reference { result.has(reference) == @references.has(reference) }
@@ -128,8 +137,11 @@ pub fn Range.merge_order(self, size_of: fn(Reference) -> Int) -> List<Reference>
     invariant order.size == done and is_newest_first(order)
     invariant every each: Reference { order.has(each) == newest_first[..done].has(each) }
 
-    last_newer = order.find_last_where(newer => newer.clip.overlap(reference.clip) is not none)
-    earliest = (last_newer else -1) + 1
+    // A merge takes all but the last few, so only those are searched for a better place.
+    settled = max(order.size - max_references, 0)
+    last_newer =
+      order[settled..].find_last_where(newer => newer.clip.overlap(reference.clip) is not none)
+    earliest = settled + (last_newer else -1) + 1
     larger = order[earliest..].find_where(other => size_of(other) > size_of(reference))
     order.insert(earliest + (larger else order.size - earliest), reference)
   }
