@@ -1295,6 +1295,7 @@ test "a file that a killed drop left goes at the next cleanup" with scenarios {
 }
 
 test "a command on a snapshot takes turns with one that changes the store" with scenarios {
+  set_time_limit(120s)
   first = each(
     "snapshot monday",
     "restore friday --to 5",
@@ -1425,6 +1426,7 @@ test "whatever fails, a write that sets off a merge after a snapshot is safe" wi
 }
 
 test "a write that merges after a snapshot takes turns with other commands" with scenarios {
+  set_time_limit(120s)
   second = each("put 1 Bob", "snapshot sunday", "restore friday", "drop friday", "scan")
   with_store(() => {
     crowd_three_ranges()

@@ -13,7 +13,8 @@ const place_count = 1 << 61
 // only wait for that row, so they don't hold each other up.
 const writers_row = place_count
 
-// A command that's further back than this looks less often, so that a long line costs little.
+// A command looks often only for its first second within this many places of the front, so that a
+// long line or a long wait costs little.
 const near_front = 16
 
 // Waits for each command that came earlier, and then locks the folder. If it fails, the folder
@@ -48,12 +49,15 @@ fn end_of_line(folder: io.Folder) -> Int {
 
 fn wait_for_front(folder: io.Folder, row: Int, place: Int) {
   start = Clock.monotonic()
-  var has_warned = false
+  var near_since = start, has_warned = false
   while is_anyone_in(folder, row, row + place) {
-    _ = Timer.sleep(if is_anyone_in(folder, row, row + place - near_front) { 20ms } else { 1ms })
+    now = Clock.monotonic()
+    is_far = is_anyone_in(folder, row, row + place - near_front)
+    if is_far { near_since = now }
+    _ = Timer.sleep(if is_far or now - near_since > 1s { 50ms } else { 1ms })
 
     // The lock itself says as much, to the command at the front.
-    if not has_warned and Clock.monotonic() - start >= 10s {
+    if not has_warned and now - start >= 10s {
       Log.line("waiting for the lock on {folder.name}, behind other commands")
       has_warned = true
     }
