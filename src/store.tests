@@ -1026,3 +1026,22 @@ test "after 25,000 one-card restores, a put, a flush and a merge are quick" {
   expect manifest.load(db_folder()).layout.ranges[0].references.size <= 8
   expect all_records(open("db", :inspect))[..records.size] == records
 }
+
+test "after joins, nightly snapshots don't each get a copy of the quiet records" {
+  _ = create_crowded_store(8, 0)
+  var members = open("db", :change)
+
+  // The first range has fewer records than the others.
+  _ = members.serve(List.filled_by(730, at => Request.put(Card(70 + at), long("Ada"))))
+  members.flush()
+  for _ in 0..7 { _ = members.join(0) }
+
+  at_start = bytes_in_sorted_files()
+  for night in 0..100 {
+    _ = members.serve([:put(0, "v{night}"), :put(799, "v{night}")])
+    members.maintain()
+    members.take_snapshot(SnapshotName("night-{night}"))
+  }
+
+  expect bytes_in_sorted_files() < 3 * at_start
+}
