@@ -57,7 +57,8 @@
   wherever it is, it then moves to the nearest multiple of 1,000 that divides the traffic as evenly, if
   there's one. Of two that are equally near, it takes the lower.
 - After a flush, a range with more than 8 references has some of them merged: the newest, and of
-  those that have no card in common, the smallest.
+  those that have no card in common, the smallest. The larger the merged file would be, the more it
+  takes in, so that new records have room to gather before it's rewritten again.
 - The upkeep after the first write to an empty log merges in the same way, whatever emptied the log, and
   leaves that write in it. As with a flush, that comes before any balance, and a merge that fails, or
   whose command fails or is killed first, isn't tried again until the log is next emptied.

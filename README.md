@@ -62,7 +62,9 @@ A restore keeps every snapshot, so take one first if you may want to undo the re
 
 `snapshot` and `restore` empty the log into small files, and merge none. The upkeep after the next `put`,
 `delete` or `run` that writes merges in any range with more than 8 references, as a flush would, so you
-needn't run `flush`. A snapshot still holds the files that were merged, until it's dropped.
+needn't run `flush`. A snapshot still holds the files that were merged, until it's dropped. So a
+nightly snapshot costs about what was written that day, with a larger merge now and then, as after joins.
+With 3 million members in 61 MiB, 200 nights of 2,000 puts ended at 132 to 140 MiB.
 
 **A snapshot is no backup.** It shares the store's files, so if one of those is lost or damaged, the
 snapshot loses it too.
@@ -236,6 +238,8 @@ A *reference* lets a range read one sorted file, and its *clip* is the cards tha
 - That a snapshot and a restore merge nothing, that a merge which fails or is killed after them loses
   nothing, and that the write after the next snapshot catches up. A script takes a snapshot after each
   2,000 puts, 200 times, and then scans with 1,024 files allowed.
+- That nightly snapshots don't keep rewriting quiet records, whatever files joins have left. A model of the
+  files' sizes runs three years of nights, and a script runs 200 on 3 million members.
 - That a `put`, a `flush` and a `merge` are quick after 25,000 one-card restores, and that a join's or a
   restore's work on the ranges is quick with a million clips.
 - That a restore cures damage to the files that it replaces, that a scan outlives its snapshot, and that

@@ -2,6 +2,19 @@ import random
 import ./cards { Card, Span, all_cards }
 import ./ranges { Range, Reference }
 
+test "small files are merged, and a large one waits until they catch up" {
+  expect count_to_merge([1, 1, 1, 1, 1, 1, 1, 1]) == 0
+  expect count_to_merge([1, 1, 1, 1, 1, 1, 1, 1, 17]) == 8
+  expect count_to_merge([1, 1, 1, 1, 1, 1, 1, 1, 16]) == 9
+}
+
+test "a merge that has to rewrite a large file makes room, so that the next needn't" {
+  (kb, mb) = (1_000, 1_000_000)
+  expect count_to_merge([kb, kb, 7 * mb, 7 * mb, 7 * mb, 7 * mb, 7 * mb, 7 * mb, 7 * mb]) == 2
+  expect count_to_merge([kb, mb, 7 * mb, 7 * mb, 7 * mb, 7 * mb, 7 * mb, 7 * mb, 7 * mb]) == 9
+  expect count_to_merge([kb, mb, 7 * mb, 7 * mb, 7 * mb, 7 * mb, 7 * mb, 7 * mb, 900 * mb]) == 8
+}
+
 // A range whose files are only sizes. No record overwrites another, so no merge shrinks them.
 data Model { references: List<Reference> = [], sizes: List<Int> = [], rewritten: Int = 0 }
 
