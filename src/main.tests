@@ -1489,6 +1489,7 @@ test "whenever another store takes its place, a command finishes on its own" wit
     "get 1",
     "delete 1",
     "run",
+    "run requests",
     "scan",
     "ranges",
     "split 1",
@@ -1506,6 +1507,7 @@ test "whenever another store takes its place, a command finishes on its own" wit
 
   with_store(() => {
     input = "get 1\nput 5 Cy\nget 5\n"
+    write_file("requests", input)
     move_on_from_friday()
     own = files_in("db")
     expected = (run_command("db {command}", input: input), files_in("db"))
@@ -1632,5 +1634,18 @@ test "each command that has waited for 10 s says so" with scenarios {
     expect waiting.all(process => process.stderr() == "")
     expect waiting[0].wait_for_exit(2s) is none
     expect waiting.all(process => process.stderr().count("waiting for the lock on db") == 1)
+  })
+}
+
+test "run needs no store until it has read and checked its input" with scenarios {
+  with_store(() => {
+    expect run_command("new run", input: "put x\n").exit_code == 2
+    early = scenarios.start_command("new run")
+    expect early.wait_for_exit(1s) is none
+    expect run_command("new init").exit_code == 0
+    early.type_text("put 1 Ada\n")
+    early.close_input()
+    expect early.wait_for_exit(1s) == 0
+    expect run_command("new get 1").stdout == "Ada\n"
   })
 }
