@@ -116,7 +116,7 @@ together, and need no permission to write, but they don't get ahead of a command
 One that's killed while it waits holds nobody up.
 
 **A command stays with the folder that it opened,** even if that's moved, or a link to it is repointed,
-while the command runs or waits for its turn. If the folder is removed, the command may stop with 3.
+while the command reads its input, waits or works. If the folder is removed, the command may stop with 3.
 STORE may be a link, but a link in place of one of the store's own files is refused, with 3.
 
 On one machine, ten million records took about 450 MB of disk and under 10 s to load, in random order

@@ -148,9 +148,14 @@ fn as_typed(argument: Details) -> Details {
   Details(system.raw_name_bytes(argument).into_text() else fail NotUtf8 {})
 }
 
+spec fn has_opened_no_folder() -> Bool {
+  io.Folder.open_to_edit never returned _ and io.Folder.open_to_read never returned _
+}
+
 // If a `run` fails after it has finished some groups, `stopped_after` is set to their last line.
 fn run(folder: Path, settings: Settings, command: Command, edit stopped_after: Size?) {
-  claim io.Folder.open_to_edit.calls.size + io.Folder.open_to_read.calls.size <= 1
+  claim before io.Folder.open_to_edit(_) { has_opened_no_folder() }
+  claim before io.Folder.open_to_read(_) { has_opened_no_folder() }
 
   match command {
     :init => store.create(folder)
@@ -166,9 +171,15 @@ fn run(folder: Path, settings: Settings, command: Command, edit stopped_after: S
       io.write_stdout("{details}\n")
     }
     :run(file) => {
+      // Another store may take this one's place while the input comes. If there's none yet, the
+      // second try reports that.
+      early: io.Folder? = some(store.open_folder(folder, :change)) catch _ { none }
       input = io.reader_or_stdin(file?.path()).read_all()
+      each_request(input, (_, _) => {})  // A bad line is found before anything changes.
+
+      members = store.open_in(early else store.open_folder(folder, :change), :change, settings)
       var finished = FinishedGroups {}
-      serve_lines(folder, settings, input, edit finished) catch e {
+      serve_lines(members, input, edit finished) catch e {
         stopped_after = finished.last_line
         io.write_stdout(finished.answers) catch lost { _ = report(3, lost.unquoted()) }
         fail e
@@ -261,11 +272,8 @@ fn warn_of_upkeep(cause: Str) { io.print_error("loyalty: upkeep was put off: {ca
 
 // The store isn't held while the input is read or the answers are printed, so the other end of a
 // pipe may use it too.
-fn serve_lines(folder: Path, settings: Settings, input: [u8], edit finished: FinishedGroups) {
-  each_request(input, (_, _) => {})  // A bad line is found before anything changes.
-
-  var members = store.open(folder, :change, settings), upkeep = Upkeep {}
-  var group = List<Request>(), last_line: Size? = none
+fn serve_lines(take members: Store, input: [u8], edit finished: FinishedGroups) {
+  var upkeep = Upkeep {}, group = List<Request>(), last_line: Size? = none
   each_request(input, (line, request) => {
     if group.size == group_size {
       finished.add(members.serve(group), last_line)

@@ -119,7 +119,8 @@ fn Store.commit_restore(edit self, name: SnapshotName, span: Span) {
 pub fn snapshot_summaries(path: Path) -> List<SnapshotSummary> {
   claim never uses files except [files.read, io.Folder.open_to_edit, turns.wait_and_lock]
 
-  (folder, _lock, current) = lock_and_load(path, :inspect)
+  folder = open_folder(path, :inspect)
+  (_lock, current) = lock_and_load(folder, :inspect)
   current.exclusive_files().map(((name, files)) => SnapshotSummary {
     name,
     exclusive_bytes: files.map(file => sorted_files.size_on_disk(folder, file)).sum(),
@@ -138,7 +139,8 @@ pub fn get_at(
     last manifest.load returned loaded and may_read_at(loaded, name, file, clip)
   }
 
-  (folder, _lock, current) = lock_and_load(path, :inspect)
+  folder = open_folder(path, :inspect)
+  (_lock, current) = lock_and_load(folder, :inspect)
   var files = FileCache(settings.max_handles)
   newest_in_files(folder, find_snapshot(current, name), edit files, card)
 }
@@ -149,6 +151,7 @@ pub fn scan_at<E>(path: Path, name: SnapshotName, span: Span, visit: fn(Card, De
     last manifest.load returned loaded and may_read_at(loaded, name, file, clip)
   }
 
-  (folder, lock, current) = lock_and_load(path, :inspect)
+  folder = open_folder(path, :inspect)
+  (lock, current) = lock_and_load(folder, :inspect)
   scan_layout(folder, lock, find_snapshot(current, name), SortedMap.new(), span, visit)
 }

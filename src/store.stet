@@ -88,9 +88,25 @@ pub fn create(path: Path) {
   manifest.save(folder, first)
 }
 
-// Waits for its turn at the store.
+// This settles which store the path means, and holds nobody up.
+pub fn open_folder(path: Path, access: Access) -> io.Folder {
+  {
+    match access {
+      :inspect => io.Folder.open_to_read(path)
+      :change => io.Folder.open_to_edit(path)
+    }
+  } catch io.Error { reason: :missing, .. } {
+    fail FolderProblem.no_store
+  }
+}
+
 pub fn open(path: Path, access: Access, settings: Settings = Settings {}) -> Store {
-  (folder, lock, current) = lock_and_load(path, access)
+  open_in(open_folder(path, access), access, settings)
+}
+
+// Waits for its turn at the store.
+pub fn open_in(take folder: io.Folder, access: Access, settings: Settings) -> Store {
+  (lock, current) = lock_and_load(folder, access)
 
   // An earlier run may have been killed before its manifest was durable. Nothing may be built on
   // one that a power cut could take back.
@@ -111,16 +127,9 @@ pub fn open(path: Path, access: Access, settings: Settings = Settings {}) -> Sto
   }
 }
 
-fn lock_and_load(path: Path, access: Access) -> (io.Folder, io.Lock, Manifest) {
+fn lock_and_load(folder: io.Folder, access: Access) -> (io.Lock, Manifest) {
   {
-    folder = match access {
-      :inspect => io.Folder.open_to_read(path)
-      :change => io.Folder.open_to_edit(path)
-    }
-
-    lock = turns.wait_and_lock(folder, shared: access is :inspect)
-    current = manifest.load(folder)
-    (folder, lock, current)
+    (turns.wait_and_lock(folder, shared: access is :inspect), manifest.load(folder))
   } catch io.Error { reason: :missing, .. } {
     fail FolderProblem.no_store
   }
