@@ -1,18 +1,10 @@
 # Notes
 
-## Open questions about the spec
-- May a split divide the traffic less evenly, so as to start on a round number? The ticket on round
-  numbers moves every split to the nearest multiple of 1,000 in its range. But SPEC.md and rule 3 say
-  that a split is as even as possible, and the ticket doesn't mention that. For now rule 3 wins where
-  they clash: a split takes the nearest multiple that's just as even, and stays where it was if there's
-  none. So a promotion within one batch is still split inside that batch. If round numbers matter more,
-  say how uneven a split may be, since a balance would join a half that's left quiet, and split it again
-  without end.
-
 ## Rules that must always hold
 1. Every possible card number belongs to exactly one range, even after a kill during a split.
 2. Rejoining ranges never brings back an old record from outside a reference's clipped bounds.
-3. A split divides the range's sampled traffic as evenly as any split could.
+3. A split divides the range's sampled traffic as evenly as any split could, even if the new range then
+   starts on no round number.
 4. A card reads as what was last written for it, whatever was split, joined or merged since, however
    many files a merge took, and wherever it was killed. A restore counts as a write to each card in its
    span, and nothing else brings an old record back.
