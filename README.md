@@ -135,8 +135,8 @@ A balance needs a sample of 100 requests. So if an older store with over a thous
 sample, `run` that many gets first. A snapshot's files are never merged, so if it has too many,
 scan it in parts with `--from` and `--to`.
 
-An older store opens with no snapshots. Once this version has saved a store's manifest, older versions
-report that as damaged, so they can't remove a snapshot's files.
+Stores from every older version open. Once this version has saved a store's manifest, older versions
+report that as damaged, so they can't remove a snapshot's files, or yours.
 
 ## How it's stored
 - `manifest` has the ranges and their references, and a copy of those for each snapshot. It's replaced
