@@ -216,8 +216,9 @@ A *reference* lets a range read one sorted file, and its *clip* is the cards tha
   given. That this fits the system's limit is only tested, and for a `scan` it may not (see Limits).
 - **Cleanup** never removes the log or a sorted file that a range or a snapshot refers to, and goes by a
   new manifest only once that's saved. It removes no log or sorted file that's numbered beyond the store's
-  own names. Moving the log into files stays within those names, and a join keeps them. That cleanup
-  removes the unused files, and leaves folders, links and other kinds of name, is only tested.
+  own names. Moving the log into files stays within those names, and a join keeps them. That they reach
+  no further than a killed flush could, and that cleanup removes the unused files, and leaves folders,
+  links and other kinds of name, is only tested.
 
 ## What's checked as it runs
 - A manifest is checked for the rules on ranges and file numbers whenever it's loaded, and is reported
