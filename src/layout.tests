@@ -1,4 +1,5 @@
 import ./cards { Span }
+import ./merge_policy { merge_order }
 
 test "the first and the last card can each have a range of their own" {
   var layout = Layout()
@@ -78,8 +79,10 @@ test "whatever is done to a layout is quick, even with a million clips" {
     :join => layout.join(0)
     :extract => expect layout.extract(middle).references == [Reference { file: 1, clip: middle }]
     :overlay => layout.overlay(Range(middle, [Reference { file: file_count + 1, clip: middle }]))
-    :merge_order =>
-      expect layout.ranges[0].merge_order(each => Int(each.clip.first % 7)).size == 500_000
+    :merge_order => {
+      order = merge_order(layout.ranges[0].references, each => Int(each.clip.first % 7))
+      expect order.size == 500_000
+    }
     :list_files => expect layout.files().size == file_count
   }
 

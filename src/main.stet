@@ -77,7 +77,7 @@ claim never uses write_log.create except [store.create, store.Store.empty_log]
 
 claim never uses cleanup.remove_unused except [
   store.Store.empty_log,
-  store.Store.merge_newest,
+  store.Store.merge_references,
   store.Store.commit_restore,
   store.Store.drop_snapshot,
 ]
@@ -85,7 +85,7 @@ claim never uses cleanup.remove_unused except [
 claim never uses sorted_files.SortedFile.read_block except [
   store.Store.serve,
   store.Store.scan,
-  store.Store.merge_newest,
+  store.Store.merge_references,
   store.Store.restore,
   store.get_at,
   store.scan_at,

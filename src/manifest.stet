@@ -5,6 +5,7 @@ import io
 import ./cards { Card, Span }
 import ./checksums { Damaged }
 import ./layout { Layout, differs_only_at, has_same_bounds }
+import ./merge_policy { merge_order }
 import ./ranges { FileNumber, Reference, exposes }
 
 pub const name = "manifest"
@@ -151,8 +152,8 @@ pub fn Manifest.add_file(edit self, at: Size, clip: Span) {
 }
 
 // Takes the first `count` references in merge order from the range at position `at`, and returns
-// them. They're the newest for the cards that they cover.
-pub fn Manifest.take_newest(
+// them. No card is left with a file that's newer than one that was taken from it.
+pub fn Manifest.take_merge_inputs(
   edit self,
   at: Size,
   count: Size,
@@ -171,29 +172,29 @@ pub fn Manifest.take_newest(
     if exposes(result, taken, card) and @layout.exposes(kept, card) { kept <= taken }
   }
 
-  var newest = @layout.ranges[at].merge_order(size_of)
-  older = newest.split_off(count)
+  var inputs = merge_order(@layout.ranges[at].references, size_of)
+  rest = inputs.split_off(count)
 
   // Whatever is kept is older than all that's taken, or is for other cards.
-  prove every taken in newest {
-    every kept in older {
+  prove every taken in inputs {
+    every kept in rest {
       kept.file <= taken.file or taken.clip.overlap(kept.clip) is none
     }
   }
 
-  prove every kept in older { kept.file < @next_file }
-  @layout.set_references(at, older)
+  prove every kept in rest { kept.file < @next_file }
+  @layout.set_references(at, rest)
   proof exposes_every_file(@layout)
   prove every card: Card, taken: FileNumber, kept: FileNumber {
-    if exposes(newest, taken, card) and @layout.exposes(kept, card) { exposes(older, kept, card) }
+    if exposes(inputs, taken, card) and @layout.exposes(kept, card) { exposes(rest, kept, card) }
   } by {
-    prove if exposes(newest, taken, card) { @layout.ranges[at].span.has(card) }
+    prove if exposes(inputs, taken, card) { @layout.ranges[at].span.has(card) }
     prove every other, range in @layout.ranges {
       range.span.has(card) == (other == @layout.find(card))
     }
   }
 
-  newest
+  inputs
 }
 
 pub fn Manifest.start_log(edit self) {

@@ -1,6 +1,5 @@
 import random
-import ./cards { Card, Span, all_cards }
-import ./ranges { Range, Reference }
+import ./cards { Card, Span }
 
 test "small files are merged, and a large one waits until they catch up" {
   expect count_to_merge([1, 1, 1, 1, 1, 1, 1, 1]) == 0
@@ -26,7 +25,7 @@ fn Model.add_file(edit self, clip: Span, size: Int) {
 }
 
 fn Model.do_upkeep(edit self) {
-  order = Range(all_cards, @references).merge_order(each => @size_of(each))
+  order = merge_order(@references, each => @size_of(each))
   count = count_to_merge(order.map(each => @size_of(each)))
   if count == 0 { return }
 

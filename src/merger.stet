@@ -96,6 +96,8 @@ pub fn Merger.next(edit self, folder: io.Folder) -> Record? {
     @to_advance.push(head.source)
   }
 
+  // Each of these sources has a record for the card, and they came off the heap newest first. So
+  // taking them in reverse drops the older records, and ends with the newest.
   var newest: Record? = none
   for source in reverse @to_advance { newest = @sources[source].buffered.pop() }
   newest

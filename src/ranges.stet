@@ -1,7 +1,6 @@
 // One range of cards, and its references to sorted files. Nothing here touches a file.
 import bytes { Bytes }
 import ./cards { Card, Span }
-import ./merge_policy { max_references }
 
 // Files are numbered in the order that they're written, so of two records for the same card, the
 // one in the higher-numbered file is newer.
@@ -120,40 +119,4 @@ pub fn Range.files_for(self, card: Card) -> List<FileNumber> {
     .filter(reference => reference.clip.has(card))
     .map(reference => reference.file)
     .sorted_by(file => -file)
-}
-
-// Returns the references in the order that a merge takes them. Of two that cover the same card, the
-// newer is first. Otherwise the largest are last, since after a join a large file may be newer than
-// small ones that it has no card in common with.
-pub fn Range.merge_order(self, size_of: fn(Reference) -> Int) -> List<Reference> {
-  claim result.size == @references.size
-  claim every reference: Reference { result.has(reference) == @references.has(reference) }
-  claim every reference in result { @references.has(reference) }
-  claim is_newest_first(result)
-
-  newest_first = @references.sorted_by(reference => -reference.file)
-  var order = List<Reference>()
-  for done, reference in newest_first {
-    invariant order.size == done and is_newest_first(order)
-    invariant every each: Reference { order.has(each) == newest_first[..done].has(each) }
-
-    // A merge takes all but the last few, so only those are searched for a better place.
-    settled = max(order.size - max_references, 0)
-    last_newer =
-      order[settled..].find_last_where(newer => newer.clip.overlap(reference.clip) is not none)
-    earliest = settled + (last_newer else -1) + 1
-    larger = order[earliest..].find_where(other => size_of(other) > size_of(reference))
-    order.insert(earliest + (larger else order.size - earliest), reference)
-  }
-
-  order
-}
-
-// Whether the references that cover any one card are newest first.
-pub spec fn is_newest_first(references: [Reference]) -> Bool {
-  every at, later in references {
-    every earlier in references[..at] {
-      earlier.file >= later.file or earlier.clip.overlap(later.clip) is none
-    }
-  }
 }

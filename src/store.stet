@@ -414,9 +414,9 @@ fn Store.merge_crowded(edit self) {
       continue
     }
 
-    references = range.merge_order(each => @files.estimate_bytes(each))
+    references = merge_policy.merge_order(range.references, each => @files.estimate_bytes(each))
     count = merge_policy.count_to_merge(references.map(each => @files.estimate_bytes(each)))
-    @merge_newest(at, count) catch BadFile(file) {
+    @merge_references(at, count) catch BadFile(file) {
       @failed_merges[range.span] = file
       bad_files.push(file)
     }
@@ -466,7 +466,7 @@ fn Store.empty_log(edit self) {
 // Rewrites each range that reaches into the span as one file of its own, with only live records.
 pub fn Store.merge(edit self, span: Span) {
   claim before manifest.save(_, next) { has_same_bounds(old @manifest.layout, next.layout) }
-  claim before Store.merge_newest(members, at, _) {
+  claim before Store.merge_references(members, at, _) {
     members.manifest.layout.ranges[at].span.overlap(span) is not none
   }
 
@@ -475,7 +475,7 @@ pub fn Store.merge(edit self, span: Span) {
     invariant has_same_bounds(old @manifest.layout, @manifest.layout)
 
     range = @manifest.layout.ranges[at]
-    if not @is_merged(range) { @merge_newest(at, range.references.size) }
+    if not @is_merged(range) { @merge_references(at, range.references.size) }
   }
 }
 
@@ -487,7 +487,7 @@ fn Store.is_merged(edit self, range: Range) -> Bool {
 
 // Replaces the first `count` references in a range's merge order with one file. They have to be the
 // newest for their cards, since the new file's number makes it newer than all that are left.
-fn Store.merge_newest(edit self, at: Size, count: Size) {
+fn Store.merge_references(edit self, at: Size, count: Size) {
   claim before SortedFile.read_block(file, _, _, clip) {
     may_read(old @manifest.layout, file, clip)
   }
@@ -527,7 +527,7 @@ fn Store.merge_newest(edit self, at: Size, count: Size) {
 
   var next = copy @manifest
   @files.open_all(@folder, next.layout.ranges[at].references)
-  merged = next.take_newest(at, count, reference => @files.estimate_bytes(reference))
+  merged = next.take_merge_inputs(at, count, reference => @files.estimate_bytes(reference))
 
   // A deletion is needed for as long as an older file may have the record that it hides.
   has_older = not next.layout.ranges[at].references.is_empty()

@@ -22,7 +22,7 @@ type Step =
   | split(Member)
   | join(Member)
   | merge(Member)
-  | merge_newest(Member, u8)
+  | merge_references(Member, u8)
   | flush
   | reopen
 
@@ -55,9 +55,9 @@ fn take_step(edit members: Store, edit model: Model, step: Step, version: Detail
       members.merge(Span { first: card_of(member), last: card_of(member) })
       expect_file_of_its_own(members, card_of(member))
     }
-    :merge_newest(member, count) => {
+    :merge_references(member, count) => {
       at = members.manifest.layout.find(card_of(member))
-      members.merge_newest(
+      members.merge_references(
         at,
         Int(count) % (members.manifest.layout.ranges[at].references.size + 1),
       )
@@ -133,7 +133,7 @@ fn random_step(edit rng: random.Rng) -> Step {
     :join(member),
     :join(member),
     :merge(member),
-    :merge_newest(member, 2),
+    :merge_references(member, 2),
     :flush,
     :reopen,
   ]
