@@ -1012,6 +1012,34 @@ test "a snapshot keeps the files' records and the log's, whatever comes after" w
   })
 }
 
+test "a snapshot of a split store still reads once its ranges are joined" with scenarios {
+  with_store(() => {
+    input = """
+      put 1000 Ann, 10 points
+      put 4999 Bob, 20 points
+      put 5000 Cy, 30 points
+      put 9000 Di, 40 points
+      delete 9000
+      get 1000
+      """
+    expect db("--flush-bytes 1 run", input: input) == "1000 Ann, 10 points\n"
+    expect db("split 9000") == "split into 0-4999 and 5000-9999999999999999999\n"
+    expect db("ranges") == """
+      RANGE  CARDS                     TRAFFIC  SIZE  IN LOG  FILES
+          1  0-4999                        50%  34 B       0  2
+          2  5000-9999999999999999999      50%  36 B       0  2
+
+      SHARED FILE    RANGE  CLIPPED TO  SIZE
+      000002.sorted      1  1000-4999   34 B
+      000002.sorted      2  5000-9000   36 B
+
+      """
+    expect db("snapshot friday") == ""
+    expect db("join 4999") == "joined 0-4999 and 5000-9999999999999999999\n"
+    expect db("get 05000 --at friday") == "Cy, 30 points\n"
+  })
+}
+
 // Each is followed by the name of a snapshot that has to be there.
 const uses_of_a_name: List<Text> = ["get 1 --at", "scan --at", "drop", "restore"]
 
@@ -1634,6 +1662,13 @@ test "each command that has waited for 10 s says so" with scenarios {
     expect waiting.all(process => process.stderr() == "")
     expect waiting[0].wait_for_exit(2s) is none
     expect waiting.all(process => process.stderr().count("waiting for the lock on db") == 1)
+  })
+}
+
+test "a bad line is reported before a missing store, and blank lines are counted" with scenarios {
+  with_store(() => {
+    expect run_command("shop run", input: "put 1000 Ann, 10 points\n\nget 1000 5000\n")
+      == failure(2, "line 3 isn't put CARD DETAILS, get CARD or delete CARD")
   })
 }
 
