@@ -257,7 +257,7 @@ data Upkeep { has_met_bad_file: Bool = false }
 
 // The later requests may have no need of a bad file, so it doesn't stop them.
 fn Upkeep.after_group(edit self, edit members: Store) {
-  members.maintain() catch BadFile(file) {
+  members.do_upkeep() catch BadFile(file) {
     if not @has_met_bad_file { warn_of_upkeep("{file}") }
     @has_met_bad_file = true
   }

@@ -42,7 +42,7 @@ pub data Settings {
 }
 
 // After a call fails, drop the store and open it again, since the disk may be ahead of it. The one
-// exception is `maintain` failing with a BadFile.
+// exception is `do_upkeep` failing with a BadFile.
 pub type Store {
   folder: io.Folder,  // It stays the same folder, even if it's moved or replaced.
   settings: Settings,
@@ -52,7 +52,10 @@ pub type Store {
   pending: SortedMap<Card, Record>,  // The newest record in the log for each card.
   files: FileCache,
   traffic: Traffic,
-  failed_merges: Map<Span, BadFile> = Map(),  // The ranges that upkeep has found damage in.
+
+  // The ranges whose merges met damage partway. One may rewrite most of its range first, so upkeep
+  // doesn't try it again, however long a run is.
+  failed_merges: Map<Span, BadFile> = Map(),
 
   // A snapshot or a restore empties the log and merges nothing, so the log may never fill. The
   // first write to an empty log sets this, to have its upkeep merge anyway.

@@ -66,7 +66,7 @@ fn take_step(edit members: Store, edit model: Model, step: Step, version: Detail
     :reopen => {}
   }
 
-  members.maintain()
+  members.do_upkeep()
 }
 
 // The card's range has at most one file, which holds only its live records.
@@ -152,7 +152,7 @@ test "puts, gets and deletes are sampled from one run to the next" {
   for request in requests {
     var members = open("db", :change)
     _ = members.serve([request])
-    members.maintain()
+    members.do_upkeep()
   }
 
   expect open("db", :inspect).traffic.sample == [1, 2, 3]
@@ -193,7 +193,7 @@ test "in whatever order members are loaded, each is rewritten only a few times" 
       Request.put(Card(card), "member")
     }))
 
-    members.maintain()
+    members.do_upkeep()
     for entry in io.list("db") {
       if entry.name.ends_with(".sorted") { sizes[entry.name] = Size(entry.stat.size) }
     }
@@ -275,7 +275,7 @@ test "damage in one range stops no upkeep in the others" {
     var members = open("db", :change, Settings { flush_bytes: 1 })
     _ = members.serve(List.filled_by(3, card => Request.put(Card(card), "v{round}")))
     has_failed = {
-      members.maintain()
+      members.do_upkeep()
       false
     } catch _ {
       true
@@ -296,14 +296,14 @@ test "a merge that met damage isn't tried again until the store is next opened" 
   for round in 1..=10 {
     _ = members.serve([:put(1, "v{round}")])
     if round <= merge_policy.max_references {
-      members.maintain()
+      members.do_upkeep()
       continue
     }
 
     // The ninth round damages the file, and the tenth repairs it, which only a read would show.
     edit contents = Fs.files.get("db/000002.sorted") else panic("the first flush wrote it")
     contents[0] ^= 1
-    expect members.maintain() fails BadFile(:damaged(2))
+    expect members.do_upkeep() fails BadFile(:damaged(2))
   }
 
   _ = take members
@@ -573,7 +573,7 @@ test "a store of 256 ranges that has joined its quiet ones can be flushed and me
     var reader = open("db", :change)
     for _ in 0..30 {
       _ = reader.serve(List.filled(10_000, Request.get(records[records.size - 1].card)))
-      reader.maintain()
+      reader.do_upkeep()
     }
 
     expect reader.manifest.layout.ranges[0].references.size > 1_024
@@ -790,7 +790,7 @@ fn Errand.outcome(self, name: SnapshotName, take history: History) -> History {
 fn put_with_upkeep(card: Card) {
   var members = open("db", :change)
   _ = members.serve([:put(card, "Ada")])
-  members.maintain()
+  members.do_upkeep()
 }
 
 test "wherever a write or its merge is killed, the write after the next snapshot catches up" {
@@ -1039,7 +1039,7 @@ test "after joins, nightly snapshots don't each get a copy of the quiet records"
   at_start = bytes_in_sorted_files()
   for night in 0..100 {
     _ = members.serve([:put(0, "v{night}"), :put(799, "v{night}")])
-    members.maintain()
+    members.do_upkeep()
     members.take_snapshot(SnapshotName("night-{night}"))
   }
 

@@ -23,58 +23,8 @@ fn Store.is_merged(edit self, range: Range) -> Bool {
   @files.opened(only.file).is_all_live(only.clip)
 }
 
-spec fn is_uncrowded(ranges: [Range]) -> Bool {
-  every range in ranges { range.references.size <= 8 }
-}
-
-// Merges in any range that has too many files. A range that can't be read is reported last, so that
-// the others' files don't pile up too.
-fn Store.merge_crowded(edit self) {
-  claim before manifest.save(_, next) { has_same_bounds(old @manifest.layout, next.layout) }
-  claim if succeeds { is_uncrowded(@manifest.layout.ranges) }
-
-  @is_merge_due = false
-  var bad_files = List<BadFile>(), unopened = List<io.Error>()
-  for at in 0..@manifest.layout.ranges.size {
-    invariant has_same_bounds(old @manifest.layout, @manifest.layout)
-    invariant if bad_files.is_empty() and unopened.is_empty() {
-      is_uncrowded(@manifest.layout.ranges[..at])
-    }
-
-    range = @manifest.layout.ranges[at]
-    if range.references.size <= merge_policy.max_references { continue }
-
-    // A merge may rewrite most of the range before it meets the damage, so a long run tries it
-    // once.
-    if @failed_merges.get(range.span) is some(file) {
-      bad_files.push(file)
-      continue
-    }
-
-    @files.open_all(@folder, range.references) catch e {
-      match e {
-        BadFile(file) => bad_files.push(file)
-        io.Error(failure) => unopened.push(failure)
-      }
-
-      continue
-    }
-
-    references = merge_policy.merge_order(range.references, each => @files.estimate_bytes(each))
-    count = merge_policy.count_to_merge(references.map(each => @files.estimate_bytes(each)))
-    @merge_references(at, count) catch BadFile(file) {
-      @failed_merges[range.span] = file
-      bad_files.push(file)
-    }
-  }
-
-  // A caller may go on after a bad file, so one mustn't hide any other failure.
-  if unopened.first() is some(failure) { fail failure }
-  if bad_files.first() is some(file) { fail file }
-}
-
-// Replaces the first `count` references in a range's merge order with one file. They have to be the
-// newest for their cards, since the new file's number makes it newer than all that are left.
+// Replaces the first `count` references in a range's merge order with one file. Its number makes it
+// newer than all that are left, so it relies on that order to leave no newer record behind.
 fn Store.merge_references(edit self, at: Size, count: Size) {
   claim before SortedFile.read_block(file, _, _, clip) {
     may_read(old @manifest.layout, file, clip)
