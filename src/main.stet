@@ -61,16 +61,16 @@ claim never uses files except [
 ]
 
 claim never uses io.Folder.lock except [turns.wait_and_lock]
-claim never uses manifest.save except [store.create, store.Store.replace_manifest]
+claim never uses manifest.save except [store.create, store.Store.save_any_manifest]
 
-claim never uses store.Store.replace_manifest except [
-  store.Store.commit,
+claim never uses store.Store.save_any_manifest except [
+  store.Store.save_reviving_nothing,
   store.Store.take_snapshot,
-  store.Store.commit_restore,
+  store.Store.save_reviving_span,
   store.Store.drop_snapshot,
 ]
 
-claim never uses store.Store.commit_restore except [store.Store.restore]
+claim never uses store.Store.save_reviving_span except [store.Store.restore]
 claim never uses sorted_files.open except [file_cache.FileCache.open]
 claim never uses sorted_files.write except [store.Store.add_file]
 claim never uses write_log.create except [store.create, store.Store.empty_log]
@@ -78,7 +78,7 @@ claim never uses write_log.create except [store.create, store.Store.empty_log]
 claim never uses cleanup.remove_unused except [
   store.Store.empty_log,
   store.Store.merge_references,
-  store.Store.commit_restore,
+  store.Store.save_reviving_span,
   store.Store.drop_snapshot,
 ]
 

@@ -33,13 +33,13 @@ fn Store.empty_log(edit self) {
   for at, range in @manifest.layout.ranges {
     invariant only_adds_files(@manifest, next) and next.next_file <= @manifest.next_file + at
 
-    var entries = @pending_in(range.span)
+    var entries = pending_in(@pending, range.span)
     @add_file(edit next, at, () => entries.next()?.value)
   }
 
   next.start_log()
   log = write_log.create(@folder, next.log)
-  @commit(next)
+  @save_reviving_nothing(next)
   @log = log
   @pending.clear()
   @remove_unused()

@@ -74,6 +74,6 @@ fn Store.merge_references(edit self, at: Size, count: Size) {
     if has_older { records.next(@folder) } else { records.next_live(@folder) }
   })
 
-  @commit(next)
+  @save_reviving_nothing(next)
   @remove_unused()
 }

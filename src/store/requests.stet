@@ -94,8 +94,8 @@ fn scan_layout<E>(
   _ = take lock
 
   for part in parts {
-    entries = pending.iter().at_least(part.span.first).at_most(part.span.last)
-    var records = Merger(entries.map((_, record) => record), part.references, files)
+    unflushed = pending_in(pending, part.span).map((_, record) => record)
+    var records = Merger(unflushed, part.references, files)
     while records.next(folder) is some(record) {
       if record.details is some(details) { visit(record.card, details) }
     }
@@ -107,7 +107,7 @@ pub fn Store.summaries(edit self) -> List<RangeSummary> {
   @manifest.layout.ranges.map(range => RangeSummary {
     span: range.span,
     sampled_requests: @traffic.count_in(range.span),
-    unflushed_records: @pending_in(range.span).count(),
+    unflushed_records: pending_in(@pending, range.span).count(),
     references: range.references.map(reference => SizedReference {
       reference,
       estimated_bytes: @files.estimate_bytes(reference),
@@ -115,6 +115,6 @@ pub fn Store.summaries(edit self) -> List<RangeSummary> {
   })
 }
 
-fn Store.pending_in(self, span: Span) -> sorted.Iter<Card, Record> {
-  @pending.iter().at_least(span.first).at_most(span.last)
+fn pending_in(pending: SortedMap<Card, Record>, span: Span) -> sorted.Iter<Card, Record> {
+  pending.iter().at_least(span.first).at_most(span.last)
 }

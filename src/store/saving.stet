@@ -24,18 +24,20 @@ fn Store.add_file<E>(
   if written is some(clip) { next.add_file(at, clip) }
 }
 
-// Every change to the manifest comes through here, except those in snapshots.stet.
-fn Store.commit(edit self, take next: Manifest) {
+// Saves a manifest that brings back no old record, and has the same snapshots. Every change comes
+// through here, except taking, dropping or restoring a snapshot.
+fn Store.save_reviving_nothing(edit self, take next: Manifest) {
   proved require revives_nothing(@manifest, next)
   proved require identical(next.snapshots, @manifest.snapshots)
   claim before manifest.save(_, saved) { saved == next }
   claim identical(@manifest, if succeeds { next } else { old @manifest })
 
-  @replace_manifest(next)
+  @save_any_manifest(next)
 }
 
-// Every file that `next` names has to be durable already.
-fn Store.replace_manifest(edit self, take next: Manifest) {
+// This asks nothing of the change, so each caller has claims of its own on that. Every file that
+// `next` names has to be durable already.
+fn Store.save_any_manifest(edit self, take next: Manifest) {
   claim before manifest.save(_, saved) { saved == next }
   claim identical(@manifest, if succeeds { next } else { old @manifest })
 

@@ -19,7 +19,7 @@ pub fn Store.take_snapshot(edit self, name: SnapshotName) {
     only_adds_files(old @manifest, next) and keeps_other_snapshots(old @manifest, next, name)
   }
 
-  claim before Store.replace_manifest(members, next) {
+  claim before Store.save_any_manifest(members, next) {
     if next.snapshots.has(name) {
       members.pending.is_empty()
         and shows_the_same(members.manifest, next)
@@ -36,7 +36,7 @@ pub fn Store.take_snapshot(edit self, name: SnapshotName) {
   @empty_log()
   var next = copy @manifest
   next.add_snapshot(name)
-  @replace_manifest(next)
+  @save_any_manifest(next)
 }
 
 pub fn Store.drop_snapshot(edit self, name: SnapshotName) {
@@ -58,17 +58,17 @@ pub fn Store.drop_snapshot(edit self, name: SnapshotName) {
 
   var next = copy @manifest
   next.drop_snapshot(name)
-  @replace_manifest(next)
+  @save_any_manifest(next)
   @remove_unused()
 }
 
 // Makes each card in the span read as it does in the snapshot. It reads none of the files that it
 // replaces, so it can cure damage to them.
 pub fn Store.restore(edit self, name: SnapshotName, span: Span) -> Change {
-  claim never uses files except [files.read, Store.empty_log, Store.commit_restore]
+  claim never uses files except [files.read, Store.empty_log, Store.save_reviving_span]
   claim (fails NameProblem(_)) == not old @manifest.snapshots.has(name)
   claim before Store.empty_log(_) { check_span returned _ }
-  claim before Store.commit_restore(_, source, restored) {
+  claim before Store.save_reviving_span(_, source, restored) {
     check_span returned _ and source == name and restored == span
   }
 
@@ -76,11 +76,11 @@ pub fn Store.restore(edit self, name: SnapshotName, span: Span) -> Change {
     may_read_at(old @manifest, name, file, clip)
   }
 
-  claim if succeeds { Store.commit_restore returned _ }
+  claim if succeeds { Store.save_reviving_span returned _ }
 
   check_span(@folder, find_snapshot(@manifest, name), edit @files, span)
   @empty_log()
-  @commit_restore(name, span)
+  @save_reviving_span(name, span)
   :restored(span, name)
 }
 
@@ -92,8 +92,9 @@ fn check_span(folder: io.Folder, shown: Layout, edit files: FileCache, span: Spa
   }
 }
 
-// This is the only change to the manifest that brings old records back.
-fn Store.commit_restore(edit self, name: SnapshotName, span: Span) {
+// Saves a manifest in which the span has the snapshot's files. No other change brings old records
+// back.
+fn Store.save_reviving_span(edit self, name: SnapshotName, span: Span) {
   proved require @pending.is_empty()  // A write in the log would hide a restored record.
   claim never uses files except [manifest.save, cleanup.remove_unused]
   claim before manifest.save(_, next) {
@@ -110,7 +111,7 @@ fn Store.commit_restore(edit self, name: SnapshotName, span: Span) {
 
   var next = copy @manifest
   next.restore(name, span)
-  @replace_manifest(next)
+  @save_any_manifest(next)
   @failed_merges.clear()
   @remove_unused()
 }

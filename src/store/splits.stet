@@ -38,7 +38,7 @@ pub fn Store.split(edit self, member: Card) -> Change {
   at = next.layout.find(member)
   next.split(at, @choose_cut(next.layout.ranges[at]))
   change = Change.split(next.layout.ranges[at].span, next.layout.ranges[at + 1].span)
-  @commit(next)
+  @save_reviving_nothing(next)
   change
 }
 
@@ -77,7 +77,7 @@ pub fn Store.join(edit self, member: Card) -> Change {
   high = next.layout.ranges.get(at + 1) else fail Refusal.no_next_range
   change = Change.joined(next.layout.ranges[at].span, high.span)
   next.join(at)
-  @commit(next)
+  @save_reviving_nothing(next)
   change
 }
 
