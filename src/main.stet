@@ -61,7 +61,7 @@ claim never uses files except [
 ]
 
 claim never uses io.Folder.lock except [turns.wait_and_lock]
-claim never uses manifest.save except [store.create, store.Store.save_any_manifest]
+claim never uses manifest.save except [store.Store.create, store.Store.save_any_manifest]
 
 claim never uses store.Store.save_any_manifest except [
   store.Store.save_reviving_nothing,
@@ -73,7 +73,7 @@ claim never uses store.Store.save_any_manifest except [
 claim never uses store.Store.save_reviving_span except [store.Store.restore]
 claim never uses sorted_files.open except [file_cache.FileCache.open]
 claim never uses sorted_files.write except [store.Store.add_file]
-claim never uses write_log.create except [store.create, store.Store.empty_log]
+claim never uses write_log.create except [store.Store.create, store.Store.empty_log]
 
 claim never uses cleanup.remove_unused except [
   store.Store.empty_log,
@@ -98,7 +98,7 @@ const group_size = 10_000
 
 // Keeps loyalty records in a folder, divided into ranges of card numbers.
 data Options {
-  folder: cli.File,
+  store: cli.File,
   flush_bytes: Size?,  // flush the log when it reaches this size, in place of 1 MiB
   command: Command,
 }
@@ -136,7 +136,7 @@ data Restore {
   to: Card = last_card,  // the last card to restore
 } where from <= to, "--from is above --to"
 
-Options is cli.Cli { folder as "STORE", command as "COMMAND" }
+Options is cli.Cli { store as "STORE", command as "COMMAND" }
 Get is cli.Cli { at as "--at NAME" }
 Scan is cli.Cli { at as "--at NAME" }
 
@@ -153,33 +153,27 @@ spec fn has_opened_no_folder() -> Bool {
 }
 
 // If a `run` fails after it has finished some groups, `stopped_after` is set to their last line.
-fn run(folder: Path, settings: Settings, command: Command, edit stopped_after: Size?) {
+fn run(path: Path, settings: Settings, command: Command, edit stopped_after: Size?) {
   claim before io.Folder.open_to_edit(_) { has_opened_no_folder() }
   claim before io.Folder.open_to_read(_) { has_opened_no_folder() }
 
   match command {
-    :init => store.create(folder)
-    :put(card, details) => _ = serve(folder, settings, :put(card, as_typed(details)))
-    :delete(card) => _ = serve(folder, settings, :delete(card))
+    :init => Store.create(path)
+    :put(card, details) => _ = serve(path, settings, :put(card, as_typed(details)))
+    :delete(card) => _ = serve(path, settings, :delete(card))
     :get(card, options) => {
       record = match options.at {
-        some(name) => store.get_at(folder, name, card, settings)
-        none => serve(folder, settings, :get(card))[0]
+        some(name) => store.get_at(path, name, card, settings)
+        none => serve(path, settings, :get(card))[0]
       }
 
       details = record.details else fail NoRecord { card }
       io.write_stdout("{details}\n")
     }
     :run(file) => {
-      // Another store may take this one's place while the input comes. If there's none yet, the
-      // second try reports that.
-      early: io.Folder? = some(store.open_folder(folder, :change)) catch _ { none }
-      input = io.reader_or_stdin(file?.path()).read_all()
-      each_request(input, (_, _) => {})  // A bad line is found before anything changes.
-
-      members = store.open_in(early else store.open_folder(folder, :change), :change, settings)
+      (store, input) = Store.open_after(path, settings, () => read_checked_input(file))
       var finished = FinishedGroups {}
-      serve_lines(members, input, edit finished) catch e {
+      serve_lines(store, input, edit finished) catch e {
         stopped_after = finished.last_line
         io.write_stdout(finished.answers) catch lost { _ = report(3, lost.unquoted()) }
         fail e
@@ -188,47 +182,54 @@ fn run(folder: Path, settings: Settings, command: Command, edit stopped_after: S
       io.write_stdout(finished.answers)
     }
     :scan(options) => io.with_stdout(print => {
-      scan(folder, options, (card, details) => print("{card} {details}\n"))
+      scan(path, options, (card, details) => print("{card} {details}\n"))
     })
-    :ranges => io.write_stdout(overview.text(summaries(folder)))
-    :split(card) => reorganize(folder, settings, (edit members) => [members.split(card)])
-    :join(card) => reorganize(folder, settings, (edit members) => [members.join(card)])
-    :balance => reorganize(folder, settings, (edit members) => members.balance())
-    :flush => reorganize(folder, settings, (edit members) => {
-      members.flush()
+    :ranges => io.write_stdout(overview.text(summaries(path)))
+    :split(card) => reorganize(path, settings, (edit store) => [store.split(card)])
+    :join(card) => reorganize(path, settings, (edit store) => [store.join(card)])
+    :balance => reorganize(path, settings, (edit store) => store.balance())
+    :flush => reorganize(path, settings, (edit store) => {
+      store.flush()
       []
     })
-    :merge(card) => reorganize(folder, settings, (edit members) => {
-      members.merge(card.map(only => Span { first: only, last: only }) else all_cards)
+    :merge(card) => reorganize(path, settings, (edit store) => {
+      store.merge(card.map(only => Span { first: only, last: only }) else all_cards)
       []
     })
-    :snapshot(name) => reorganize(folder, settings, (edit members) => {
-      members.take_snapshot(name)
+    :snapshot(name) => reorganize(path, settings, (edit store) => {
+      store.take_snapshot(name)
       []
     })
-    :snapshots => io.write_stdout(overview.snapshots_text(store.snapshot_summaries(folder)))
-    :drop(name) => reorganize(folder, settings, (edit members) => {
-      members.drop_snapshot(name)
+    :snapshots => io.write_stdout(overview.snapshots_text(store.snapshot_summaries(path)))
+    :drop(name) => reorganize(path, settings, (edit store) => {
+      store.drop_snapshot(name)
       []
     })
-    :restore(name, bounds) => reorganize(folder, settings, (edit members) => {
-      [members.restore(name, Span { first: bounds.from, last: bounds.to })]
+    :restore(name, bounds) => reorganize(path, settings, (edit store) => {
+      [store.restore(name, Span { first: bounds.from, last: bounds.to })]
     })
   }
 }
 
-fn scan<E>(folder: Path, options: Scan, visit: fn(Card, Details) fails E) {
+// A bad line is found before anything changes.
+fn read_checked_input(file: cli.File?) -> List<u8> {
+  input = io.reader_or_stdin(file?.path()).read_all()
+  each_request(input, (_, _) => {})
+  input
+}
+
+fn scan<E>(path: Path, options: Scan, visit: fn(Card, Details) fails E) {
   span = Span { first: options.from, last: options.to }
   match options.at {
-    some(name) => store.scan_at(folder, name, span, visit)
-    none => store.open(folder, :inspect).scan(span, visit)
+    some(name) => store.scan_at(path, name, span, visit)
+    none => Store.open(path, :inspect).scan(span, visit)
   }
 }
 
-fn reorganize<E>(folder: Path, settings: Settings, work: fn(edit Store) -> List<Change> fails E) {
-  var members = store.open(folder, :change, settings)
-  changes = work(edit members)
-  _ = take members  // A slow reader mustn't hold the store up.
+fn reorganize<E>(path: Path, settings: Settings, work: fn(edit Store) -> List<Change> fails E) {
+  var store = Store.open(path, :change, settings)
+  changes = work(edit store)
+  _ = take store  // A slow reader mustn't hold the store up.
   for change in changes { io.write_stdout("{change_text(change)}\n") }
 }
 
@@ -240,15 +241,15 @@ fn change_text(change: Change) -> Text {
   }
 }
 
-fn summaries(folder: Path) -> List<overview.RangeSummary> {
-  var members = store.open(folder, :inspect)
-  members.summaries()
+fn summaries(path: Path) -> List<overview.RangeSummary> {
+  var store = Store.open(path, :inspect)
+  store.summaries()
 }
 
-fn serve(folder: Path, settings: Settings, request: Request) -> List<Record> {
-  var members = store.open(folder, :change, settings), upkeep = Upkeep {}
-  answers = members.serve([request])
-  upkeep.after_last_request(members)
+fn serve(path: Path, settings: Settings, request: Request) -> List<Record> {
+  var store = Store.open(path, :change, settings), upkeep = Upkeep {}
+  answers = store.serve([request])
+  upkeep.after_last_request(store)
   answers
 }
 
@@ -256,28 +257,28 @@ fn serve(folder: Path, settings: Settings, request: Request) -> List<Record> {
 data Upkeep { has_met_bad_file: Bool = false }
 
 // The later requests may have no need of a bad file, so it doesn't stop them.
-fn Upkeep.after_group(edit self, edit members: Store) {
-  members.do_upkeep() catch BadFile(file) {
+fn Upkeep.after_group(edit self, edit store: Store) {
+  store.do_upkeep() catch BadFile(file) {
     if not @has_met_bad_file { warn_of_upkeep("{file}") }
     @has_met_bad_file = true
   }
 }
 
 // The requests are done, so this mustn't make them look as if they failed. A later run tries again.
-fn Upkeep.after_last_request(edit self, take members: Store) {
-  @after_group(edit members) catch e { warn_of_upkeep("{e}") }
+fn Upkeep.after_last_request(edit self, take store: Store) {
+  @after_group(edit store) catch e { warn_of_upkeep("{e}") }
 }
 
 fn warn_of_upkeep(cause: Str) { io.print_error("loyalty: upkeep was put off: {cause}") }
 
 // The store isn't held while the input is read or the answers are printed, so the other end of a
 // pipe may use it too.
-fn serve_lines(take members: Store, input: [u8], edit finished: FinishedGroups) {
+fn serve_lines(take store: Store, input: [u8], edit finished: FinishedGroups) {
   var upkeep = Upkeep {}, group = List<Request>(), last_line: Size? = none
   each_request(input, (line, request) => {
     if group.size == group_size {
-      finished.add(members.serve(group), last_line)
-      upkeep.after_group(edit members)
+      finished.add(store.serve(group), last_line)
+      upkeep.after_group(edit store)
       group.clear()
     }
 
@@ -285,8 +286,8 @@ fn serve_lines(take members: Store, input: [u8], edit finished: FinishedGroups) 
     last_line = line
   })
 
-  finished.add(members.serve(group), last_line)
-  upkeep.after_last_request(members)
+  finished.add(store.serve(group), last_line)
+  upkeep.after_last_request(store)
 }
 
 // There's a line in `answers` for each `get`.
@@ -312,7 +313,7 @@ fn main() -> u8 {
   if options.flush_bytes is some(size) { settings.flush_bytes = size }
 
   var stopped_after: Size? = none
-  run(options.folder.path(), settings, options.command, edit stopped_after) catch e {
+  run(options.store.path(), settings, options.command, edit stopped_after) catch e {
     exit_code = match e {
       NoRecord(missing) => report(1, "card {missing.card} has no record")
       Refusal(:too_many_ranges) => report(1, "a store can have at most {store.max_ranges} ranges")
@@ -324,7 +325,7 @@ fn main() -> u8 {
       NotUtf8(_) => report(2, "DETAILS must be UTF-8 text")
       BadLine(line) =>
         report(2, "line {line.number} isn't put CARD DETAILS, get CARD or delete CARD")
-      FolderProblem(:no_store) => report(3, "there's no store in {options.folder}")
+      FolderProblem(:no_store) => report(3, "there's no store in {options.store}")
       Damaged(file) => report(3, "{file}")
       BadFile(:missing(failure)) => report(3, failure.unquoted())
       BadFile(file) => report(3, "{file}")

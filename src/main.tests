@@ -978,7 +978,7 @@ test "of two inits at once, only one succeeds" with scenarios {
 test "a scan or a list of ranges doesn't wait for another reader" with scenarios {
   with_store(() => {
     _ = db("put 1 Ada")
-    _reader = scenarios.main_host().run_function(() => store.open("db", :inspect))
+    _reader = scenarios.main_host().run_function(() => store.Store.open("db", :inspect))
     expect scenarios.start_command("db {each("scan", "ranges")}").wait_for_exit(1s) == 0
     expect scenarios.start_command("db flush").wait_for_exit(1s) is none
   })
@@ -1586,7 +1586,7 @@ test "files and folders that are named by a date are left in the store's folder"
 
 test "a scan that starts later doesn't get ahead of a waiting put" with scenarios {
   with_store(() => {
-    reader = scenarios.main_host().run_function(() => store.open("db", :inspect))
+    reader = scenarios.main_host().run_function(() => store.Store.open("db", :inspect))
     put = scenarios.start_command("db put 1 Ada")
     expect put.wait_for_exit(1s) is none
     later = scenarios.start_command("db scan")
@@ -1608,7 +1608,7 @@ test "waiting commands go in the order that they came, and a killed one holds no
 ) with scenarios {
   with_store(() => {
     _ = db("put 1 old")
-    holder = scenarios.main_host().run_function(() => store.open("db", first))
+    holder = scenarios.main_host().run_function(() => store.Store.open("db", first))
     var waiting = List<(scenarios.HostProcess, Text)>(), doomed = List<scenarios.HostProcess>()
     var details = "old", must_wait = first is :change
     for at, visitor in visitors {
@@ -1656,7 +1656,7 @@ test "a reader needs no permission to write" with scenarios {
 
 test "each command that has waited for 10 s says so" with scenarios {
   with_store(() => {
-    _holder = scenarios.main_host().run_function(() => store.open("db", :change))
+    _holder = scenarios.main_host().run_function(() => store.Store.open("db", :change))
     waiting = ["put 1 Ada", "scan"].map(command => scenarios.start_command("db {command}"))
     expect waiting[0].wait_for_exit(9s) is none
     expect waiting.all(process => process.stderr() == "")

@@ -34,44 +34,44 @@ fn card_of(member: Member) -> Card {
 // The model is a slot for each member.
 type Model = List<Details?>
 
-fn take_step(edit members: Store, edit model: Model, step: Step, version: Details) {
+fn take_step(edit store: Store, edit model: Model, step: Step, version: Details) {
   match step {
     :put(member) => {
-      _ = members.serve([:put(card_of(member), version)])
+      _ = store.serve([:put(card_of(member), version)])
       model[member] = version
     }
     :put_from(first) => for member in first..card_count {
-      _ = members.serve([:put(card_of(member), version)])
+      _ = store.serve([:put(card_of(member), version)])
       model[member] = version
     }
     :delete(member) => {
-      _ = members.serve([:delete(card_of(member))])
+      _ = store.serve([:delete(card_of(member))])
       model[member] = none
     }
-    :get(member) => _ = members.serve([:get(card_of(member))])
-    :split(member) => _ = members.split(card_of(member)) catch Refusal(_) { return }
-    :join(member) => _ = members.join(card_of(member)) catch Refusal(_) { return }
+    :get(member) => _ = store.serve([:get(card_of(member))])
+    :split(member) => _ = store.split(card_of(member)) catch Refusal(_) { return }
+    :join(member) => _ = store.join(card_of(member)) catch Refusal(_) { return }
     :merge(member) => {
-      members.merge(Span { first: card_of(member), last: card_of(member) })
-      expect_file_of_its_own(members, card_of(member))
+      store.merge(Span { first: card_of(member), last: card_of(member) })
+      expect_file_of_its_own(store, card_of(member))
     }
     :merge_references(member, count) => {
-      at = members.manifest.layout.find(card_of(member))
-      members.merge_references(
+      at = store.manifest.layout.find(card_of(member))
+      store.merge_references(
         at,
-        Int(count) % (members.manifest.layout.ranges[at].references.size + 1),
+        Int(count) % (store.manifest.layout.ranges[at].references.size + 1),
       )
     }
-    :flush => members.flush()
+    :flush => store.flush()
     :reopen => {}
   }
 
-  members.do_upkeep()
+  store.do_upkeep()
 }
 
 // The card's range has at most one file, which holds only its live records.
-fn expect_file_of_its_own(members: Store, card: Card) {
-  references = members.manifest.layout.ranges[members.manifest.layout.find(card)].references
+fn expect_file_of_its_own(store: Store, card: Card) {
+  references = store.manifest.layout.ranges[store.manifest.layout.find(card)].references
   expect references.size <= 1
   for reference in references {
     file = sorted_files.open(db_folder(), reference.file)
@@ -82,9 +82,9 @@ fn expect_file_of_its_own(members: Store, card: Card) {
   }
 }
 
-fn expect_matches(edit members: Store, model: Model) {
+fn expect_matches(edit store: Store, model: Model) {
   for member in 0..card_count {
-    expect members.newest_record(card_of(member)).details == model[member]
+    expect store.newest_record(card_of(member)).details == model[member]
   }
 }
 
@@ -95,22 +95,22 @@ fn expect_scan_matches(model: Model, first: Member, last: Member) {
   }
 
   span = Span { first: card_of(first), last: card_of(last) }
-  open("db", :inspect).scan(span, (card, details) => found.push(Record { card, details }))
+  Store.open("db", :inspect).scan(span, (card, details) => found.push(Record { card, details }))
   expect found == expected
 }
 
 fn check_steps(steps: [Step], first: Member, last: Member) {
-  create("db")
+  Store.create("db")
   var model: Model = List.filled(card_count, none), version = 0
   for session in steps.split_where(step => step is :reopen) {
-    var members = open("db", :change, tiny)
+    var store = Store.open("db", :change, tiny)
     for step in session {
       version += 1
-      take_step(edit members, edit model, step, "v{version}")
-      expect_matches(edit members, model)
+      take_step(edit store, edit model, step, "v{version}")
+      expect_matches(edit store, model)
     }
 
-    _ = take members
+    _ = take store
     expect_scan_matches(model, 0, card_count - 1)
     expect_scan_matches(model, min(first, last), max(first, last))
   }
@@ -147,29 +147,29 @@ test "every card reads as it was last written, over a long history" {
 }
 
 test "puts, gets and deletes are sampled from one run to the next" {
-  create("db")
+  Store.create("db")
   requests: List<Request> = [:put(1, "Ada"), :get(2), :delete(3)]
   for request in requests {
-    var members = open("db", :change)
-    _ = members.serve([request])
-    members.do_upkeep()
+    var store = Store.open("db", :change)
+    _ = store.serve([request])
+    store.do_upkeep()
   }
 
-  expect open("db", :inspect).traffic.sample == [1, 2, 3]
+  expect Store.open("db", :inspect).traffic.sample == [1, 2, 3]
 }
 
 test "a flush writes each record once, and a merge closes the files that it removes" {
-  create("db")
-  var members = open("db", :change)
+  Store.create("db")
+  var store = Store.open("db", :change)
   open_at_start = Disk.open_count()
   for card in 1..=2 {
-    _ = members.serve([:put(Card(card), "Ada")])
-    members.flush()
+    _ = store.serve([:put(Card(card), "Ada")])
+    store.flush()
   }
 
-  expect members.manifest.layout.files_for(1) == [2]
+  expect store.manifest.layout.files_for(1) == [2]
 
-  members.merge(cards.all_cards)
+  store.merge(cards.all_cards)
   expect Disk.open_count() == open_at_start
 }
 
@@ -178,10 +178,11 @@ type LoadOrder = rising | falling | two_issuers | scattered
 test "in whatever order members are loaded, each is rewritten only a few times" {
   set_time_limit(120s)
   (order, count, group_size) = (each(LoadOrder.all), 1_500_000, balance_interval)
-  create("db")
-  var members = open("db", :change, Settings { flush_bytes: 300_000 }), sizes = Map<Text, Size>()
+  Store.create("db")
+  var store = Store.open("db", :change, Settings { flush_bytes: 300_000 })
+  var sizes = Map<Text, Size>()
   for first in 0..count by group_size {
-    _ = members.serve(List.filled_by(group_size, offset => {
+    _ = store.serve(List.filled_by(group_size, offset => {
       at = first + offset
       card = match order {
         :rising => at
@@ -193,18 +194,18 @@ test "in whatever order members are loaded, each is rewritten only a few times" 
       Request.put(Card(card), "member")
     }))
 
-    members.do_upkeep()
+    store.do_upkeep()
     for entry in io.list("db") {
       if entry.name.ends_with(".sorted") { sizes[entry.name] = Size(entry.stat.size) }
     }
   }
 
-  members.flush()
-  for range in members.manifest.layout.ranges {
+  store.flush()
+  for range in store.manifest.layout.ranges {
     expect range.references.size <= merge_policy.max_references
   }
 
-  stored = members.summaries().sum(range => range.references.sum(each => each.estimated_bytes))
+  stored = store.summaries().sum(range => range.references.sum(each => each.estimated_bytes))
   expect sizes.values().sum() <= 6 * stored
 }
 
@@ -214,14 +215,14 @@ type Job = write_ada | write_bob | flush | merge | split | join
 fn long(name: Str) -> Details { Details(name.repeat(200)) }
 
 fn carry_out(job: Job) {
-  var members = open("db", :change)
+  var store = Store.open("db", :change)
   match job {
-    :write_ada => _ = members.serve([:put(1, long("Ada")), :delete(2)])
-    :write_bob => _ = members.serve([:put(7, long("Bob")), :delete(8)])
-    :flush => members.flush()
-    :merge => members.merge(cards.all_cards)
-    :split => _ = members.split(1)
-    :join => _ = members.join(1) catch Refusal(:no_next_range) { return }
+    :write_ada => _ = store.serve([:put(1, long("Ada")), :delete(2)])
+    :write_bob => _ = store.serve([:put(7, long("Bob")), :delete(8)])
+    :flush => store.flush()
+    :merge => store.merge(cards.all_cards)
+    :split => _ = store.split(1)
+    :join => _ = store.join(1) catch Refusal(:no_next_range) { return }
   }
 }
 
@@ -234,26 +235,26 @@ fn model_after(job: Job, take model: Model) -> Model {
 // Returns a slot for each of the first cards.
 fn scanned() -> Model {
   var found: Model = List.filled(10, none)
-  open("db", :inspect).scan(cards.all_cards, (card, details) => found[Int(card)] = details)
+  Store.open("db", :inspect).scan(cards.all_cards, (card, details) => found[Int(card)] = details)
   found
 }
 
 // Makes two ranges that share a file, and leaves a write in the log.
 fn create_shared_store() {
-  create("db")
-  var members = open("db", :change)
-  _ = members.serve(List.filled_by(10, card => Request.put(Card(card), "old")))
-  members.flush()
-  _ = members.split(0)
-  _ = members.serve([:put(3, "new"), :delete(4)])
+  Store.create("db")
+  var store = Store.open("db", :change)
+  _ = store.serve(List.filled_by(10, card => Request.put(Card(card), "old")))
+  store.flush()
+  _ = store.split(0)
+  _ = store.serve([:put(3, "new"), :delete(4)])
 }
 
 type Harm = bad_block | bad_index | missing
 
 test "damage in one range stops no upkeep in the others" {
   (harmed, harm) = (each(0..3), each(Harm.all))
-  create("db")
-  var setup = open("db", :change)
+  Store.create("db")
+  var setup = Store.open("db", :change)
   _ = setup.serve(List.filled_by(3, card => Request.put(Card(card), "old")))
   for card in 0..3 {
     _ = setup.split(Card(card)) catch Refusal(_) { continue }
@@ -272,10 +273,10 @@ test "damage in one range stops no upkeep in the others" {
   }
 
   for round in 1..=12 {
-    var members = open("db", :change, Settings { flush_bytes: 1 })
-    _ = members.serve(List.filled_by(3, card => Request.put(Card(card), "v{round}")))
+    var store = Store.open("db", :change, Settings { flush_bytes: 1 })
+    _ = store.serve(List.filled_by(3, card => Request.put(Card(card), "v{round}")))
     has_failed = {
-      members.do_upkeep()
+      store.do_upkeep()
       false
     } catch _ {
       true
@@ -283,7 +284,7 @@ test "damage in one range stops no upkeep in the others" {
 
     // It's reported once the damaged range has to be merged.
     expect has_failed == (round >= merge_policy.max_references)
-    expect traffic.load(db_folder()) == members.traffic
+    expect traffic.load(db_folder()) == store.traffic
     for at, range in manifest.load(db_folder()).layout.ranges {
       expect at == harmed or range.references.size <= merge_policy.max_references
     }
@@ -291,22 +292,22 @@ test "damage in one range stops no upkeep in the others" {
 }
 
 test "a merge that met damage isn't tried again until the store is next opened" {
-  create("db")
-  var members = open("db", :change, Settings { flush_bytes: 1 })
+  Store.create("db")
+  var store = Store.open("db", :change, Settings { flush_bytes: 1 })
   for round in 1..=10 {
-    _ = members.serve([:put(1, "v{round}")])
+    _ = store.serve([:put(1, "v{round}")])
     if round <= merge_policy.max_references {
-      members.do_upkeep()
+      store.do_upkeep()
       continue
     }
 
     // The ninth round damages the file, and the tenth repairs it, which only a read would show.
     edit contents = Fs.files.get("db/000002.sorted") else panic("the first flush wrote it")
     contents[0] ^= 1
-    expect members.do_upkeep() fails BadFile(:damaged(2))
+    expect store.do_upkeep() fails BadFile(:damaged(2))
   }
 
-  _ = take members
+  _ = take store
   carry_out(:flush)
   expect manifest.load(db_folder()).layout.files().size == 1
   expect scanned()[1] == "v10"
@@ -317,7 +318,7 @@ test "a scan shows the store as it was, and holds up no write or merge" {
   before = scanned()
   var found: Model = List.filled(10, none)
   settings = each(Settings {}, Settings { max_handles: 0 })
-  open("db", :inspect, settings).scan(cards.all_cards, (card, details) => {
+  Store.open("db", :inspect, settings).scan(cards.all_cards, (card, details) => {
     // This removes the file that the second range has yet to be read from.
     if card == 0 {
       for job in [Job.write_bob, :merge] { carry_out(job) }
@@ -400,8 +401,8 @@ fn with_faults(disk: FakeDisk, edit rng: random.Rng, work: Work) -> (FakeDisk, B
     has_returned = {
       match work {
         :put(card, details) => {
-          var members = open("db", :change)
-          _ = members.serve([:put(card, details)])
+          var store = Store.open("db", :change)
+          _ = store.serve([:put(card, details)])
         }
         :job(job) => carry_out(job) catch Refusal(_) {}
       }
@@ -417,7 +418,7 @@ fn with_faults(disk: FakeDisk, edit rng: random.Rng, work: Work) -> (FakeDisk, B
 
 test "no series of kills, failed calls and power cuts loses a write that was done" {
   var rng = random.new(each(0..100))
-  create("db")
+  Store.create("db")
   Disk.garbles_torn_writes = rng.below(2) == 0
   Disk.shows_freed_blocks = rng.below(2) == 0
   Disk.truncate_always_writes = rng.below(2) == 0
@@ -441,7 +442,7 @@ test "no series of kills, failed calls and power cuts loses a write that was don
       with Fs, Disk, FileInfo, FileControl = disk.at_snapshot() {
         Disk.restart(seed)
         var found = List<Record>()
-        open("db", :inspect)
+        Store.open("db", :inspect)
           .scan(cards.all_cards, (member, details) => found.push(Record { card: member, details }))
         expect done.all(each => found.has(each)) and found.all(each => tried.has(each))
       }
@@ -512,25 +513,25 @@ OpenLimit is Disk {
 // Makes a range for each hundred cards, as an older version could for any count. Each round puts a
 // new card in every range, and flushes. Returns the records in card order.
 fn create_crowded_store(range_count: Size, rounds: Size) -> List<Record> {
-  create("db")
+  Store.create("db")
   var divided = manifest.load(db_folder())
   for at in 0..range_count - 1 { divided.split(at, Card(100 * (at + 1))) }
   manifest.save(db_folder(), divided)
 
-  var members = open("db", :change), records = List<Record>()
+  var store = Store.open("db", :change), records = List<Record>()
   for round in 0..rounds {
     written = List.filled_by(range_count, at => Card(100 * at + round))
-    _ = members.serve(written.map(card => Request.put(card, "v{card}")))
+    _ = store.serve(written.map(card => Request.put(card, "v{card}")))
     records.append(written.map(card => Record { card, details: "v{card}" }))
-    members.flush()
+    store.flush()
   }
 
   records.sorted_by(record => record.card)
 }
 
-fn all_records(take members: Store) -> List<Record> {
+fn all_records(take store: Store) -> List<Record> {
   var found = List<Record>()
-  members.scan(cards.all_cards, (card, details) => found.push(Record { card, details }))
+  store.scan(cards.all_cards, (card, details) => found.push(Record { card, details }))
   found
 }
 
@@ -546,21 +547,21 @@ test "a range of 1,280 files stops no work when only 1,024 may be open" {
   for chore in Chore.all {
     with Fs, Disk, FileInfo, FileControl = Disk.at_snapshot() {
       with Disk = OpenLimit { limit: 1_024 } {
-        var members = open("db", :change)
+        var store = Store.open("db", :change)
         match chore {
-          :merge => members.merge(cards.all_cards)
-          :flush => members.flush()
-          :split => _ = members.split(0)
+          :merge => store.merge(cards.all_cards)
+          :flush => store.flush()
+          :split => _ = store.split(0)
           :balance => {
-            for record in records { members.traffic.record(record.card) }
-            expect not members.balance().is_empty()
+            for record in records { store.traffic.record(record.card) }
+            expect not store.balance().is_empty()
           }
-          :get_all => expect members.serve(records.map(each => Request.get(each.card))) == records
-          :summarize => expect members.summaries()[0].references.size == 1_280
+          :get_all => expect store.serve(records.map(each => Request.get(each.card))) == records
+          :summarize => expect store.summaries()[0].references.size == 1_280
         }
 
-        members.merge(cards.all_cards)
-        expect all_records(members) == records
+        store.merge(cards.all_cards)
+        expect all_records(store) == records
       }
     }
   }
@@ -570,7 +571,7 @@ test "a store of 256 ranges that has joined its quiet ones can be flushed and me
   set_time_limit(120s)
   records = create_crowded_store(256, 5)
   with Disk = OpenLimit { limit: 1_024 } {
-    var reader = open("db", :change)
+    var reader = Store.open("db", :change)
     for _ in 0..30 {
       _ = reader.serve(List.filled(10_000, Request.get(records[records.size - 1].card)))
       reader.do_upkeep()
@@ -579,13 +580,13 @@ test "a store of 256 ranges that has joined its quiet ones can be flushed and me
     expect reader.manifest.layout.ranges[0].references.size > 1_024
     _ = take reader
     carry_out(each(Job.merge, Job.flush))
-    expect all_records(open("db", :inspect)) == records
+    expect all_records(Store.open("db", :inspect)) == records
   }
 }
 
 test "a merge of more files than may be open loses nothing, wherever it's killed" {
   _ = create_crowded_store(8, 4)
-  var setup = open("db", :change)
+  var setup = Store.open("db", :change)
   _ = setup.serve([:delete(0), :put(101, "new"), :delete(402), :put(703, "new")])
   setup.flush()
   for _ in 0..7 { _ = setup.join(0) }
@@ -598,8 +599,8 @@ test "a merge of more files than may be open loses nothing, wherever it's killed
     with Fs, Disk, FileInfo, FileControl = Disk.at_snapshot() {
       Disk.snapshot_at = changes
       with Disk = OpenLimit { limit: 12 } {
-        var members = open("db", :change, tiny)
-        if is_flush { members.flush() } else { members.merge(cards.all_cards) }
+        var store = Store.open("db", :change, tiny)
+        if is_flush { store.flush() } else { store.merge(cards.all_cards) }
       }
 
       is_killed = Disk.has_snapshot()
@@ -608,7 +609,7 @@ test "a merge of more files than may be open loses nothing, wherever it's killed
       for seed in 0..8 {
         with Fs, Disk, FileInfo, FileControl = Disk.at_snapshot() {
           if seed > 0 { Disk.restart(seed) }
-          expect all_records(open("db", :inspect)) == records
+          expect all_records(Store.open("db", :inspect)) == records
         }
       }
     }
@@ -626,12 +627,12 @@ test "a balance and then a merge cure a scan that has too many files" {
   traffic.save(db_folder(), sampled)
 
   with Disk = OpenLimit { limit: 32 } {
-    expect all_records(open("db", :inspect)) fails io.Error { reason: :too_many, .. }
+    expect all_records(Store.open("db", :inspect)) fails io.Error { reason: :too_many, .. }
 
-    var members = open("db", :change, tiny)
-    _ = members.balance()
-    members.merge(cards.all_cards)
-    expect all_records(members) == records
+    var store = Store.open("db", :change, tiny)
+    _ = store.balance()
+    store.merge(cards.all_cards)
+    expect all_records(store) == records
   }
 }
 
@@ -646,36 +647,36 @@ data History { now: Model, snapshots: List<(SnapshotName, Model)> = [] }
 
 fn History.find(self, day: Day) -> Size? { @snapshots.find_where(((name, _)) => name == day.name) }
 
-fn History.apply(edit self, edit members: Store, event: Event, version: Details) {
+fn History.apply(edit self, edit store: Store, event: Event, version: Details) {
   match event {
-    :step(step) => take_step(edit members, edit @now, step, version)
+    :step(step) => take_step(edit store, edit @now, step, version)
     :snapshot(day) => {
       if @find(day) is not none {
-        expect members.take_snapshot(day.snapshot()) fails NameProblem(:in_use(_))
+        expect store.take_snapshot(day.snapshot()) fails NameProblem(:in_use(_))
         return
       }
 
-      members.take_snapshot(day.snapshot())
+      store.take_snapshot(day.snapshot())
       @snapshots.push((day.snapshot(), @now))
     }
     :drop(day) => {
       at = @find(day) else {
-        expect members.drop_snapshot(day.snapshot()) fails NameProblem(:unknown(_))
+        expect store.drop_snapshot(day.snapshot()) fails NameProblem(:unknown(_))
         return
       }
 
-      members.drop_snapshot(day.snapshot())
+      store.drop_snapshot(day.snapshot())
       _ = @snapshots.remove(at)
     }
     :restore(day, one, other) => {
       (first, last) = (min(one, other), max(one, other))
       span = Span { first: card_of(first), last: card_of(last) }
       at = @find(day) else {
-        expect members.restore(day.snapshot(), span) fails NameProblem(:unknown(_))
+        expect store.restore(day.snapshot(), span) fails NameProblem(:unknown(_))
         return
       }
 
-      _ = members.restore(day.snapshot(), span)
+      _ = store.restore(day.snapshot(), span)
       for member in first..=last { @now[member] = @snapshots[at].1[member] }
     }
   }
@@ -698,16 +699,16 @@ fn bytes_in_sorted_files() -> Int {
 }
 
 fn check_events(events: [Event]) {
-  create("db")
+  Store.create("db")
   var history = History { now: List.filled(card_count, none) }
   for version, event in events {
     (summaries, bytes_before) = (snapshot_summaries("db"), bytes_in_sorted_files())
     dropped = if event is :drop(day) { history.find(day) } else { none }
 
-    var members = open("db", :change, tiny)
-    history.apply(edit members, event, "v{version}")
-    expect_matches(edit members, history.now)
-    _ = take members
+    var store = Store.open("db", :change, tiny)
+    history.apply(edit store, event, "v{version}")
+    expect_matches(edit store, history.now)
+    _ = take store
 
     expect_scan_matches(history.now, 0, card_count - 1)
     history.expect_snapshots_match()
@@ -741,19 +742,19 @@ test "snapshots and restores match the model over a long history" {
 
 test "however often snapshots are taken between writes, no range's files pile up" {
   var rng = random.new(each(0..5))
-  create("db")
-  var members = open("db", :change), model: Model = List.filled(card_count, none)
-  for card in [Card(0), cards.last_card] { _ = members.split(card) }
+  Store.create("db")
+  var store = Store.open("db", :change), model: Model = List.filled(card_count, none)
+  for card in [Card(0), cards.last_card] { _ = store.split(card) }
   for night in 0..60 {
     for _ in 0..=rng.below(3) {
       member = Member(rng.below(card_count))
       choices: List<Step> = [:put(member), :put_from(member), :delete(member)]
-      take_step(edit members, edit model, choices[rng.below(choices.size)], "v{night}")
-      expect members.manifest.layout.ranges.all(range => range.references.size <= 8)
+      take_step(edit store, edit model, choices[rng.below(choices.size)], "v{night}")
+      expect store.manifest.layout.ranges.all(range => range.references.size <= 8)
     }
 
-    members.take_snapshot(SnapshotName("night-{night}"))
-    expect_matches(edit members, model)
+    store.take_snapshot(SnapshotName("night-{night}"))
+    expect_matches(edit store, model)
   }
 }
 
@@ -761,17 +762,14 @@ test "however often snapshots are taken between writes, no range's files pile up
 type Errand = snapshot | restore | drop | merge
 
 fn Errand.run(self, name: SnapshotName) {
-  var members = open("db", :change)
+  var store = Store.open("db", :change)
   match self {
-    :snapshot => members.take_snapshot(name) catch NameProblem(:in_use(_)) {}
-    :restore => _ = members.restore(name, Span {
-      first: 2,
-      last: 7,
-    }) catch NameProblem(:unknown(_)) {
+    :snapshot => store.take_snapshot(name) catch NameProblem(:in_use(_)) {}
+    :restore => _ = store.restore(name, Span { first: 2, last: 7 }) catch NameProblem(:unknown(_)) {
       return
     }
-    :drop => members.drop_snapshot(name) catch NameProblem(:unknown(_)) {}
-    :merge => members.merge(cards.all_cards)
+    :drop => store.drop_snapshot(name) catch NameProblem(:unknown(_)) {}
+    :merge => store.merge(cards.all_cards)
   }
 }
 
@@ -788,13 +786,13 @@ fn Errand.outcome(self, name: SnapshotName, take history: History) -> History {
 }
 
 fn put_with_upkeep(card: Card) {
-  var members = open("db", :change)
-  _ = members.serve([:put(card, "Ada")])
-  members.do_upkeep()
+  var store = Store.open("db", :change)
+  _ = store.serve([:put(card, "Ada")])
+  store.do_upkeep()
 }
 
 test "wherever a write or its merge is killed, the write after the next snapshot catches up" {
-  create("db")
+  Store.create("db")
   for card in 0..9 {
     put_with_upkeep(Card(card))
     Errand.snapshot.run(SnapshotName("night-{card}"))
@@ -915,11 +913,11 @@ test "a merge leaves alone a backup that's moved into its store's place" {
   create_shared_store()
   for job in [Job.write_ada, :merge, :write_bob] { carry_out(job) }
 
-  var members = open("db", :change)
+  var store = Store.open("db", :change)
   io.rename("db", "aside")
   io.rename("backup", "db")
-  members.merge(cards.all_cards)
-  _ = take members
+  store.merge(cards.all_cards)
+  _ = take store
   expect scanned() == backed_up
 }
 
@@ -956,26 +954,26 @@ test "cleanup removes all that a killed command left, even after joins, and noth
   (killed, is_joined) = (each(Job.flush, Job.merge), each(false, true))
   records = create_crowded_store(range_count, 1)
   Errand.snapshot.run("friday")
-  var writer = open("db", :change)
+  var writer = Store.open("db", :change)
   _ = writer.serve(records.map(record => Request.put(record.card, "new")))
   expected = all_records(writer)
 
   var changes = 0
   while killed_during(killed, changes) is some(disk) {
     with Fs, Disk, FileInfo, FileControl = take disk {
-      var members = open("db", :change)
+      var store = Store.open("db", :change)
 
       // A flush writes a file for each range and then a log, before it saves the manifest.
-      foreign = add_foreign_names(members.manifest.next_file + range_count)
-      while is_joined and members.manifest.layout.ranges.size > 1 { _ = members.join(0) }
-      _ = take members
+      foreign = add_foreign_names(store.manifest.next_file + range_count)
+      while is_joined and store.manifest.layout.ranges.size > 1 { _ = store.join(0) }
+      _ = take store
       Errand.drop.run("friday")
 
       saved = manifest.load(db_folder())
       own = saved.files().map(file => sorted_files.name(file))
         + [write_log.name(saved.log), "manifest", "receipt"]
       expect io.list_names("db") == (own + foreign).sorted()
-      expect all_records(open("db", :inspect)) == expected
+      expect all_records(Store.open("db", :inspect)) == expected
     }
 
     changes += stride
@@ -987,15 +985,15 @@ test "cleanup removes all that a killed command left, even after joins, and noth
 // Leaves the store as it would be if every other card had been restored, one at a time. Returns its
 // records.
 fn create_striped_store(restores: Size) -> List<Record> {
-  create("db")
-  var members = open("db", :change, Settings { block_bytes: 256 })
+  Store.create("db")
+  var store = Store.open("db", :change, Settings { block_bytes: 256 })
   for details in [Details("old"), "new"] {
-    _ = members.serve(List.filled_by(2 * restores, card => Request.put(Card(card), details)))
-    members.take_snapshot(SnapshotName(details))
+    _ = store.serve(List.filled_by(2 * restores, card => Request.put(Card(card), details)))
+    store.take_snapshot(SnapshotName(details))
   }
 
   // Real restores would each save the whole manifest.
-  saved = members.manifest
+  saved = store.manifest
   [new_file, old_file] = saved.layout.files_for(0) else panic("each snapshot wrote a file")
   var striped = Layout()
   striped.set_references(0, List.filled_by(2 * restores, card => ranges.Reference {
@@ -1024,23 +1022,23 @@ test "after 25,000 one-card restores, a put, a flush and a merge are quick" {
   }
 
   expect manifest.load(db_folder()).layout.ranges[0].references.size <= 8
-  expect all_records(open("db", :inspect))[..records.size] == records
+  expect all_records(Store.open("db", :inspect))[..records.size] == records
 }
 
 test "after joins, nightly snapshots don't each get a copy of the quiet records" {
   _ = create_crowded_store(8, 0)
-  var members = open("db", :change)
+  var store = Store.open("db", :change)
 
   // The first range has fewer records than the others.
-  _ = members.serve(List.filled_by(730, at => Request.put(Card(70 + at), long("Ada"))))
-  members.flush()
-  for _ in 0..7 { _ = members.join(0) }
+  _ = store.serve(List.filled_by(730, at => Request.put(Card(70 + at), long("Ada"))))
+  store.flush()
+  for _ in 0..7 { _ = store.join(0) }
 
   at_start = bytes_in_sorted_files()
   for night in 0..100 {
-    _ = members.serve([:put(0, "v{night}"), :put(799, "v{night}")])
-    members.do_upkeep()
-    members.take_snapshot(SnapshotName("night-{night}"))
+    _ = store.serve([:put(0, "v{night}"), :put(799, "v{night}")])
+    store.do_upkeep()
+    store.take_snapshot(SnapshotName("night-{night}"))
   }
 
   expect bytes_in_sorted_files() < 3 * at_start

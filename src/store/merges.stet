@@ -4,8 +4,8 @@ part of store
 // Rewrites each range that reaches into the span as one file of its own, with only live records.
 pub fn Store.merge(edit self, span: Span) {
   claim before manifest.save(_, next) { has_same_bounds(old @manifest.layout, next.layout) }
-  claim before Store.merge_references(members, at, _) {
-    members.manifest.layout.ranges[at].span.overlap(span) is not none
+  claim before Store.merge_references(store, at, _) {
+    store.manifest.layout.ranges[at].span.overlap(span) is not none
   }
 
   @empty_log()

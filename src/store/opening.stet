@@ -1,4 +1,5 @@
-// Making a store, and opening one.
+// Making a store, and opening one. A `path` may lead to another store at any moment, but a `folder`
+// is open, and stays the same. So only this file follows a store's path.
 part of store
 
 pub type FolderProblem = no_store | not_empty
@@ -6,7 +7,7 @@ pub type FolderProblem = no_store | not_empty
 // A store that's open to inspect lets others inspect it too, and mustn't be changed.
 pub type Access = inspect | change
 
-pub fn create(path: Path) {
+pub fn Store.create(path: Path) {
   io.make_folders(path)
   folder = io.Folder.open_to_edit(path)
   _lock = turns.wait_and_lock(folder)
@@ -21,25 +22,46 @@ pub fn create(path: Path) {
   manifest.save(folder, first)
 }
 
-// This settles which store the path means, and holds nobody up.
-pub fn open_folder(path: Path, access: Access) -> io.Folder {
+// Waits for a turn at the store, which lasts until it's dropped.
+pub fn Store.open(path: Path, access: Access, settings: Settings = Settings {}) -> Store {
+  Store.load(wait_for_turn(path, access), settings)
+}
+
+// Opens the store to change it, once `prepare` has returned. That may be slow, and holds nobody up.
+// The store is the one that was at the path before then, if there was one.
+pub fn Store.open_after<T, E>(
+  path: Path,
+  settings: Settings,
+  prepare: fn() -> T fails E,
+) -> (Store, T) {
+  folder: io.Folder? = some(io.Folder.open_to_edit(path)) catch _ { none }
+  prepared = prepare()
+  (Store.load(wait_for_turn(path, :change, folder), settings), prepared)
+}
+
+// A command's turn at a store, which lasts until the lock is dropped. It's enough for reading
+// snapshots, since they need neither the log nor the sample.
+type Turn { access: Access, folder: io.Folder, lock: io.Lock, manifest: Manifest }
+
+// This opens the folder at the path, unless the caller has done so already.
+fn wait_for_turn(path: Path, access: Access, take opened: io.Folder? = none) -> Turn {
   {
-    match access {
+    folder = opened else match access {
       :inspect => io.Folder.open_to_read(path)
       :change => io.Folder.open_to_edit(path)
     }
+
+    lock = turns.wait_and_lock(folder, shared: access is :inspect)
+    current = manifest.load(folder)
+    Turn { access, folder, lock, manifest: current }
   } catch io.Error { reason: :missing, .. } {
     fail FolderProblem.no_store
   }
 }
 
-pub fn open(path: Path, access: Access, settings: Settings = Settings {}) -> Store {
-  open_in(open_folder(path, access), access, settings)
-}
-
-// Waits for its turn at the store.
-pub fn open_in(take folder: io.Folder, access: Access, settings: Settings) -> Store {
-  (lock, current) = lock_and_load(folder, access)
+// Replays the log, and reads the sample.
+fn Store.load(take turn: Turn, settings: Settings) -> Store {
+  Turn { access, folder, lock, manifest: current } = take turn
 
   // An earlier run may have been killed before its manifest was durable. Nothing may be built on
   // one that a power cut could take back.
@@ -57,13 +79,5 @@ pub fn open_in(take folder: io.Folder, access: Access, settings: Settings) -> St
     pending,
     files: FileCache(settings.max_handles),
     traffic: sampled,
-  }
-}
-
-fn lock_and_load(folder: io.Folder, access: Access) -> (io.Lock, Manifest) {
-  {
-    (turns.wait_and_lock(folder, shared: access is :inspect), manifest.load(folder))
-  } catch io.Error { reason: :missing, .. } {
-    fail FolderProblem.no_store
   }
 }

@@ -19,11 +19,11 @@ pub fn Store.take_snapshot(edit self, name: SnapshotName) {
     only_adds_files(old @manifest, next) and keeps_other_snapshots(old @manifest, next, name)
   }
 
-  claim before Store.save_any_manifest(members, next) {
+  claim before Store.save_any_manifest(store, next) {
     if next.snapshots.has(name) {
-      members.pending.is_empty()
-        and shows_the_same(members.manifest, next)
-        and next.snapshots.get(name) == members.manifest.layout
+      store.pending.is_empty()
+        and shows_the_same(store.manifest, next)
+        and next.snapshots.get(name) == store.manifest.layout
     }
   }
 
@@ -120,15 +120,14 @@ fn Store.save_reviving_span(edit self, name: SnapshotName, span: Span) {
 pub fn snapshot_summaries(path: Path) -> List<SnapshotSummary> {
   claim never uses files except [files.read, io.Folder.open_to_edit, turns.wait_and_lock]
 
-  folder = open_folder(path, :inspect)
-  (_lock, current) = lock_and_load(folder, :inspect)
-  current.exclusive_files().map(((name, files)) => SnapshotSummary {
+  turn = wait_for_turn(path, :inspect)
+  turn.manifest.exclusive_files().map(((name, files)) => SnapshotSummary {
     name,
-    exclusive_bytes: files.map(file => sorted_files.size_on_disk(folder, file)).sum(),
+    exclusive_bytes: files.map(file => sorted_files.size_on_disk(turn.folder, file)).sum(),
   })
 }
 
-// Returns the card's record as it was in the snapshot. That needs neither the log nor the sample.
+// Returns the card's record as it was in the snapshot.
 pub fn get_at(
   path: Path,
   name: SnapshotName,
@@ -140,10 +139,9 @@ pub fn get_at(
     last manifest.load returned loaded and may_read_at(loaded, name, file, clip)
   }
 
-  folder = open_folder(path, :inspect)
-  (_lock, current) = lock_and_load(folder, :inspect)
+  turn = wait_for_turn(path, :inspect)
   var files = FileCache(settings.max_handles)
-  newest_in_files(folder, find_snapshot(current, name), edit files, card)
+  newest_in_files(turn.folder, find_snapshot(turn.manifest, name), edit files, card)
 }
 
 // This is `Store.scan` for a snapshot. It finishes even if that's dropped meanwhile.
@@ -152,7 +150,6 @@ pub fn scan_at<E>(path: Path, name: SnapshotName, span: Span, visit: fn(Card, De
     last manifest.load returned loaded and may_read_at(loaded, name, file, clip)
   }
 
-  folder = open_folder(path, :inspect)
-  (lock, current) = lock_and_load(folder, :inspect)
+  Turn { folder, lock, manifest: current, .. } = wait_for_turn(path, :inspect)
   scan_layout(folder, lock, find_snapshot(current, name), SortedMap.new(), span, visit)
 }

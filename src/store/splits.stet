@@ -6,13 +6,13 @@ pub const max_ranges = 64
 
 pub type Refusal = too_many_ranges | only_one_card | no_next_range
 
-// Splits the range that `member` is in.
-pub fn Store.split(edit self, member: Card) -> Change {
+// Splits the card's range.
+pub fn Store.split(edit self, card: Card) -> Change {
   claim never uses files except [files.read, manifest.save]
   claim manifest.save.calls.size <= 1
   claim before manifest.save(_, next) { shows_the_same(old @manifest, next) }
   claim before manifest.save(_, next) {
-    spec at = (old @manifest).layout.find(member)
+    spec at = (old @manifest).layout.find(card)
     is_most_even(
       old @traffic.sample,
       (old @manifest).layout.ranges[at].span,
@@ -21,7 +21,7 @@ pub fn Store.split(edit self, member: Card) -> Change {
   }
 
   claim before manifest.save(_, next) {
-    spec at = (old @manifest).layout.find(member)
+    spec at = (old @manifest).layout.find(card)
     every cut: Card {
       if is_round_and_even(old @traffic.sample, (old @manifest).layout.ranges[at].span, cut) {
         next.layout.ranges[at + 1].span.first % 1_000 == 0
@@ -35,7 +35,7 @@ pub fn Store.split(edit self, member: Card) -> Change {
   if @manifest.layout.ranges.size >= max_ranges { fail Refusal.too_many_ranges }
 
   var next = copy @manifest
-  at = next.layout.find(member)
+  at = next.layout.find(card)
   next.split(at, @choose_cut(next.layout.ranges[at]))
   change = Change.split(next.layout.ranges[at].span, next.layout.ranges[at + 1].span)
   @save_reviving_nothing(next)
@@ -59,21 +59,21 @@ fn Store.estimate_bytes(self, range: Range) -> Int {
   range.references.sum(reference => @files.estimate_bytes(reference))
 }
 
-// Joins the range that `member` is in with the next one.
-pub fn Store.join(edit self, member: Card) -> Change {
+// Joins the card's range with the next one.
+pub fn Store.join(edit self, card: Card) -> Change {
   claim never uses files except [manifest.save]
   claim manifest.save.calls.size <= 1
   claim before manifest.save(_, next) { shows_the_same(old @manifest, next) }
   claim before manifest.save(_, next) {
     spec was = (old @manifest).layout
-    spec at = was.find(member)
+    spec at = was.find(card)
     next.layout.ranges.size == was.ranges.size - 1
       and next.layout.ranges[at].span
         == Span { first: was.ranges[at].span.first, last: was.ranges[at + 1].span.last }
   }
 
   var next = copy @manifest
-  at = next.layout.find(member)
+  at = next.layout.find(card)
   high = next.layout.ranges.get(at + 1) else fail Refusal.no_next_range
   change = Change.joined(next.layout.ranges[at].span, high.span)
   next.join(at)
