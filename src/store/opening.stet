@@ -2,7 +2,7 @@
 // is open, and stays the same. So only this file follows a store's path.
 part of store
 
-pub type FolderProblem = no_store | not_empty
+pub type FolderProblem = no_store(path: Text) | not_empty
 
 // A store that's open to inspect lets others inspect it too, and mustn't be changed.
 pub type Access = inspect | change
@@ -55,7 +55,7 @@ fn wait_for_turn(path: Path, access: Access, take opened: io.Folder? = none) -> 
     current = manifest.load(folder)
     Turn { access, folder, lock, manifest: current }
   } catch io.Error { reason: :missing, .. } {
-    fail FolderProblem.no_store
+    fail FolderProblem.no_store("{path}")
   }
 }
 
