@@ -5,6 +5,7 @@ import server/scenarios {
 import file_details
 import shlex
 import sim
+import ./tests/harms { Harm }
 
 // Runs a command that has to succeed on the store in db/, and returns what it prints.
 fn db(command: Str, input: Str = "") -> Text {
@@ -26,22 +27,25 @@ fn failure(exit_code: Int, message: Str) -> CommandResult {
 
 fn stopped_line(line: Int) -> Text { "loyalty: stopped after line {line}\n" }
 
-fn file_names() -> List<Text> {
+type Files = List<(Text, List<u8>)>
+
+fn files_in(folder: Str) -> Files {
   scenarios.main_host()
-    .edit_disk(disk => disk.files.keys())
-    .filter_map(path => path.strip_prefix("db/").map(name => "{name}"))
+    .edit_disk(
+      disk => disk.files.filter_map(
+        (path, contents) => ("{try path.strip_prefix("{folder}/")}", copy contents)
+      )
+    )
     .sorted()
 }
 
-fn all_files() -> List<(Text, List<u8>?)> {
-  file_names().map(name => (name, read_file_bytes("db/{name}")))
-}
+fn file_names() -> List<Text> { files_in("db").map(((name, _)) => name) }
 
 // Runs a command that has to end this way, and leave every file as it was.
 fn expect_no_change(command: Str, expected: CommandResult) {
-  before = all_files()
+  before = files_in("db")
   expect run_command("db {command}") == expected
-  expect all_files() == before
+  expect files_in("db") == before
 }
 
 fn sorted_names() -> List<Text> { file_names().filter(name => name.ends_with(".sorted")) }
@@ -765,18 +769,11 @@ fn oldest_file_of(card: Card) -> Text {
   sorted_files.name(saved_manifest().layout.files_for(card).last() else panic("it has no file"))
 }
 
-type Harm = bad_block | bad_index | missing
-
-// Returns the warning that upkeep gives when it needs the file.
-fn Harm.apply_to(self, name: Str) -> Text {
-  match self {
-    :bad_block => damage("db/{name}", 0)
-    :bad_index => write_file("db/{name}", "no index")
-    :missing => scenarios.remove_file("db/{name}")
-  }
-
-  "loyalty: upkeep was put off: " + match self {
-    :bad_block | :bad_index => "the store's file {name} is damaged\n"
+// Harms one of the store's files, and returns the warning that upkeep gives when it needs that.
+fn inflict(harm: Harm, name: Str) -> Text {
+  scenarios.main_host().run_function(() => harm.apply_to(io.Folder.open_to_edit("db"), name))
+  "loyalty: upkeep was put off: " + match harm {
+    :bad_block | :bad_index | :cut_short => "the store's file {name} is damaged\n"
     :missing => "\"db/{name}\": no such file or folder\n"
   }
 }
@@ -796,7 +793,7 @@ test "whatever file is harmed, a run that doesn't need it is made in full, with 
   with_store(() => {
     fill_three_ranges()
     name = oldest_file_of(Card(harmed))
-    warning = harm.apply_to(name)
+    warning = inflict(harm, name)
     expect run_command("db --flush-bytes 1 run", input: input)
       == CommandResult { stdout: answers, stderr: warning }
 
@@ -816,7 +813,7 @@ test "whatever file is harmed, a run that doesn't need it is made in full, with 
 test "ranges are still balanced while a damaged block fails every flush" with scenarios {
   with_store(() => {
     fill_three_ranges()
-    warning = Harm.bad_block.apply_to(oldest_file_of(4))
+    warning = inflict(:bad_block, oldest_file_of(4))
     expect run_command("db --flush-bytes 1 run", input: puts("x")).stderr == warning
     expect range_starts().size >= 5
   })
@@ -859,7 +856,7 @@ test "whichever change to the disk fails, a run's answers and its last line matc
   while has_met_fault {
     with_store(() => {
       fill_three_ranges()
-      if is_damaged { _ = Harm.bad_block.apply_to(oldest_file_of(0)) }
+      if is_damaged { _ = inflict(:bad_block, oldest_file_of(0)) }
       scenarios.main_host().edit_disk((edit disk) => disk.failing_changes = [outcomes.size])
       result = run_command("db --flush-bytes 1 run", input: input)
       has_met_fault = scenarios.main_host()
@@ -875,7 +872,7 @@ test "a run that has gone past a damaged file still stops for any other failure 
     with scenarios {
   with_store(() => {
     fill_three_ranges()
-    _ = Harm.bad_block.apply_to(oldest_file_of(0))
+    _ = inflict(:bad_block, oldest_file_of(0))
     path = "db/{oldest_file_of(2)}"
     scenarios.main_host().edit_disk((edit disk) => disk.denied = [path])
     result = run_command("db --flush-bytes 1 run", input: numbered_groups(2))
@@ -1128,10 +1125,11 @@ test "a snapshot's size is that of the files which only it holds, and a drop rem
 }
 
 test "a snapshot whose file is harmed can be listed and dropped" with scenarios {
-  (harm, size) = each((Harm.bad_block, 53), (Harm.bad_index, 8), (Harm.missing, 0))
+  (harm, size) =
+    each((Harm.bad_block, 53), (Harm.bad_index, 8), (Harm.cut_short, 10), (Harm.missing, 0))
   with_store(() => {
     for command in ["put 1 Ada", "snapshot a", "delete 1", "merge"] { _ = db(command) }
-    _ = harm.apply_to("000002.sorted")
+    _ = inflict(harm, "000002.sorted")
     expect db("snapshots") == "a {size} B\n"
     _ = db("drop a")
     expect sorted_names() == []
@@ -1220,9 +1218,9 @@ test "a restore from a harmed file names it, and changes nothing" with scenarios
   with_store(() => {
     overwrite_in_a_second_file()
     for command in ["snapshot friday", "merge", "put 3 Cy"] { _ = db(command) }
-    _ = harm.apply_to(name)
+    _ = inflict(harm, name)
     message = match harm {
-      :bad_block | :bad_index => "the store's file {name} is damaged"
+      :bad_block | :bad_index | :cut_short => "the store's file {name} is damaged"
       :missing => "db/{name}: no such file or folder"
     }
 
@@ -1255,7 +1253,7 @@ test "restoring all of a harmed file's cards cures the store" with scenarios {
       _ = db(command)
     }
 
-    _ = each(Harm.all).apply_to("000004.sorted")
+    _ = inflict(each(Harm.all), "000004.sorted")
     _ = db("restore friday --from 2 --to 2")
     expect (db("get 2"), run_command("db get 3").exit_code) == ("Bob\n", 3)
 
@@ -1407,7 +1405,7 @@ test "if a write's merge meets a harmed file, it warns once and merges the other
     with scenarios {
   with_store(() => {
     crowd_three_ranges()
-    warning = each(Harm.all).apply_to(oldest_file_of(0))
+    warning = inflict(each(Harm.all), oldest_file_of(0))
     expect run_command("db run", input: "put 2 Bob\n".repeat(each(1, 20_001)) + "get 2\n")
       == CommandResult { stdout: "2 Bob\n", stderr: warning }
     expect saved_manifest().layout.files_for(1).size == 8
@@ -1460,18 +1458,6 @@ test "a write that merges after a snapshot takes turns with other commands" with
     crowd_three_ranges()
     check_concurrent("db put 1 Ada", "db {second}", reads: snapshot_reads + ["db ranges"])
   })
-}
-
-type Files = List<(Text, List<u8>)>
-
-fn files_in(folder: Str) -> Files {
-  scenarios.main_host()
-    .edit_disk(
-      disk => disk.files.filter_map(
-        (path, contents) => ("{try path.strip_prefix("{folder}/")}", copy contents)
-      )
-    )
-    .sorted()
 }
 
 fn write_files(folder: Str, files: Files) {

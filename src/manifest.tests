@@ -5,7 +5,7 @@ with Fs, Disk, FileInfo, FileControl = FakeDisk.new()
 fn here() -> io.Folder { io.Folder.open_to_edit(".") }
 
 // This is saved as a Manifest is, but has none of its rules.
-data LooseManifest {
+pub data LooseManifest {
   layout: Layout,
   log: FileNumber,
   next_file: FileNumber,
@@ -20,10 +20,12 @@ fn layout_of(file: FileNumber) -> Layout {
   layout
 }
 
-fn LooseManifest.save(self) { io.save(name, checksums.seal(bytes.encode(self))) }
+pub fn LooseManifest.save(self, folder: io.Folder) {
+  folder.save(name, checksums.seal(bytes.encode(self)))
+}
 
 fn save_numbered(file: FileNumber, log: FileNumber, next_file: FileNumber) {
-  LooseManifest { layout: layout_of(file), log, next_file }.save()
+  LooseManifest { layout: layout_of(file), log, next_file }.save(here())
 }
 
 test "a manifest whose next number is in use doesn't load" {
@@ -38,11 +40,11 @@ test "a manifest whose next number is in use doesn't load" {
 test "a manifest whose next number is in use by a snapshot doesn't load" {
   var loose = LooseManifest { layout: Layout(), log: 3, next_file: 4 }
   loose.snapshots["friday"] = layout_of(2)
-  loose.save()
+  loose.save(here())
   expect load(here()).files() == Set.of([2])
 
   loose.snapshots["monday"] = layout_of(4)
-  loose.save()
+  loose.save(here())
   expect load(here()) fails Damaged { name: "manifest" }
 }
 

@@ -1,8 +1,8 @@
-import bytes { Bytes }
 import file_details
 import random
 import system { FakeDisk }
-import ./checksums
+import ./manifest { LooseManifest }
+import ./tests/harms { Harm }
 
 with Fs, Disk, FileInfo, FileControl = FakeDisk.new()
 
@@ -249,8 +249,6 @@ fn create_shared_store() {
   _ = store.serve([:put(3, "new"), :delete(4)])
 }
 
-type Harm = bad_block | bad_index | missing
-
 test "damage in one range stops no upkeep in the others" {
   (harmed, harm) = (each(0..3), each(Harm.all))
   Store.create("db")
@@ -262,15 +260,9 @@ test "damage in one range stops no upkeep in the others" {
 
   expect setup.manifest.layout.ranges[..2].map(range => range.span.last) == [0, 1]
   setup.flush()
-  path = "db/{sorted_files.name(setup.manifest.layout.files_for(Card(harmed))[0])}"
+  name = sorted_files.name(setup.manifest.layout.files_for(Card(harmed))[0])
   _ = take setup
-
-  edit contents = Fs.files.get(path) else panic("the flush wrote it")
-  match harm {
-    :bad_block => contents[0] ^= 1
-    :bad_index => contents.truncate(10)
-    :missing => _ = Fs.files.swap_remove(path)
-  }
+  harm.apply_to(db_folder(), name)
 
   for round in 1..=12 {
     var store = Store.open("db", :change, Settings { flush_bytes: 1 })
@@ -1001,17 +993,12 @@ fn create_striped_store(restores: Size) -> List<Record> {
     clip: Span { first: Card(card), last: Card(card) },
   }))
 
-  loose = LooseManifest { layout: striped, log: saved.log, next_file: saved.next_file }
-  io.save("db/manifest", checksums.seal(bytes.encode(loose)))
+  LooseManifest { layout: striped, log: saved.log, next_file: saved.next_file }.save(db_folder())
   List.filled_by(2 * restores, card => Record {
     card: Card(card),
     details: if card % 2 == 0 { "old" } else { "new" },
   })
 }
-
-// This is saved as a Manifest is, but can be given any layout.
-data LooseManifest { layout: Layout, log: FileNumber, next_file: FileNumber }
-LooseManifest is Bytes
 
 // It's the time limit that this tests.
 test "after 25,000 one-card restores, a put, a flush and a merge are quick" {
