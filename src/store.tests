@@ -9,54 +9,62 @@ with Fs, Disk, FileInfo, FileControl = FakeDisk.new()
 fn db_folder() -> io.Folder { io.Folder.open_to_edit("db") }
 
 // With so few cards, and blocks of three records, clips often end inside a block.
-const card_count = 16
+const slot_count = 16
 const tiny = Settings { flush_bytes: 200, block_bytes: 32, max_handles: 3 }
 
-type Member = Int where 0 <= it < card_count
+// A generated step names its card by a slot, which `card_of` looks up.
+type Slot = Int where 0 <= it < slot_count
 
 type Step =
-  | put(Member)
-  | put_from(Member)
-  | delete(Member)
-  | get(Member)
-  | split(Member)
-  | join(Member)
-  | merge(Member)
-  | merge_references(Member, u8)
+  | put(Slot)
+  | put_from(Slot)
+  | delete(Slot)
+  | get(Slot)
+  | split(Slot)
+  | join(Slot)
+  | merge(Slot)
+  | merge_references(Slot, u8)
   | flush
   | reopen
 
 // The cards are spread out, and include both ends of the card numbers.
-fn card_of(member: Member) -> Card {
-  if member == card_count - 1 { cards.last_card } else { Card(member * 2) }
+fn card_of(slot: Slot) -> Card {
+  if slot == slot_count - 1 { cards.last_card } else { Card(slot * 2) }
 }
 
-// The model is a slot for each member.
-type Model = List<Details?>
+// The details of each card that has a record.
+type Model = Map<Card, Details>
+
+fn records_between(model: Model, first: Card, last: Card) -> List<Record> {
+  model
+    .map((card, details) => Record { card, details })
+    .filter(record => first <= record.card <= last)
+    .sorted_by(record => record.card)
+}
 
 fn take_step(edit store: Store, edit model: Model, step: Step, version: Details) {
   match step {
-    :put(member) => {
-      _ = store.serve([:put(card_of(member), version)])
-      model[member] = version
+    :put(slot) => {
+      _ = store.serve([:put(card_of(slot), version)])
+      model[card_of(slot)] = version
     }
-    :put_from(first) => for member in first..card_count {
-      _ = store.serve([:put(card_of(member), version)])
-      model[member] = version
+    :put_from(first) => for slot in first..slot_count {
+      _ = store.serve([:put(card_of(slot), version)])
+      model[card_of(slot)] = version
     }
-    :delete(member) => {
-      _ = store.serve([:delete(card_of(member))])
-      model[member] = none
+    :delete(slot) => {
+      _ = store.serve([:delete(card_of(slot))])
+      _ = model.swap_remove(card_of(slot))
     }
-    :get(member) => _ = store.serve([:get(card_of(member))])
-    :split(member) => _ = store.split(card_of(member)) catch Refusal(_) { return }
-    :join(member) => _ = store.join(card_of(member)) catch Refusal(_) { return }
-    :merge(member) => {
-      store.merge(Span { first: card_of(member), last: card_of(member) })
-      expect_file_of_its_own(store, card_of(member))
+    :get(slot) => _ = store.serve([:get(card_of(slot))])
+    :split(slot) => _ = store.split(card_of(slot)) catch Refusal(_) { return }
+    :join(slot) => _ = store.join(card_of(slot)) catch Refusal(_) { return }
+    :merge(slot) => {
+      store.merge(Span { first: card_of(slot), last: card_of(slot) })
+      expect_file_of_its_own(store, card_of(slot))
     }
-    :merge_references(member, count) => {
-      at = store.manifest.layout.find(card_of(member))
+    :merge_references(slot, count) => {
+      at = store.manifest.layout.find(card_of(slot))
       store.merge_references(
         at,
         Int(count) % (store.manifest.layout.ranges[at].references.size + 1),
@@ -83,25 +91,21 @@ fn expect_file_of_its_own(store: Store, card: Card) {
 }
 
 fn expect_matches(edit store: Store, model: Model) {
-  for member in 0..card_count {
-    expect store.newest_record(card_of(member)).details == model[member]
+  for slot in 0..slot_count {
+    expect store.newest_record(card_of(slot)).details == model.get(card_of(slot))
   }
 }
 
-fn expect_scan_matches(model: Model, first: Member, last: Member) {
-  var expected = List<Record>(), found = List<Record>()
-  for member in first..=last {
-    if model[member] is some(details) { expected.push(Record { card: card_of(member), details }) }
-  }
-
+fn expect_scan_matches(model: Model, first: Slot, last: Slot) {
+  var found = List<Record>()
   span = Span { first: card_of(first), last: card_of(last) }
   Store.open("db", :inspect).scan(span, (card, details) => found.push(Record { card, details }))
-  expect found == expected
+  expect found == records_between(model, span.first, span.last)
 }
 
-fn check_steps(steps: [Step], first: Member, last: Member) {
+fn check_steps(steps: [Step], first: Slot, last: Slot) {
   Store.create("db")
-  var model: Model = List.filled(card_count, none), version = 0
+  var model = Model(), version = 0
   for session in steps.split_where(step => step is :reopen) {
     var store = Store.open("db", :change, tiny)
     for step in session {
@@ -111,29 +115,29 @@ fn check_steps(steps: [Step], first: Member, last: Member) {
     }
 
     _ = take store
-    expect_scan_matches(model, 0, card_count - 1)
+    expect_scan_matches(model, 0, slot_count - 1)
     expect_scan_matches(model, min(first, last), max(first, last))
   }
 }
 
-test "every card reads as it was last written" (steps: List<Step>, first: Member, last: Member) {
+test "every card reads as it was last written" (steps: List<Step>, first: Slot, last: Slot) {
   check_steps(steps, first, last)
 }
 
 fn random_step(edit rng: random.Rng) -> Step {
-  member = Member(rng.below(card_count))
+  slot = Slot(rng.below(slot_count))
   choices: List<Step> = [
-    :put(member),
-    :put_from(member),
-    :delete(member),
-    :delete(member),
-    :get(member),
-    :split(member),
-    :split(member),
-    :join(member),
-    :join(member),
-    :merge(member),
-    :merge_references(member, 2),
+    :put(slot),
+    :put_from(slot),
+    :delete(slot),
+    :delete(slot),
+    :get(slot),
+    :split(slot),
+    :split(slot),
+    :join(slot),
+    :join(slot),
+    :merge(slot),
+    :merge_references(slot, 2),
     :flush,
     :reopen,
   ]
@@ -227,15 +231,22 @@ fn carry_out(job: Job) {
 }
 
 fn model_after(job: Job, take model: Model) -> Model {
-  if job is :write_ada { (model[1], model[2]) = (long("Ada"), none) }
-  if job is :write_bob { (model[7], model[8]) = (long("Bob"), none) }
+  if job is :write_ada {
+    model[1] = long("Ada")
+    _ = model.swap_remove(2)
+  }
+
+  if job is :write_bob {
+    model[7] = long("Bob")
+    _ = model.swap_remove(8)
+  }
+
   model
 }
 
-// Returns a slot for each of the first cards.
 fn scanned() -> Model {
-  var found: Model = List.filled(10, none)
-  Store.open("db", :inspect).scan(cards.all_cards, (card, details) => found[Int(card)] = details)
+  var found = Model()
+  Store.open("db", :inspect).scan(cards.all_cards, (card, details) => found[card] = details)
   found
 }
 
@@ -302,13 +313,13 @@ test "a merge that met damage isn't tried again until the store is next opened" 
   _ = take store
   carry_out(:flush)
   expect manifest.load(db_folder()).layout.files().size == 1
-  expect scanned()[1] == "v10"
+  expect scanned().get(1) == "v10"
 }
 
 test "a scan shows the store as it was, and holds up no write or merge" {
   create_shared_store()
   before = scanned()
-  var found: Model = List.filled(10, none)
+  var found = Model()
   settings = each(Settings {}, Settings { max_handles: 0 })
   Store.open("db", :inspect, settings).scan(cards.all_cards, (card, details) => {
     // This removes the file that the second range has yet to be read from.
@@ -316,7 +327,7 @@ test "a scan shows the store as it was, and holds up no write or merge" {
       for job in [Job.write_bob, :merge] { carry_out(job) }
     }
 
-    found[Int(card)] = details
+    found[card] = details
   })
 
   expect found == before
@@ -433,9 +444,7 @@ test "no series of kills, failed calls and power cuts loses a write that was don
     for seed in [0, rng.below(1_000)] {
       with Fs, Disk, FileInfo, FileControl = disk.at_snapshot() {
         Disk.restart(seed)
-        var found = List<Record>()
-        Store.open("db", :inspect)
-          .scan(cards.all_cards, (member, details) => found.push(Record { card: member, details }))
+        found = all_records(Store.open("db", :inspect))
         expect done.all(each => found.has(each)) and found.all(each => tried.has(each))
       }
     }
@@ -504,7 +513,7 @@ OpenLimit is Disk {
 
 // Makes a range for each hundred cards, as an older version could for any count. Each round puts a
 // new card in every range, and flushes. Returns the records in card order.
-fn create_crowded_store(range_count: Size, rounds: Size) -> List<Record> {
+fn create_divided_store(range_count: Size, rounds: Size) -> List<Record> {
   Store.create("db")
   var divided = manifest.load(db_folder())
   for at in 0..range_count - 1 { divided.split(at, Card(100 * (at + 1))) }
@@ -531,7 +540,7 @@ type Chore = merge | flush | split | balance | get_all | summarize
 
 test "a range of 1,280 files stops no work when only 1,024 may be open" {
   set_time_limit(120s)
-  records = create_crowded_store(256, 5)
+  records = create_divided_store(256, 5)
   var joined = manifest.load(db_folder())
   for _ in 0..255 { joined.join(0) }
   manifest.save(db_folder(), joined)
@@ -561,7 +570,7 @@ test "a range of 1,280 files stops no work when only 1,024 may be open" {
 
 test "a store of 256 ranges that has joined its quiet ones can be flushed and merged" {
   set_time_limit(120s)
-  records = create_crowded_store(256, 5)
+  records = create_divided_store(256, 5)
   with Disk = OpenLimit { limit: 1_024 } {
     var reader = Store.open("db", :change)
     for _ in 0..30 {
@@ -577,7 +586,7 @@ test "a store of 256 ranges that has joined its quiet ones can be flushed and me
 }
 
 test "a merge of more files than may be open loses nothing, wherever it's killed" {
-  _ = create_crowded_store(8, 4)
+  _ = create_divided_store(8, 4)
   var setup = Store.open("db", :change)
   _ = setup.serve([:delete(0), :put(101, "new"), :delete(402), :put(703, "new")])
   setup.flush()
@@ -613,7 +622,7 @@ test "a merge of more files than may be open loses nothing, wherever it's killed
 }
 
 test "a balance and then a merge cure a scan that has too many files" {
-  records = create_crowded_store(100, 2)
+  records = create_divided_store(100, 2)
   var sampled = Traffic()
   for record in records { sampled.record(record.card) }
   traffic.save(db_folder(), sampled)
@@ -632,12 +641,20 @@ type Day = friday | monday | sunday
 
 fn Day.snapshot(self) -> SnapshotName { SnapshotName("{@name}") }
 
-type Event = step(Step) | snapshot(Day) | drop(Day) | restore(Day, Member, Member)
+type Event = step(Step) | snapshot(Day) | drop(Day) | restore(Day, Slot, Slot)
 
 // A snapshot is a copy of the model. The oldest is first.
 data History { now: Model, snapshots: List<(SnapshotName, Model)> = [] }
 
 fn History.find(self, day: Day) -> Size? { @snapshots.find_where(((name, _)) => name == day.name) }
+
+// Restores these cards from the snapshot at position `at`.
+fn History.restore(edit self, at: Size, first: Card, last: Card) {
+  @now.retain((card, _) => card < first or card > last)
+  for card, details in @snapshots[at].1 {
+    if first <= card <= last { @now[card] = details }
+  }
+}
 
 fn History.apply(edit self, edit store: Store, event: Event, version: Details) {
   match event {
@@ -669,7 +686,7 @@ fn History.apply(edit self, edit store: Store, event: Event, version: Details) {
       }
 
       _ = store.restore(day.snapshot(), span)
-      for member in first..=last { @now[member] = @snapshots[at].1[member] }
+      @restore(at, span.first, span.last)
     }
   }
 }
@@ -677,12 +694,14 @@ fn History.apply(edit self, edit store: Store, event: Event, version: Details) {
 fn History.expect_snapshots_match(self) {
   expect snapshot_summaries("db").map(summary => summary.name) == @snapshots.map(each => each.0)
   for (name, model) in @snapshots {
-    records = List.filled_by(card_count, at => Record { card: card_of(at), details: model[at] })
-    expect records.map(record => get_at("db", name, record.card, tiny)) == records
+    for slot in 0..slot_count {
+      card = card_of(slot)
+      expect get_at("db", name, card, tiny) == Record { card, details: model.get(card) }
+    }
 
     var found = List<Record>()
     scan_at("db", name, cards.all_cards, (card, details) => found.push(Record { card, details }))
-    expect found == records.filter(record => record.details is not none)
+    expect found == records_between(model, 0, cards.last_card)
   }
 }
 
@@ -692,7 +711,7 @@ fn bytes_in_sorted_files() -> Int {
 
 fn check_events(events: [Event]) {
   Store.create("db")
-  var history = History { now: List.filled(card_count, none) }
+  var history = History { now: Model() }
   for version, event in events {
     (summaries, bytes_before) = (snapshot_summaries("db"), bytes_in_sorted_files())
     dropped = if event is :drop(day) { history.find(day) } else { none }
@@ -702,7 +721,7 @@ fn check_events(events: [Event]) {
     expect_matches(edit store, history.now)
     _ = take store
 
-    expect_scan_matches(history.now, 0, card_count - 1)
+    expect_scan_matches(history.now, 0, slot_count - 1)
     history.expect_snapshots_match()
     if dropped is some(at) {
       expect bytes_before - bytes_in_sorted_files() == summaries[at].exclusive_bytes
@@ -719,13 +738,13 @@ test "a snapshot reads as the store did, and a restore as a write of its span" (
 test "snapshots and restores match the model over a long history" {
   var rng = random.new(each(0..20))
   check_events(List.filled_by(300, _ => {
-    (member, day) = (Member(rng.below(card_count)), Day.all[rng.below(Day.all.size)])
+    (slot, day) = (Slot(rng.below(slot_count)), Day.all[rng.below(Day.all.size)])
     choices: List<Event> = [
       :snapshot(day),
       :snapshot(day),
       :drop(day),
-      :restore(day, member, member),
-      :restore(day, member, Member(rng.below(card_count))),
+      :restore(day, slot, slot),
+      :restore(day, slot, Slot(rng.below(slot_count))),
     ]
 
     if rng.below(3) == 0 { choices[rng.below(choices.size)] } else { :step(random_step(edit rng)) }
@@ -735,12 +754,12 @@ test "snapshots and restores match the model over a long history" {
 test "however often snapshots are taken between writes, no range's files pile up" {
   var rng = random.new(each(0..5))
   Store.create("db")
-  var store = Store.open("db", :change), model: Model = List.filled(card_count, none)
+  var store = Store.open("db", :change), model = Model()
   for card in [Card(0), cards.last_card] { _ = store.split(card) }
   for night in 0..60 {
     for _ in 0..=rng.below(3) {
-      member = Member(rng.below(card_count))
-      choices: List<Step> = [:put(member), :put_from(member), :delete(member)]
+      slot = Slot(rng.below(slot_count))
+      choices: List<Step> = [:put(slot), :put_from(slot), :delete(slot)]
       take_step(edit store, edit model, choices[rng.below(choices.size)], "v{night}")
       expect store.manifest.layout.ranges.all(range => range.references.size <= 8)
     }
@@ -769,7 +788,7 @@ fn Errand.outcome(self, name: SnapshotName, take history: History) -> History {
   found = history.snapshots.find_where(each => each.0 == name)
   match (self, found) {
     (:snapshot, none) => history.snapshots.push((name, history.now))
-    (:restore, some(at)) => for card in 2..=7 { history.now[card] = history.snapshots[at].1[card] }
+    (:restore, some(at)) => history.restore(at, 2, 7)
     (:drop, some(at)) => _ = history.snapshots.remove(at)
     else => {}
   }
@@ -801,7 +820,7 @@ test "wherever a write or its merge is killed, the write after the next snapshot
         Errand.snapshot.run("friday")
         put_with_upkeep(9)
         expect manifest.load(db_folder()).layout.files().size <= 2
-        expect scanned().all(details => details == "Ada")
+        expect scanned() == Model.of_pairs(List.filled_by(10, card => (Card(card), Details("Ada"))))
       }
     }
 
@@ -818,7 +837,7 @@ test "a scan of a snapshot holds nobody up, and finishes after the snapshot is d
   Errand.snapshot.run("friday")
   files = manifest.load(db_folder()).files()
 
-  var found: Model = List.filled(10, none)
+  var found = Model()
   scan_at("db", "friday", cards.all_cards, (card, details) => {
     if card == 0 {
       for job in [Job.write_ada, :merge] { carry_out(job) }
@@ -826,7 +845,7 @@ test "a scan of a snapshot holds nobody up, and finishes after the snapshot is d
       expect files.all(file => not io.exists("db/{sorted_files.name(file)}"))
     }
 
-    found[Int(card)] = details
+    found[card] = details
   })
 
   expect found == before
@@ -836,8 +855,8 @@ test "a scan of a snapshot holds nobody up, and finishes after the snapshot is d
 fn scanned_history() -> History {
   var history = History { now: scanned() }
   for summary in snapshot_summaries("db") {
-    var found: Model = List.filled(10, none)
-    scan_at("db", summary.name, cards.all_cards, (card, details) => found[Int(card)] = details)
+    var found = Model()
+    scan_at("db", summary.name, cards.all_cards, (card, details) => found[card] = details)
     history.snapshots.push((summary.name, found))
   }
 
@@ -944,7 +963,7 @@ test "cleanup removes all that a killed command left, even after joins, and noth
   set_time_limit(120s)
   (range_count, stride) = each((1, 1), (3, 1), (max_ranges + 6, 11))
   (killed, is_joined) = (each(Job.flush, Job.merge), each(false, true))
-  records = create_crowded_store(range_count, 1)
+  records = create_divided_store(range_count, 1)
   Errand.snapshot.run("friday")
   var writer = Store.open("db", :change)
   _ = writer.serve(records.map(record => Request.put(record.card, "new")))
@@ -1013,7 +1032,7 @@ test "after 25,000 one-card restores, a put, a flush and a merge are quick" {
 }
 
 test "after joins, nightly snapshots don't each get a copy of the quiet records" {
-  _ = create_crowded_store(8, 0)
+  _ = create_divided_store(8, 0)
   var store = Store.open("db", :change)
 
   // The first range has fewer records than the others.
