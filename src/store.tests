@@ -213,35 +213,66 @@ test "in whatever order members are loaded, each is rewritten only a few times" 
   expect sizes.values().sum() <= 6 * stored
 }
 
-// Each is the work of one run. The records are long, so that a power cut can tear a write.
-type Job = write_ada | write_bob | flush | merge | split | join
+// The work of one command.
+type Job =
+  | write_ada
+  | write_bob
+  | put(Card, Details)
+  | put_with_upkeep(Card)
+  | flush
+  | merge
+  | split
+  | join
+  | snapshot(SnapshotName)
+  | restore(SnapshotName)
+  | drop(SnapshotName)
 
+// A power cut can tear the write of a record that's this long.
 fn long(name: Str) -> Details { Details(name.repeat(200)) }
 
-fn carry_out(job: Job) {
-  var store = Store.open("db", :change)
+// A job may follow a killed one that was or wasn't made, so it may find nothing left to do.
+fn carry_out(job: Job, settings: Settings = Settings {}) {
+  var store = Store.open("db", :change, settings)
   match job {
     :write_ada => _ = store.serve([:put(1, long("Ada")), :delete(2)])
     :write_bob => _ = store.serve([:put(7, long("Bob")), :delete(8)])
+    :put(card, details) => _ = store.serve([:put(card, details)])
+    :put_with_upkeep(card) => {
+      _ = store.serve([:put(card, "Ada")])
+      store.do_upkeep()
+    }
     :flush => store.flush()
     :merge => store.merge(cards.all_cards)
     :split => _ = store.split(1)
     :join => _ = store.join(1) catch Refusal(:no_next_range) { return }
+    :snapshot(name) => store.take_snapshot(name) catch NameProblem(:in_use(_)) {}
+    :restore(name) => {
+      _ = store.restore(name, Span { first: 2, last: 7 }) catch NameProblem(:unknown(_)) { return }
+    }
+    :drop(name) => store.drop_snapshot(name) catch NameProblem(:unknown(_)) {}
   }
 }
 
-fn model_after(job: Job, take model: Model) -> Model {
-  if job is :write_ada {
-    model[1] = long("Ada")
-    _ = model.swap_remove(2)
+// Returns the history that the job should leave.
+fn History.after(take self, job: Job) -> History {
+  match job {
+    :write_ada => {
+      @now[1] = long("Ada")
+      _ = @now.swap_remove(2)
+    }
+    :write_bob => {
+      @now[7] = long("Bob")
+      _ = @now.swap_remove(8)
+    }
+    :put(card, details) => @now[card] = details
+    :put_with_upkeep(card) => @now[card] = "Ada"
+    :flush | :merge | :split | :join => {}
+    :snapshot(name) => if @find(name) is none { @snapshots.push((name, @now)) }
+    :restore(name) => if @find(name) is some(at) { @restore(at, 2, 7) }
+    :drop(name) => if @find(name) is some(at) { _ = @snapshots.remove(at) }
   }
 
-  if job is :write_bob {
-    model[7] = long("Bob")
-    _ = model.swap_remove(8)
-  }
-
-  model
+  self
 }
 
 fn scanned() -> Model {
@@ -331,23 +362,38 @@ test "a scan shows the store as it was, and holds up no write or merge" {
   })
 
   expect found == before
-  expect scanned() == model_after(:write_bob, before)
+  expect scanned() == History { now: before }.after(:write_bob).now
 }
 
-// Returns the disk as a kill would leave it after that many of the job's changes, or none if the
-// job makes no more than that.
-fn killed_during(job: Job, changes: Size) -> FakeDisk? {
-  with Fs, Disk, FileInfo, FileControl = Disk.at_snapshot() {
-    Disk.snapshot_at = changes
-    carry_out(job)
-    if Disk.has_snapshot() { Disk.at_snapshot() } else { none }
+// A disk as a job left it, and whether that was by a kill.
+data Ending { disk: FakeDisk, is_killed: Bool }
+
+// Returns each way that the job may end: killed at every `stride`th change that it makes, and then
+// done. The test's own disk stays as it is.
+fn endings_of(
+  job: Job,
+  stride: Size = 1,
+  settings: Settings = Settings {},
+  open_limit: Size = system.no_limit,
+) -> List<Ending> {
+  var endings = List<Ending>(), is_killed = true
+  while is_killed {
+    with Fs, Disk, FileInfo, FileControl = Disk.at_snapshot() {
+      Disk.snapshot_at = endings.size * stride
+      with Disk = OpenLimit { limit: open_limit } { carry_out(job, settings) }
+      is_killed = Disk.has_snapshot()
+      endings.push(Ending { disk: Disk.at_snapshot(), is_killed })
+    }
   }
+
+  expect endings.size > 1
+  endings
 }
 
 // Cuts the power at each of the job's changes, and after its last one. `before` has each state that
 // the store may be in.
-fn check_power_cuts_during(job: Job, before: [Model]) {
-  after = before.map(model => model_after(job, model))
+fn check_power_cuts_during(job: Job, before: [History]) {
+  after = before.map(history => history.after(job))
   var changes = 0, is_done = false
   while not is_done {
     with Fs, Disk, FileInfo, FileControl = Disk.at_snapshot() {
@@ -364,7 +410,7 @@ fn check_power_cuts_during(job: Job, before: [Model]) {
       for seed in 0..32 {
         with Fs, Disk, FileInfo, FileControl = Disk.at_snapshot() {
           Disk.restart(seed)
-          found = scanned()
+          found = scanned_history()
           expect after.has(found) or (not is_done and before.has(found))
         }
       }
@@ -374,42 +420,44 @@ fn check_power_cuts_during(job: Job, before: [Model]) {
   }
 }
 
-// A killed run leaves changes that the next one can see, but that a power cut can still take back.
-test "a kill, and then a power cut during the next run, lose nothing that was done" {
-  set_time_limit(120s)
-  (killed, next) = (each(Job.all), each(Job.all))
-  create_shared_store()
-  before = scanned()
-  var changes = 0
-  while killed_during(killed, changes) is some(disk) {
-    with Fs, Disk, FileInfo, FileControl = take disk {
-      check_power_cuts_during(next, [before, model_after(killed, before)])
+// A killed job leaves changes that the next one can see, but that a power cut can still take back.
+fn check_kill_and_power_cut(killed: Job, next: Job) {
+  start = scanned_history()
+  states = [start, start.after(killed)]
+  for ending in endings_of(killed) {
+    with Fs, Disk, FileInfo, FileControl = ending.disk.at_snapshot() {
+      check_power_cuts_during(next, if ending.is_killed { states[..] } else { states[1..] })
     }
-
-    changes += 1
   }
-
-  expect changes > 0
 }
 
-type Work = put(Card, Details) | job(Job)
+test "a kill, and then a power cut during the next run, lose nothing that was done" {
+  set_time_limit(120s)
+  jobs: List<Job> = [:write_ada, :write_bob, :flush, :merge, :split, :join]
+  (killed, next) = (each(jobs), each(jobs))
+  create_shared_store()
+  check_kill_and_power_cut(killed, next)
+}
 
-// The disk fails some of the work's changes or its first sync, and may be left as a kill would
-// leave it. Returns that disk, and whether the work was reported as done.
-fn with_faults(disk: FakeDisk, edit rng: random.Rng, work: Work) -> (FakeDisk, Bool) {
+test "a kill and then a power cut leave a snapshot, a restore or a drop whole or not made" {
+  set_time_limit(120s)
+  killed = each(Job.snapshot("monday"), Job.restore("friday"), Job.drop("friday"), Job.merge)
+  name: SnapshotName = if killed is :snapshot(_) { "monday" } else { "friday" }
+  next = each(Job.snapshot(name), Job.restore(name), Job.drop(name), Job.merge)
+  create_shared_store()
+  for job in [Job.snapshot("friday"), :write_ada, :merge, :write_bob] { carry_out(job) }
+  check_kill_and_power_cut(killed, next)
+}
+
+// The disk fails some of the job's changes or its first sync, and may be left as a kill would
+// leave it. Returns that disk, and whether the job was reported as done.
+fn with_faults(disk: FakeDisk, edit rng: random.Rng, job: Job) -> (FakeDisk, Bool) {
   with Fs, Disk, FileInfo, FileControl = disk.at_snapshot() {
     Disk.failing_changes = List.filled_by(rng.below(3), _ => rng.below(8))
     Disk.failing_syncs = if rng.below(8) == 0 { 1 } else { 0 }
     Disk.snapshot_at = if rng.below(2) == 0 { rng.below(12) } else { -1 }
     has_returned = {
-      match work {
-        :put(card, details) => {
-          var store = Store.open("db", :change)
-          _ = store.serve([:put(card, details)])
-        }
-        :job(job) => carry_out(job) catch Refusal(_) {}
-      }
-
+      carry_out(job) catch Refusal(_) {}
       true
     } catch io.Error(_) {
       false
@@ -430,7 +478,7 @@ test "no series of kills, failed calls and power cuts loses a write that was don
     if rng.below(8) == 0 {
       jobs: List<Job> = [:flush, :merge, :split, :join]
       job = jobs[rng.below(jobs.size)]
-      disk = with_faults(disk, edit rng, :job(job)).0
+      disk = with_faults(disk, edit rng, job).0
     } else {
       // The records cross the disk's blocks, and a few fill one.
       details = Details("x".repeat(1 + rng.below(5_000)))
@@ -483,18 +531,13 @@ test "whatever a killed run leaves behind, a flush needs no more room for it" {
   killed = each(Job.flush, Job.merge)
   create_shared_store()
   carry_out(:write_ada)
-  var changes = 0
-  while killed_during(killed, changes) is some(disk) {
-    with Fs, Disk, FileInfo, FileControl = take disk {
+  for ending in endings_of(killed) {
+    with Fs, Disk, FileInfo, FileControl = ending.disk.at_snapshot() {
       carry_out(:write_bob)
       Fs.free_bytes = max(room_for_flush() - bytes_on_disk(), 0)
       carry_out(:flush)
     }
-
-    changes += 1
   }
-
-  expect changes > 0
 }
 
 // Refuses to open a file once the disk has `limit` of them open.
@@ -594,31 +637,17 @@ test "a merge of more files than may be open loses nothing, wherever it's killed
   _ = setup.serve([:delete(101), :put(402, "newer")])
   records = all_records(setup)
 
-  is_flush = each(false, true)
-  var changes = 0, is_killed = true
-  while is_killed {
-    with Fs, Disk, FileInfo, FileControl = Disk.at_snapshot() {
-      Disk.snapshot_at = changes
-      with Disk = OpenLimit { limit: 12 } {
-        var store = Store.open("db", :change, tiny)
-        if is_flush { store.flush() } else { store.merge(cards.all_cards) }
-      }
-
-      is_killed = Disk.has_snapshot()
-
-      // Seed 0 stands for a kill with no power cut after it.
-      for seed in 0..8 {
-        with Fs, Disk, FileInfo, FileControl = Disk.at_snapshot() {
-          if seed > 0 { Disk.restart(seed) }
-          expect all_records(Store.open("db", :inspect)) == records
-        }
+  endings = endings_of(each(Job.merge, Job.flush), settings: tiny, open_limit: 12)
+  expect endings.size > 36
+  for ending in endings {
+    // Seed 0 stands for a kill with no power cut after it.
+    for seed in 0..8 {
+      with Fs, Disk, FileInfo, FileControl = ending.disk.at_snapshot() {
+        if seed > 0 { Disk.restart(seed) }
+        expect all_records(Store.open("db", :inspect)) == records
       }
     }
-
-    changes += 1
   }
-
-  expect changes > 36
 }
 
 test "a balance and then a merge cure a scan that has too many files" {
@@ -646,7 +675,7 @@ type Event = step(Step) | snapshot(Day) | drop(Day) | restore(Day, Slot, Slot)
 // A snapshot is a copy of the model. The oldest is first.
 data History { now: Model, snapshots: List<(SnapshotName, Model)> = [] }
 
-fn History.find(self, day: Day) -> Size? { @snapshots.find_where(((name, _)) => name == day.name) }
+fn History.find(self, name: SnapshotName) -> Size? { @snapshots.find_where(each => each.0 == name) }
 
 // Restores these cards from the snapshot at position `at`.
 fn History.restore(edit self, at: Size, first: Card, last: Card) {
@@ -660,7 +689,7 @@ fn History.apply(edit self, edit store: Store, event: Event, version: Details) {
   match event {
     :step(step) => take_step(edit store, edit @now, step, version)
     :snapshot(day) => {
-      if @find(day) is not none {
+      if @find(day.snapshot()) is not none {
         expect store.take_snapshot(day.snapshot()) fails NameProblem(:in_use(_))
         return
       }
@@ -669,7 +698,7 @@ fn History.apply(edit self, edit store: Store, event: Event, version: Details) {
       @snapshots.push((day.snapshot(), @now))
     }
     :drop(day) => {
-      at = @find(day) else {
+      at = @find(day.snapshot()) else {
         expect store.drop_snapshot(day.snapshot()) fails NameProblem(:unknown(_))
         return
       }
@@ -680,7 +709,7 @@ fn History.apply(edit self, edit store: Store, event: Event, version: Details) {
     :restore(day, one, other) => {
       (first, last) = (min(one, other), max(one, other))
       span = Span { first: card_of(first), last: card_of(last) }
-      at = @find(day) else {
+      at = @find(day.snapshot()) else {
         expect store.restore(day.snapshot(), span) fails NameProblem(:unknown(_))
         return
       }
@@ -714,7 +743,7 @@ fn check_events(events: [Event]) {
   var history = History { now: Model() }
   for version, event in events {
     (summaries, bytes_before) = (snapshot_summaries("db"), bytes_in_sorted_files())
-    dropped = if event is :drop(day) { history.find(day) } else { none }
+    dropped = if event is :drop(day) { history.find(day.snapshot()) } else { none }
 
     var store = Store.open("db", :change, tiny)
     history.apply(edit store, event, "v{version}")
@@ -769,79 +798,36 @@ test "however often snapshots are taken between writes, no range's files pile up
   }
 }
 
-// Each is the work of one run.
-type Errand = snapshot | restore | drop | merge
-
-fn Errand.run(self, name: SnapshotName) {
-  var store = Store.open("db", :change)
-  match self {
-    :snapshot => store.take_snapshot(name) catch NameProblem(:in_use(_)) {}
-    :restore => _ = store.restore(name, Span { first: 2, last: 7 }) catch NameProblem(:unknown(_)) {
-      return
-    }
-    :drop => store.drop_snapshot(name) catch NameProblem(:unknown(_)) {}
-    :merge => store.merge(cards.all_cards)
-  }
-}
-
-fn Errand.outcome(self, name: SnapshotName, take history: History) -> History {
-  found = history.snapshots.find_where(each => each.0 == name)
-  match (self, found) {
-    (:snapshot, none) => history.snapshots.push((name, history.now))
-    (:restore, some(at)) => history.restore(at, 2, 7)
-    (:drop, some(at)) => _ = history.snapshots.remove(at)
-    else => {}
-  }
-
-  history
-}
-
-fn put_with_upkeep(card: Card) {
-  var store = Store.open("db", :change)
-  _ = store.serve([:put(card, "Ada")])
-  store.do_upkeep()
-}
-
 test "wherever a write or its merge is killed, the write after the next snapshot catches up" {
   Store.create("db")
   for card in 0..9 {
-    put_with_upkeep(Card(card))
-    Errand.snapshot.run(SnapshotName("night-{card}"))
+    carry_out(:put_with_upkeep(Card(card)))
+    carry_out(:snapshot(SnapshotName("night-{card}")))
   }
 
   expect manifest.load(db_folder()).layout.files().size == 9
-  var changes = 0, is_killed = true
-  while is_killed {
-    with Fs, Disk, FileInfo, FileControl = Disk.at_snapshot() {
-      Disk.snapshot_at = changes
-      put_with_upkeep(0)
-      is_killed = Disk.has_snapshot()
-      with Fs, Disk, FileInfo, FileControl = Disk.at_snapshot() {
-        Errand.snapshot.run("friday")
-        put_with_upkeep(9)
-        expect manifest.load(db_folder()).layout.files().size <= 2
-        expect scanned() == Model.of_pairs(List.filled_by(10, card => (Card(card), Details("Ada"))))
-      }
+  for ending in endings_of(:put_with_upkeep(0)) {
+    with Fs, Disk, FileInfo, FileControl = ending.disk.at_snapshot() {
+      carry_out(:snapshot("friday"))
+      carry_out(:put_with_upkeep(9))
+      expect manifest.load(db_folder()).layout.files().size <= 2
+      expect scanned() == Model.of_pairs(List.filled_by(10, card => (Card(card), Details("Ada"))))
     }
-
-    changes += 1
   }
-
-  expect changes > 1
 }
 
 test "a scan of a snapshot holds nobody up, and finishes after the snapshot is dropped" {
   create_shared_store()
   carry_out(:write_bob)  // This gives the second range a file that the first doesn't open.
   before = scanned()
-  Errand.snapshot.run("friday")
+  carry_out(:snapshot("friday"))
   files = manifest.load(db_folder()).files()
 
   var found = Model()
   scan_at("db", "friday", cards.all_cards, (card, details) => {
     if card == 0 {
       for job in [Job.write_ada, :merge] { carry_out(job) }
-      Errand.drop.run("friday")
+      carry_out(:drop("friday"))
       expect files.all(file => not io.exists("db/{sorted_files.name(file)}"))
     }
 
@@ -861,60 +847,6 @@ fn scanned_history() -> History {
   }
 
   history
-}
-
-// This is `check_power_cuts_during`, but it looks at the snapshots too.
-fn Errand.check_power_cuts(self, name: SnapshotName, before: [History]) {
-  after = before.map(history => @outcome(name, history))
-  var changes = 0, is_done = false
-  while not is_done {
-    with Fs, Disk, FileInfo, FileControl = Disk.at_snapshot() {
-      Disk.power_loss_after = changes
-      is_done = {
-        @run(name)
-        true
-      } catch io.Error(_) {
-        false
-      }
-
-      for seed in 0..32 {
-        with Fs, Disk, FileInfo, FileControl = Disk.at_snapshot() {
-          Disk.restart(seed)
-          found = scanned_history()
-          expect after.has(found) or (not is_done and before.has(found))
-        }
-      }
-    }
-
-    changes += 1
-  }
-}
-
-test "a kill and then a power cut leave a snapshot, a restore or a drop whole or not made" {
-  set_time_limit(120s)
-  (killed, next) = (each(Errand.all), each(Errand.all))
-  name: SnapshotName = if killed is :snapshot { "monday" } else { "friday" }
-  create_shared_store()
-  Errand.snapshot.run("friday")
-  for job in [Job.write_ada, :merge, :write_bob] { carry_out(job) }
-
-  start = scanned_history()
-  before = [start, killed.outcome(name, start)]
-  var changes = 0, is_killed = true
-  while is_killed {
-    with Fs, Disk, FileInfo, FileControl = Disk.at_snapshot() {
-      Disk.snapshot_at = changes
-      killed.run(name)
-      is_killed = Disk.has_snapshot()
-      with Fs, Disk, FileInfo, FileControl = Disk.at_snapshot() {
-        next.check_power_cuts(name, if is_killed { before[..] } else { before[1..] })
-      }
-    }
-
-    changes += 1
-  }
-
-  expect changes > 1
 }
 
 test "a merge leaves alone a backup that's moved into its store's place" {
@@ -964,21 +896,20 @@ test "cleanup removes all that a killed command left, even after joins, and noth
   (range_count, stride) = each((1, 1), (3, 1), (max_ranges + 6, 11))
   (killed, is_joined) = (each(Job.flush, Job.merge), each(false, true))
   records = create_divided_store(range_count, 1)
-  Errand.snapshot.run("friday")
+  carry_out(:snapshot("friday"))
   var writer = Store.open("db", :change)
   _ = writer.serve(records.map(record => Request.put(record.card, "new")))
   expected = all_records(writer)
 
-  var changes = 0
-  while killed_during(killed, changes) is some(disk) {
-    with Fs, Disk, FileInfo, FileControl = take disk {
+  for ending in endings_of(killed, stride) {
+    with Fs, Disk, FileInfo, FileControl = ending.disk.at_snapshot() {
       var store = Store.open("db", :change)
 
       // A flush writes a file for each range and then a log, before it saves the manifest.
       foreign = add_foreign_names(store.manifest.next_file + range_count)
       while is_joined and store.manifest.layout.ranges.size > 1 { _ = store.join(0) }
       _ = take store
-      Errand.drop.run("friday")
+      carry_out(:drop("friday"))
 
       saved = manifest.load(db_folder())
       own = saved.files().map(file => sorted_files.name(file))
@@ -986,11 +917,7 @@ test "cleanup removes all that a killed command left, even after joins, and noth
       expect io.list_names("db") == (own + foreign).sorted()
       expect all_records(Store.open("db", :inspect)) == expected
     }
-
-    changes += stride
   }
-
-  expect changes > 0
 }
 
 // Leaves the store as it would be if every other card had been restored, one at a time. Returns its
@@ -1022,10 +949,7 @@ fn create_striped_store(restores: Size) -> List<Record> {
 // It's the time limit that this tests.
 test "after 25,000 one-card restores, a put, a flush and a merge are quick" {
   records = create_striped_store(25_000)
-  match each(none, some(Job.flush), some(Job.merge)) {
-    some(job) => carry_out(job)
-    none => put_with_upkeep(cards.last_card)
-  }
+  carry_out(each(Job.put_with_upkeep(cards.last_card), Job.flush, Job.merge))
 
   expect manifest.load(db_folder()).layout.ranges[0].references.size <= 8
   expect all_records(Store.open("db", :inspect))[..records.size] == records
