@@ -1,31 +1,31 @@
 // These tests run the real main on a simulated machine.
-import server/scenarios {
-  CommandResult, check_all_or_nothing, check_concurrent, read_file_bytes, run_command, write_file,
-}
 import file_details
 import shlex
 import sim
+import server/scenarios {
+  CommandResult, check_concurrent, read_file_bytes, run_command, write_file,
+}
 import ./tests/harms { Harm }
 
 // Runs a command that has to succeed on the store in db/, and returns what it prints.
-fn db(command: Str, input: Str = "") -> Text {
+pub fn db(command: Str, input: Str = "") -> Text {
   result = run_command("db {command}", input: input)
   expect (result.exit_code, result.stderr) == (0, "")
   result.stdout
 }
 
-fn with_store(scene: fn()) {
+pub fn with_store(scene: fn()) {
   scenarios.run(main, autostart: false, () => {
     _ = db("init")
     scene()
   })
 }
 
-fn failure(exit_code: Int, message: Str) -> CommandResult {
+pub fn failure(exit_code: Int, message: Str) -> CommandResult {
   CommandResult { exit_code, stderr: "loyalty: {message}\n" }
 }
 
-fn stopped_line(line: Int) -> Text { "loyalty: stopped after line {line}\n" }
+pub fn stopped_line(line: Int) -> Text { "loyalty: stopped after line {line}\n" }
 
 type Files = List<(Text, List<u8>)>
 
@@ -42,19 +42,13 @@ fn files_in(folder: Str) -> Files {
 fn file_names() -> List<Text> { files_in("db").map(((name, _)) => name) }
 
 // Runs a command that has to end this way, and leave every file as it was.
-fn expect_no_change(command: Str, expected: CommandResult) {
+pub fn expect_no_change(command: Str, expected: CommandResult) {
   before = files_in("db")
   expect run_command("db {command}") == expected
   expect files_in("db") == before
 }
 
-fn sorted_names() -> List<Text> { file_names().filter(name => name.ends_with(".sorted")) }
-
-fn damage(path: Str, at: Size) {
-  var contents = read_file_bytes(path) else panic("{path} is missing")
-  contents[at] ^= 1
-  write_file(path, contents)
-}
+pub fn sorted_names() -> List<Text> { file_names().filter(name => name.ends_with(".sorted")) }
 
 test "a record is written, replaced and deleted" with scenarios {
   with_store(() => {
@@ -109,29 +103,6 @@ test "only init makes a store, and never over other files" with scenarios {
     expect run_command("db init") == failure(1, "a new store needs an empty folder")
     write_file("orphan/000001.log", "writes whose manifest was lost")
     expect run_command("orphan init") == failure(1, "a new store needs an empty folder")
-  })
-}
-
-test "a damaged manifest is reported" with scenarios {
-  with_store(() => {
-    damage("db/manifest", 9)
-    expect run_command("db get 1") == failure(3, "the store's file manifest is damaged")
-  })
-}
-
-test "whatever fails, a store is made whole or not at all" with scenarios {
-  with_store(() => check_all_or_nothing("new init", reads: ["new get 1"]))
-}
-
-// A write that's tried again may be in the log twice, so its size may differ.
-const log_size: List<Text> = ["db/receipt"]
-
-test "whatever fails, a write is made whole or not at all" with scenarios {
-  with_store(() => {
-    _ = db("put 1 Ada")
-    _ = db("put 2 Bob")
-    command = each("db put 1 Cy", "db delete 1")
-    check_all_or_nothing(command, reads: ["db get 1", "db get 2"], ignored_files: log_size)
   })
 }
 
@@ -209,29 +180,6 @@ test "run changes nothing if a line after its first group is bad" with scenarios
   })
 }
 
-test "a run that fails keeps its earlier groups, and prints their answers" with scenarios {
-  with_store(() => {
-    _ = db("--flush-bytes 1 put 9 Zed")
-    damage("db/000002.sorted", 9)
-    input = "put 1 Ada\nget 1\n".repeat(5_000) + "put 2 Bob\nget 9\n"
-    expect run_command("db run", input: input) == CommandResult {
-      exit_code: 3,
-      stdout: "1 Ada\n".repeat(5_000),
-      stderr: "loyalty: the store's file 000002.sorted is damaged\n" + stopped_line(10_000),
-    }
-
-    expect db("scan --to 8") == "1 Ada\n"
-  })
-}
-
-test "whatever fails, a group of writes is made whole or not at all" with scenarios {
-  with_store(() => {
-    _ = db("put 1 Ada")
-    input = "delete 1\nput 2 {"Bob".repeat(400)}\nput 3 Cy\n"
-    check_all_or_nothing("db run", input: input, reads: ["db scan"], ignored_files: log_size)
-  })
-}
-
 test "a new store has one range, of every card" with scenarios {
   with_store(() => {
     expect db("ranges") == """
@@ -262,27 +210,6 @@ test "a log is flushed at 1 MiB unless another size is given" with scenarios {
   })
 }
 
-test "a damaged sample is reported, and the records are still served" with scenarios {
-  with_store(() => {
-    _ = db("put 1 Ada")
-    damage("db/traffic", 5)
-    warning = "loyalty: the store's file traffic is damaged, so sampling starts again\n"
-    expect run_command("db get 1") == CommandResult { stdout: "Ada\n", stderr: warning }
-    expect db("get 1") == "Ada\n"
-  })
-}
-
-test "a full disk refuses writes, and still serves reads" with scenarios {
-  with_store(() => {
-    _ = db("put 1 Ada")
-    scenarios.main_host().edit_disk((edit disk) => disk.free_bytes = 0)
-    expect run_command("db put 1 Bob").exit_code == 3
-    read = run_command("db get 1")
-    expect (read.exit_code, read.stdout) == (0, "Ada\n")
-    expect read.stderr.starts_with("loyalty: upkeep was put off: ")
-  })
-}
-
 test "a flush on a full disk uses the room that a killed merge left behind" with scenarios {
   with_store(() => {
     write_blocks([1, 2])
@@ -293,56 +220,6 @@ test "a flush on a full disk uses the room that a killed merge left behind" with
     write_file("db/000002.sorted", old_file)
     scenarios.main_host().edit_disk((edit disk) => disk.free_bytes = 0)
     expect db("flush") == ""
-  })
-}
-
-test "a damaged sorted file is reported" with scenarios {
-  with_store(() => {
-    _ = db("--flush-bytes 1 put 1 Ada")
-    damage("db/000002.sorted", 9)
-    expect run_command("db get 1") == failure(3, "the store's file 000002.sorted is damaged")
-  })
-}
-
-// Leaves an old record for card 1 in file 2, its last one in file 4, and a write in log 5.
-fn overwrite_in_a_second_file() {
-  for command in ["put 1 old", "flush", "put 1 new", "flush", "put 2 Bob"] { _ = db(command) }
-}
-
-test "a missing file is reported, and not taken for an empty one" with scenarios {
-  with_store(() => {
-    overwrite_in_a_second_file()
-    path = each("db/000004.sorted", "db/000005.log")
-    scenarios.remove_file(path)
-    expect run_command("db {each("get 1", "scan", "ranges", "merge")}")
-      == failure(3, "{path}: no such file or folder")
-  })
-}
-
-test "a log whose end is lost is reported, and no deleted record comes back" with scenarios {
-  with_store(() => {
-    for command in ["put 1 Ada", "flush", "put 2 Bob", "delete 1"] { _ = db(command) }
-    whole = read_file_bytes("db/000003.log") else panic("the log is missing")
-    write_file("db/000003.log", whole[..whole.size - 30] + List.filled(each(0, 30), u8(0)))
-    expect run_command("db {each("get 1", "scan", "put 3 Cy", "flush")}")
-      == failure(3, "the store's file 000003.log is damaged")
-
-    write_file("db/000003.log", whole)
-    expect db("scan") == "2 Bob\n"
-  })
-}
-
-test "damage to a newer file fails a read or a merge, and no older record stands in"
-    with scenarios {
-  with_store(() => {
-    overwrite_in_a_second_file()
-    damage("db/000004.sorted", 9)
-    expect run_command("db {each("get 1", "scan", "merge")}")
-      == failure(3, "the store's file 000004.sorted is damaged")
-
-    // Nothing was thrown away, so a restored file brings the store back.
-    damage("db/000004.sorted", 9)
-    expect db("scan") == "1 new\n2 Bob\n"
   })
 }
 
@@ -360,15 +237,8 @@ test "a store that the first version wrote still reads" with scenarios {
   })
 }
 
-test "whatever fails, a flush loses nothing" with scenarios {
-  with_store(() => {
-    for command in ["put 1 Ada", "flush", "put 2 Bob", "delete 1"] { _ = db(command) }
-    check_all_or_nothing("db flush", reads: ["db get 1", "db get 2"])
-  })
-}
-
 // Writes cards 1 to 8 to one file, and makes the last two busy.
-fn start_promotion() {
+pub fn start_promotion() {
   for card in 1..=8 { _ = db("put {card} old") }
   _ = db("flush")
   _ = db("run", input: "get 7\nget 8\n".repeat(6))
@@ -405,7 +275,7 @@ fn sample_only(low: Card, high: Card) {
 }
 
 // Writes a file in which each of these cards has a block of its own.
-fn write_blocks(members: [Card]) {
+pub fn write_blocks(members: [Card]) {
   for card in members { _ = db("put {card} {"x".repeat(5_000)}") }
   _ = db("flush")
 }
@@ -442,15 +312,6 @@ test "one card can't be split, and the last range can't be joined" with scenario
     expect db("split 0") == "split into 0-0 and 1-9999999999999999999\n"
     expect run_command("db split 0") == failure(1, "a range of one card can't be split")
     expect run_command("db join 1") == failure(1, "the last range has no next one to join")
-  })
-}
-
-test "whatever fails, a split or a join is made whole or not at all" with scenarios {
-  with_store(() => {
-    start_promotion()
-    _ = db("split 1")
-    _ = db("put 3 new")
-    check_all_or_nothing(each("db split 1", "db join 1"), reads: ["db ranges", "db scan"])
   })
 }
 
@@ -539,21 +400,13 @@ test "merging a store whose records are all deleted leaves no sorted file" with 
   })
 }
 
-test "whatever fails, a merge loses nothing and brings nothing back" with scenarios {
-  with_store(() => {
-    start_promotion()
-    for command in ["split 1", "delete 2", "put 8 new"] { _ = db(command) }
-    check_all_or_nothing("db merge", reads: ["db scan"])
-  })
-}
-
 // Returns the input of a `run` that reads these cards in turn.
-fn gets(first: Int, last: Int, count: Size) -> Text {
+pub fn gets(first: Int, last: Int, count: Size) -> Text {
   List.filled_by(count, at => "get {first + at % (last - first + 1)}\n").join("")
 }
 
 // The first card of each range.
-fn range_starts() -> List<Text> {
+pub fn range_starts() -> List<Text> {
   table = db("ranges").cut_text("\n\n").0.lines()
   table[1..].map(row => "{(row.words().get(1) else panic("a row has its cards")).cut('-').0}")
 }
@@ -660,102 +513,17 @@ test "the ranges follow a promotion by themselves" with scenarios {
   })
 }
 
-test "whatever fails, a balance loses nothing" with scenarios {
-  with_store(() => {
-    start_promotion()
-    _ = db("run", input: gets(1, 8, 104))
-    check_all_or_nothing("db balance", reads: ["db scan"])
-  })
-}
-
-test "whatever fails, a write that sets off a flush and a merge is safe" with scenarios {
-  with_store(() => {
-    for card in 1..=8 { _ = db("--flush-bytes 1 put {card} old") }
-    check_all_or_nothing("db --flush-bytes 1 delete 1", reads: ["db scan"], ignored_files: log_size)
-  })
-}
-
-test "the log is still flushed while a damaged index stops the balancing" with scenarios {
-  with_store(() => {
-    start_promotion()
-    damage("db/000002.sorted", 60)
-    result = run_command("db --flush-bytes 1 run", input: "put 20 a\nput 21 b\n".repeat(5_000))
-    expect result.stderr.contains("000002.sorted is damaged")
-    expect read_file_bytes("db/000003.log") is none
-
-    // The balance is still due.
-    warning = "loyalty: upkeep was put off: the store's file 000002.sorted is damaged\n"
-    expect run_command("db get 21") == CommandResult { stdout: "b\n", stderr: warning }
-  })
-}
-
-test "a damaged index doesn't fail a flush that has no need of it" with scenarios {
-  with_store(() => {
-    start_promotion()
-    damage("db/000002.sorted", 60)
-    _ = db("put 20 a")
-    expect db("flush") == ""
-  })
-}
-
-test "requests are still sampled while a damaged index stops the balancing" with scenarios {
-  with_store(() => {
-    start_promotion()
-    damage("db/000002.sorted", 60)
-    before = read_file_bytes("db/traffic")
-    expect run_command("db run", input: gets(20, 21, 10_000)).stderr.contains("is damaged")
-    expect read_file_bytes("db/traffic") != before
-  })
-}
-
 // Returns puts to cards 10 to 99 in turn. By default they fill one group of a `run`.
-fn puts(details: Str, count: Size = 10_000) -> Text {
+pub fn puts(details: Str, count: Size = 10_000) -> Text {
   List.filled_by(count, at => "put {10 + at % 90} {details}\n").join("")
 }
 
-const file_2_warning = "loyalty: upkeep was put off: the store's file 000002.sorted is damaged\n"
-
-fn ruin_the_only_file() {
-  input = "put 1 Ann\nput 7 Bob\nput 0900 Cy\nget 900\n"
-  expect db("--flush-bytes 1 run", input: input) == "900 Cy\n"
-  write_file("db/000002.sorted", "This is no longer a sorted file.\n")
-}
-
-test "a run goes on past a damaged file that only its upkeep needs" with scenarios {
-  with_store(() => {
-    ruin_the_only_file()
-    expect run_command("db run", input: puts("x") + "put 7 Bob, 5 points\nget 7\n")
-      == CommandResult { stdout: "7 Bob, 5 points\n", stderr: file_2_warning }
-    expect run_command("db get 0007")
-      == CommandResult { stdout: "Bob, 5 points\n", stderr: file_2_warning }
-    expect run_command("db get 900") == failure(3, "the store's file 000002.sorted is damaged")
-  })
-}
-
-test "a get that needs the damaged file stops a run, which says how far it got" with scenarios {
-  with_store(() => {
-    ruin_the_only_file()
-    _ = run_command("db run", input: puts("x") + "put 7 Bob, 5 points\nget 7\n")
-    first_group = "get 7\n" + puts("y", 9_998) + "put 8 Di\n"
-    cause = "loyalty: the store's file 000002.sorted is damaged\n"
-    expect run_command("db run", input: first_group + "put 7 Bob, 9 points\nget 8\nget 900\n")
-      == CommandResult {
-        exit_code: 3,
-        stdout: "7 Bob, 5 points\n",
-        stderr: file_2_warning + cause + stopped_line(10_000),
-      }
-
-    expect run_command("db run", input: "get 7\nget 8\nget 99\n")
-      == CommandResult { stdout: "7 Bob, 5 points\n8 Di\n99 y\n", stderr: file_2_warning }
-  })
-}
-
-fn saved_manifest() -> manifest.Manifest {
+pub fn saved_manifest() -> manifest.Manifest {
   scenarios.main_host().run_function(() => manifest.load(io.Folder.open_to_edit("db")))
 }
 
 // Gives cards 0-1, 2-3 and 4-5 a range each, with as many files as a range has before it's merged.
-fn fill_three_ranges() {
+pub fn fill_three_ranges() {
   for cut in [Card(2), 4] {
     sample_only(cut - 1, cut)
     _ = db("split {cut}")
@@ -765,12 +533,12 @@ fn fill_three_ranges() {
   for _ in 0..8 { _ = db("--flush-bytes 1 run", input: input) }
 }
 
-fn oldest_file_of(card: Card) -> Text {
+pub fn oldest_file_of(card: Card) -> Text {
   sorted_files.name(saved_manifest().layout.files_for(card).last() else panic("it has no file"))
 }
 
 // Harms one of the store's files, and returns the warning that upkeep gives when it needs that.
-fn inflict(harm: Harm, name: Str) -> Text {
+pub fn inflict(harm: Harm, name: Str) -> Text {
   scenarios.main_host().run_function(() => harm.apply_to(io.Folder.open_to_edit("db"), name))
   "loyalty: upkeep was put off: " + match harm {
     :bad_block | :bad_index | :cut_short => "the store's file {name} is damaged\n"
@@ -778,50 +546,9 @@ fn inflict(harm: Harm, name: Str) -> Text {
   }
 }
 
-test "whatever file is harmed, a run that doesn't need it is made in full, with one warning"
-    with scenarios {
-  // With a step of 2, a range has only one busy card, so the balancing leaves it alone.
-  (harmed, harm, step) = (each(0, 2, 4), each(Harm.all), each(1, 2))
-  var input = "", answers = ""
-  for round in 1..=2_000 * step {
-    for card in 0..6 by step {
-      input.add("put {card} v{round}\nget {card}\n")
-      answers.add("{card} v{round}\n")
-    }
-  }
-
-  with_store(() => {
-    fill_three_ranges()
-    name = oldest_file_of(Card(harmed))
-    warning = inflict(harm, name)
-    expect run_command("db --flush-bytes 1 run", input: input)
-      == CommandResult { stdout: answers, stderr: warning }
-
-    scenarios.power_loss()
-    for card in 0..6 by step {
-      expect run_command("db get {card}").stdout == "v{2_000 * step}\n"
-    }
-
-    for range in saved_manifest().layout.ranges {
-      is_harmed = range.references.any(reference => sorted_files.name(reference.file) == name)
-      expect is_harmed == (harmed <= range.span.first <= harmed + 1)
-      expect is_harmed or range.references.size <= 8
-    }
-  })
-}
-
-test "ranges are still balanced while a damaged block fails every flush" with scenarios {
-  with_store(() => {
-    fill_three_ranges()
-    warning = inflict(:bad_block, oldest_file_of(4))
-    expect run_command("db --flush-bytes 1 run", input: puts("x")).stderr == warning
-    expect range_starts().size >= 5
-  })
-}
-
 // Returns that many groups, of which the nth writes n to cards 1 and 2 and reads them back. Each
 // has two blank lines, so its last request is on line 10,002 * n - 1.
-fn numbered_groups(count: Size) -> Text {
+pub fn numbered_groups(count: Size) -> Text {
   List
     .filled_by(count, at => {
       "put 1 {at + 1}\n".repeat(9_997) + "get 1\r\n\nput 2 {at + 1}\nget 2\n \n"
@@ -831,7 +558,7 @@ fn numbered_groups(count: Size) -> Text {
 
 // Checks a run of two such groups against what's on the disk after a power cut, and returns how
 // many groups it says are finished.
-fn check_finished_groups(result: CommandResult) -> Int {
+pub fn check_finished_groups(result: CommandResult) -> Int {
   finished = result.stdout.lines().size / 2
   expect result.stdout == ["", "1 1\n2 1\n", "1 1\n2 1\n1 2\n2 2\n"][finished]
   expect result.exit_code == if finished == 2 { 0 } else { 3 }
@@ -846,53 +573,6 @@ fn check_finished_groups(result: CommandResult) -> Int {
   found = run_command("db run", input: "get 1\nget 2\n").stdout
   expect found == states[finished] or (finished < 2 and found == states[finished + 1])
   finished
-}
-
-test "whichever change to the disk fails, a run's answers and its last line match what it made"
-    with scenarios {
-  set_time_limit(120s)
-  (is_damaged, input) = (each(false, true), numbered_groups(2))
-  var outcomes = List<Int>(), has_met_fault = true
-  while has_met_fault {
-    with_store(() => {
-      fill_three_ranges()
-      if is_damaged { _ = inflict(:bad_block, oldest_file_of(0)) }
-      scenarios.main_host().edit_disk((edit disk) => disk.failing_changes = [outcomes.size])
-      result = run_command("db --flush-bytes 1 run", input: input)
-      has_met_fault = scenarios.main_host()
-        .edit_disk((edit disk) => replace(edit disk.failing_changes, []).is_empty())
-      outcomes.push(check_finished_groups(result))
-    })
-  }
-
-  expect Set.of(outcomes) == Set.of([0, 1, 2])
-}
-
-test "a run that has gone past a damaged file still stops for any other failure of its upkeep"
-    with scenarios {
-  with_store(() => {
-    fill_three_ranges()
-    _ = inflict(:bad_block, oldest_file_of(0))
-    path = "db/{oldest_file_of(2)}"
-    scenarios.main_host().edit_disk((edit disk) => disk.denied = [path])
-    result = run_command("db --flush-bytes 1 run", input: numbered_groups(2))
-    expect result.stderr.starts_with("loyalty: {path}: ")
-    expect check_finished_groups(result) == 1
-  })
-}
-
-test "a disk that fills during a run's upkeep stops it after that group" with scenarios {
-  with_store(() => {
-    _ = db("run", input: numbered_groups(1))
-    log = read_file_bytes("db/000001.log") else panic("the log is missing")
-    _ = db("run", input: "put 1 old\nput 2 old\n")
-
-    // There's room to log one more group, but not to save the sample after it.
-    scenarios.main_host().edit_disk((edit disk) => disk.free_bytes = log.size)
-    result = run_command("db run", input: numbered_groups(1) + "get 1\n")
-    expect result.stderr.contains("loyalty: db/traffic: the disk is full\n")
-    expect check_finished_groups(result) == 1
-  })
 }
 
 // Gives each of the first cards a range, as an older version could for any count.
@@ -1061,33 +741,6 @@ test "a name that's in use or unknown is refused, and not even the log is flushe
   })
 }
 
-test "a snapshot neither merges nor reads a sorted file" with scenarios {
-  with_store(() => {
-    ruin_the_only_file()
-    for round in 1..=10 {
-      // It's the put that tries a merge, once the range has nine files.
-      expect run_command("db put 1 v{round}")
-        == CommandResult { stderr: if round > 8 { file_2_warning } else { "" } }
-      _ = db("snapshot s{round}")
-    }
-
-    expect sorted_names().size == 11
-    expect db("get 1 --at s4") == "v4\n"
-    expect run_command("db {each("get 7", "scan")} --at s4")
-      == failure(3, "the store's file 000002.sorted is damaged")
-  })
-}
-
-test "reading a snapshot isn't traffic, and doesn't need the log" with scenarios {
-  with_store(() => {
-    for command in ["put 1 Ada", "snapshot friday", "put 1 Bob"] { _ = db(command) }
-    if each(false, true) { damage("db/000003.log", 0) }
-    expect_no_change("get 1 --at friday", CommandResult { stdout: "Ada\n" })
-    expect_no_change("scan --at friday", CommandResult { stdout: "1 Ada\n" })
-    expect_no_change("snapshots", CommandResult { stdout: "friday 0 B\n" })
-  })
-}
-
 test "snapshots are listed oldest first, and a dropped one's name can be used again"
     with scenarios {
   with_store(() => {
@@ -1121,18 +774,6 @@ test "a snapshot's size is that of the files which only it holds, and a drop rem
     expect sorted_names() == ["000002.sorted", "000006.sorted", "000007.sorted"]
     _ = db("drop a")
     expect sorted_names() == ["000006.sorted", "000007.sorted"]
-  })
-}
-
-test "a snapshot whose file is harmed can be listed and dropped" with scenarios {
-  (harm, size) =
-    each((Harm.bad_block, 53), (Harm.bad_index, 8), (Harm.cut_short, 10), (Harm.missing, 0))
-  with_store(() => {
-    for command in ["put 1 Ada", "snapshot a", "delete 1", "merge"] { _ = db(command) }
-    _ = inflict(harm, "000002.sorted")
-    expect db("snapshots") == "a {size} B\n"
-    _ = db("drop a")
-    expect sorted_names() == []
   })
 }
 
@@ -1212,59 +853,6 @@ test "a restore gives today's ranges clips of the snapshot's files, and writes n
   })
 }
 
-test "a restore from a harmed file names it, and changes nothing" with scenarios {
-  // File 4 hides all that file 2 has for the span, but a scan would still need file 2.
-  (harm, name) = (each(Harm.all), each("000002.sorted", "000004.sorted"))
-  with_store(() => {
-    overwrite_in_a_second_file()
-    for command in ["snapshot friday", "merge", "put 3 Cy"] { _ = db(command) }
-    _ = inflict(harm, name)
-    message = match harm {
-      :bad_block | :bad_index | :cut_short => "the store's file {name} is damaged"
-      :missing => "db/{name}: no such file or folder"
-    }
-
-    expect_no_change("restore friday", failure(3, message))
-    expect db("restore friday --from 2 --to 3") == "restored 2-3 from friday\n"
-  })
-}
-
-test "a restore checks each block in its span, and no other" with scenarios {
-  with_store(() => {
-    write_blocks([1, 2, 3])
-    _ = db("snapshot friday")
-    damage("db/000002.sorted", 7_500)
-    for bounds in ["", "--to 2", "--from 2"] {
-      expect_no_change(
-        "restore friday {bounds}",
-        failure(3, "the store's file 000002.sorted is damaged"),
-      )
-    }
-
-    for bounds in ["--to 1", "--from 3"] { _ = db("restore friday {bounds}") }
-  })
-}
-
-test "restoring all of a harmed file's cards cures the store" with scenarios {
-  with_store(() => {
-    for command in [
-      "put 1 Ada", "put 2 Bob", "snapshot friday", "put 2 Cy", "put 3 Di", "flush", "put 4 Ed",
-    ] {
-      _ = db(command)
-    }
-
-    _ = inflict(each(Harm.all), "000004.sorted")
-    _ = db("restore friday --from 2 --to 2")
-    expect (db("get 2"), run_command("db get 3").exit_code) == ("Bob\n", 3)
-
-    for command in ["restore friday --from 2 --to 3", "ranges", "merge"] {
-      _ = db(command)
-      expect db("scan") == "1 Ada\n2 Bob\n4 Ed\n"
-      expect not sorted_names().has("000004.sorted")
-    }
-  })
-}
-
 test "a snapshot, a restore and a drop aren't traffic" with scenarios {
   with_store(() => {
     _ = db("put 1 Ada")
@@ -1284,7 +872,7 @@ test "a store that the first version wrote has no snapshots, and can take one" w
 }
 
 // Leaves a snapshot with a file of its own, two ranges, and a write in the log for each.
-fn move_on_from_friday() {
+pub fn move_on_from_friday() {
   for command in [
     "put 1 Ada", "put 5 Di", "snapshot friday", "put 1 Al", "merge", "split 1", "put 2 Bo",
     "put 6 Ed",
@@ -1293,19 +881,7 @@ fn move_on_from_friday() {
   }
 }
 
-const snapshot_reads: List<Text> = ["db scan", "db scan --at friday", "db scan --at monday"]
-
-test "whatever fails, a snapshot, a restore or a drop is made whole or not at all" with scenarios {
-  with_store(() => {
-    move_on_from_friday()
-    command = each("db snapshot monday", "db restore friday --to 5", "db drop friday")
-
-    // A drop may be stopped once it's made, but before it has removed its file. Trying it again is
-    // then refused, and a refusal has to change nothing.
-    leftovers: List<Text> = if command == "db drop friday" { ["db/000002.sorted"] } else { [] }
-    check_all_or_nothing(command, reads: snapshot_reads, ignored_files: leftovers)
-  })
-}
+pub const snapshot_reads: List<Text> = ["db scan", "db scan --at friday", "db scan --at monday"]
 
 test "a file that a killed drop left goes at the next cleanup" with scenarios {
   with_store(() => {
@@ -1337,12 +913,12 @@ test "a command on a snapshot takes turns with one that changes the store" with 
   })
 }
 
-fn reference_counts() -> List<Size> {
+pub fn reference_counts() -> List<Size> {
   saved_manifest().layout.ranges.map(range => Size(range.references.size))
 }
 
 // Leaves three ranges that have had a ninth file put in each by this command, and an empty log.
-fn crowd_three_ranges(command: Str = "snapshot monday") {
+pub fn crowd_three_ranges(command: Str = "snapshot monday") {
   fill_three_ranges()
   _ = db("snapshot friday")
   _ = db("run", input: "put 0 new\nput 2 new\nput 4 new\n")
@@ -1398,56 +974,6 @@ test "the clips that restores leave are merged too" with scenarios {
 
     _ = db("put 100 Ada")
     expect reference_counts()[0] <= 8 and db("scan") == records + "100 Ada\n"
-  })
-}
-
-test "if a write's merge meets a harmed file, it warns once and merges the other ranges"
-    with scenarios {
-  with_store(() => {
-    crowd_three_ranges()
-    warning = inflict(each(Harm.all), oldest_file_of(0))
-    expect run_command("db run", input: "put 2 Bob\n".repeat(each(1, 20_001)) + "get 2\n")
-      == CommandResult { stdout: "2 Bob\n", stderr: warning }
-    expect saved_manifest().layout.files_for(1).size == 8
-    expect saved_manifest().layout.files_for(2).size == 1
-    _ = db("put 1 Ada")
-  })
-}
-
-test "if a write's merge fails otherwise, a put warns, a run stops, and a later merge catches up"
-    with scenarios {
-  with_store(() => {
-    crowd_three_ranges()
-    path = "db/{oldest_file_of(0)}"
-    scenarios.main_host().edit_disk((edit disk) => disk.denied = [path])
-    if each(false, true) {
-      result = run_command("db put 1 1")
-      expect result.exit_code == 0
-      expect result.stderr.starts_with("loyalty: upkeep was put off: \"{path}\": ")
-    } else {
-      result = run_command("db run", input: numbered_groups(2))
-      expect result.stderr.starts_with("loyalty: {path}: ")
-      expect check_finished_groups(result) == 1
-    }
-
-    scenarios.main_host().edit_disk((edit disk) => disk.denied = [])
-    for command in ["snapshot sunday", "put 0 Ada"] { _ = db(command) }
-    expect reference_counts().all(count => count <= 8) and db("get 1") == "1\n"
-  })
-}
-
-test "whatever fails, a write that sets off a merge after a snapshot is safe" with scenarios {
-  with_store(() => {
-    for card in 1..=8 { _ = db("--flush-bytes 1 put {card} old") }
-    for command in ["delete 2", "snapshot friday"] { _ = db(command) }
-
-    // As with a flush, a merge that was missed waits until the log is next emptied. So trying the
-    // write again may leave another manifest. store.tests checks that the merge does catch up.
-    check_all_or_nothing(
-      "db delete 1",
-      reads: ["db scan", "db scan --at friday"],
-      ignored_files: log_size + ["db/manifest"],
-    )
   })
 }
 
@@ -1585,7 +1111,9 @@ test "a scan that starts later doesn't get ahead of a waiting put" with scenario
 }
 
 type Visit = put | get | scan
+
 data Visitor { visit: Visit, is_killed: Bool }
+
 type Visitors = List<Visitor> where it.size <= 24
 
 test "waiting commands go in the order that they came, and a killed one holds nobody up" (

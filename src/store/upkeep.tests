@@ -1,5 +1,5 @@
 // The merges that the store does by itself: what they cost, and what damage does to them.
-// ../tests/upkeep.tests and ../tests/damage.tests check the rest through the command.
+// ../tests/merges.tests and ../tests/damage.tests check the rest through the command.
 import random
 import system { FakeDisk }
 import ../tests/harms { Harm }
