@@ -2,9 +2,7 @@
 import file_details
 import shlex
 import sim
-import server/scenarios {
-  CommandResult, check_concurrent, read_file_bytes, run_command, write_file,
-}
+import server/scenarios { CommandResult, read_file_bytes, run_command, write_file }
 import ./tests/harms { Harm }
 
 // Runs a command that has to succeed on the store in db/, and returns what it prints.
@@ -39,7 +37,7 @@ fn files_in(folder: Str) -> Files {
     .sorted()
 }
 
-fn file_names() -> List<Text> { files_in("db").map(((name, _)) => name) }
+pub fn file_names() -> List<Text> { files_in("db").map(((name, _)) => name) }
 
 // Runs a command that has to end this way, and leave every file as it was.
 pub fn expect_no_change(command: Str, expected: CommandResult) {
@@ -616,252 +614,6 @@ test "an older store with over 64 ranges can do all but split" with scenarios {
   })
 }
 
-table Concurrent | arguments: Str {
-  put            | "db put 1 Bob"
-  put_other      | "db put 2 Cy"
-  delete         | "db delete 1"
-  get            | "db get 1"
-  flush          | "db flush"
-  scan           | "db scan"
-  split          | "db split 1"
-  join           | "db join 1"
-  ranges         | "db ranges"
-  merge          | "db merge"
-}
-
-test "two commands at once act as if one ran after the other" (
-  first: Concurrent,
-  second: Concurrent,
-) with scenarios {
-  with_store(() => {
-    for command in ["put 1 Ada", "put 5 Di", "flush", "split 1", "put 6 Ed"] { _ = db(command) }
-    check_concurrent(first.arguments, second.arguments, reads: ["db ranges", "db scan"])
-  })
-}
-
-test "a run or a balance takes turns with a write" with scenarios {
-  with_store(() => {
-    _ = db("run", input: gets(1, 2, 100))
-    write_file("requests", "get 1\nput 1 Ada\nput 3 Cy\n")
-    first = each("db run requests", "db balance")
-    check_concurrent(first, "db --flush-bytes 1 put 1 Bob", reads: ["db ranges", "db scan"])
-  })
-}
-
-test "of two inits at once, only one succeeds" with scenarios {
-  with_store(() => check_concurrent("new init", "new init", reads: ["new ranges"]))
-}
-
-test "a scan or a list of ranges doesn't wait for another reader" with scenarios {
-  with_store(() => {
-    _ = db("put 1 Ada")
-    _reader = scenarios.main_host().run_function(() => store.Store.open("db", :inspect))
-    expect scenarios.start_command("db {each("scan", "ranges")}").wait_for_exit(1s) == 0
-    expect scenarios.start_command("db flush").wait_for_exit(1s) is none
-  })
-}
-
-test "two runs at once lose neither's writes" with scenarios {
-  with_store(() => {
-    check_concurrent(
-      "db run",
-      "db run",
-      reads: ["db scan"],
-      first_input: "get 2\nput 1 Ada\n",
-      second_input: "get 1\nput 2 Bob\n",
-    )
-  })
-}
-
-test "a snapshot keeps the files' records and the log's, whatever comes after" with scenarios {
-  with_store(() => {
-    for command in ["put 1 Ada", "put 2 Bob", "flush", "delete 2", "put 3 Cy"] { _ = db(command) }
-    expect db("snapshot friday") == ""
-    for command in ["put 1 Di", "put 2 Ed", "delete 3", "split 1", "merge", "join 1", "merge"] {
-      _ = db(command)
-      expect db("scan --at friday") == "1 Ada\n3 Cy\n"
-      expect db("scan --at friday --from 2 --to 3") == "3 Cy\n"
-      expect db("get 1 --at friday") == "Ada\n"
-      expect run_command("db get --at friday 2") == failure(1, "card 2 has no record")
-    }
-
-    expect db("scan") == "1 Di\n2 Ed\n"
-  })
-}
-
-test "a snapshot of a split store still reads once its ranges are joined" with scenarios {
-  with_store(() => {
-    input = """
-      put 1000 Ann, 10 points
-      put 4999 Bob, 20 points
-      put 5000 Cy, 30 points
-      put 9000 Di, 40 points
-      delete 9000
-      get 1000
-      """
-    expect db("--flush-bytes 1 run", input: input) == "1000 Ann, 10 points\n"
-    expect db("split 9000") == "split into 0-4999 and 5000-9999999999999999999\n"
-    expect db("ranges") == """
-      RANGE  CARDS                     TRAFFIC  SIZE  IN LOG  FILES
-          1  0-4999                        50%  34 B       0  2
-          2  5000-9999999999999999999      50%  36 B       0  2
-
-      SHARED FILE    RANGE  CLIPPED TO  SIZE
-      000002.sorted      1  1000-4999   34 B
-      000002.sorted      2  5000-9000   36 B
-
-      """
-    expect db("snapshot friday") == ""
-    expect db("join 4999") == "joined 0-4999 and 5000-9999999999999999999\n"
-    expect db("get 05000 --at friday") == "Cy, 30 points\n"
-  })
-}
-
-// Each is followed by the name of a snapshot that has to be there.
-const uses_of_a_name: List<Text> = ["get 1 --at", "scan --at", "drop", "restore"]
-
-test "a name is 1 to 40 small letters, digits and dashes, and starts with no dash" with scenarios {
-  with_store(() => {
-    for good in ["a", "0", "z9-", "help", "manifest", "x".repeat(40)] { _ = db("snapshot {good}") }
-    for bad in ["''", "-", "-a", "-1", "A", "a_b", "a.b", "a/b", "'a b'", "é", "x".repeat(41)] {
-      for command in uses_of_a_name + ["snapshot", "snapshot --"] {
-        expect run_command("db {command} {bad}").exit_code == 2
-      }
-    }
-  })
-}
-
-test "a name that's in use or unknown is refused, and not even the log is flushed" with scenarios {
-  with_store(() => {
-    for command in ["put 1 Ada", "snapshot friday", "put 1 Bob"] { _ = db(command) }
-    expect_no_change("snapshot friday", failure(1, "there's already a snapshot friday"))
-    for command in uses_of_a_name {
-      expect_no_change("{command} fri", failure(1, "there's no snapshot fri"))
-    }
-  })
-}
-
-test "snapshots are listed oldest first, and a dropped one's name can be used again"
-    with scenarios {
-  with_store(() => {
-    expect db("snapshots") == ""
-    for name in ["d", "b", "c", "a"] { _ = db("snapshot {name}") }
-    expect db("drop d") == ""
-    expect run_command("db scan --at d") == failure(1, "there's no snapshot d")
-
-    for command in ["put 1 Ada", "snapshot d"] { _ = db(command) }
-    expect db("snapshots") == "b 0 B\nc 0 B\na 0 B\nd 0 B\n"
-    expect (db("scan --at a"), db("scan --at d")) == ("", "1 Ada\n")
-  })
-}
-
-test "a snapshot's size is that of the files which only it holds, and a drop removes those"
-    with scenarios {
-  with_store(() => {
-    write_blocks([1, 2])
-    for command in ["split 1", "snapshot a", "put 1 Ada", "snapshot b", "merge 1"] {
-      _ = db(command)
-    }
-
-    // The upper range still refers to a part of file 2.
-    expect read_file_bytes("db/000004.sorted")?.size == 53
-    expect db("snapshots") == "a 0 B\nb 53 B\n"
-    _ = db("merge")
-    expect db("snapshots") == "a 0 B\nb 53 B\n"
-
-    _ = db("drop b")
-    expect db("snapshots") == "a 9.8 KiB\n"
-    expect sorted_names() == ["000002.sorted", "000006.sorted", "000007.sorted"]
-    _ = db("drop a")
-    expect sorted_names() == ["000006.sorted", "000007.sorted"]
-  })
-}
-
-test "a wrong promotion is undone within a span, and the other cards are left" with scenarios {
-  with_store(() => {
-    members = """
-      put 4 Ann, 10 points
-      put 5 Bob, 20 points
-      put 6 Cy, 30 points
-      put 8 Di, 40 points
-      put 9 Ed, 50 points
-      put 10 Flo, 60 points
-      delete 6
-      """
-    promotion = """
-      put 4 Ann, 11 points
-      put 5 Bob, 999 points
-      put 6 Cy, 999 points
-      put 7 Stray, 999 points
-      delete 8
-      delete 9
-      put 11 Gus, 0 points
-      get 5
-      get 8
-      """
-    expect db("run", input: members) == ""
-    expect db("snapshot before-promo") == ""
-    expect db("run", input: promotion) == "5 Bob, 999 points\n8\n"
-
-    _ = db(each("merge", "flush", "split 5"))  // A split leaves the promotion in the log.
-    expect db("restore before-promo --from 005 --to 8") == "restored 5-8 from before-promo\n"
-    expect db("scan")
-      == "4 Ann, 11 points\n5 Bob, 20 points\n8 Di, 40 points\n10 Flo, 60 points\n11 Gus, 0 points\n"
-    expect db("scan --at before-promo --to 9")
-      == "4 Ann, 10 points\n5 Bob, 20 points\n8 Di, 40 points\n9 Ed, 50 points\n"
-  })
-}
-
-test "a restore can be undone from a newer snapshot, and later writes win over it" with scenarios {
-  with_store(() => {
-    for command in ["put 1 Ada", "snapshot old", "delete 1", "put 2 Bob", "snapshot new"] {
-      _ = db(command)
-    }
-
-    expect run_command("db restore old --from 2 --to 1").exit_code == 2
-    expect db("restore old") == "restored 0-9999999999999999999 from old\n"
-    expect db("scan") == "1 Ada\n"
-    _ = db("restore new")
-    expect db("scan") == "2 Bob\n"
-    for command in ["put 2 Cy", "flush", "drop old", "drop new", "merge"] {
-      _ = db(command)
-      expect db("scan") == "2 Cy\n"
-    }
-  })
-}
-
-test "a restore gives today's ranges clips of the snapshot's files, and writes no file"
-    with scenarios {
-  with_store(() => {
-    start_promotion()
-    for command in ["snapshot friday", "split 1", "merge"] { _ = db(command) }
-    _ = db("restore friday --from 7")
-    expect sorted_names() == ["000002.sorted", "000004.sorted"]
-    expect db("ranges") == """
-      RANGE  CARDS                  TRAFFIC  SIZE  IN LOG  FILES
-          1  0-7                        65%  48 B       0  2 4
-          2  8-9999999999999999999      35%   7 B       0  2
-
-      SHARED FILE    RANGE  CLIPPED TO  SIZE
-      000002.sorted      1  7-7          7 B
-      000002.sorted      2  8-8          7 B
-
-      """
-
-    _ = db("merge 1")
-    expect db("ranges").ends_with("No files are shared.\n")
-  })
-}
-
-test "a snapshot, a restore and a drop aren't traffic" with scenarios {
-  with_store(() => {
-    _ = db("put 1 Ada")
-    before = read_file_bytes("db/traffic")
-    for command in ["snapshot a", "restore a", "drop a"] { _ = db(command) }
-    expect read_file_bytes("db/traffic") == before
-  })
-}
-
 test "a store that the first version wrote has no snapshots, and can take one" with scenarios {
   with_store(() => {
     for (name, contents) in first_version { write_file("db/{name}", contents) }
@@ -893,23 +645,6 @@ test "a file that a killed drop left goes at the next cleanup" with scenarios {
     expect_no_change("drop friday", failure(1, "there's no snapshot friday"))
     _ = db(each("flush", "merge", "snapshot sunday", "restore monday", "drop monday"))
     expect not sorted_names().has("000002.sorted")
-  })
-}
-
-test "a command on a snapshot takes turns with one that changes the store" with scenarios {
-  set_time_limit(120s)
-  first = each(
-    "snapshot monday",
-    "restore friday --to 5",
-    "drop friday",
-    "snapshots",
-    "get 1 --at friday",
-    "scan --at friday",
-  )
-  second = each("snapshot monday", "restore friday", "drop friday", "put 1 Bob", "merge")
-  with_store(() => {
-    move_on_from_friday()
-    check_concurrent("db {first}", "db {second}", reads: snapshot_reads + ["db snapshots"])
   })
 }
 
@@ -974,15 +709,6 @@ test "the clips that restores leave are merged too" with scenarios {
 
     _ = db("put 100 Ada")
     expect reference_counts()[0] <= 8 and db("scan") == records + "100 Ada\n"
-  })
-}
-
-test "a write that merges after a snapshot takes turns with other commands" with scenarios {
-  set_time_limit(120s)
-  second = each("put 1 Bob", "snapshot sunday", "restore friday", "drop friday", "scan")
-  with_store(() => {
-    crowd_three_ranges()
-    check_concurrent("db put 1 Ada", "db {second}", reads: snapshot_reads + ["db ranges"])
   })
 }
 
@@ -1093,89 +819,6 @@ test "files and folders that are named by a date are left in the store's folder"
     expect db("restore night --to 1") == "restored 0-1 from night\n"
     expect db("run db/270109.sorted") == "1 Ann, 10 points\n2 Bob, 25 points\n3 Cy, 0 points\n"
     expect db("run db/202701.log/checks.txt") == "3 Cy, 0 points\n4\n"
-  })
-}
-
-test "a scan that starts later doesn't get ahead of a waiting put" with scenarios {
-  with_store(() => {
-    reader = scenarios.main_host().run_function(() => store.Store.open("db", :inspect))
-    put = scenarios.start_command("db put 1 Ada")
-    expect put.wait_for_exit(1s) is none
-    later = scenarios.start_command("db scan")
-    expect later.wait_for_exit(1s) is none
-
-    _ = take reader
-    expect (put.wait_for_exit(1s), later.wait_for_exit(1s)) == (0, 0)
-    expect later.stdout() == "1 Ada\n"
-  })
-}
-
-type Visit = put | get | scan
-
-data Visitor { visit: Visit, is_killed: Bool }
-
-type Visitors = List<Visitor> where it.size <= 24
-
-test "waiting commands go in the order that they came, and a killed one holds nobody up" (
-  first: store.Access,
-  visitors: Visitors,
-) with scenarios {
-  with_store(() => {
-    _ = db("put 1 old")
-    holder = scenarios.main_host().run_function(() => store.Store.open("db", first))
-    var waiting = List<(scenarios.HostProcess, Text)>(), doomed = List<scenarios.HostProcess>()
-    var details = "old", must_wait = first is :change
-    for at, visitor in visitors {
-      (command, output) = match visitor.visit {
-        :put => ("put 1 v{at}", "")
-        :get => ("get 1", "{details}\n")
-        :scan => ("scan", "1 {details}\n")
-      }
-
-      process = scenarios.start_command("db {command}")
-      if visitor.visit is not :scan { must_wait = true }
-      expect (process.wait_for_exit(100ms) is none) == must_wait
-      if visitor.is_killed {
-        doomed.push(process)
-      } else {
-        waiting.push((process, output))
-        if visitor.visit is :put { details = "v{at}" }
-      }
-    }
-
-    for process in doomed { process.signal(:kill) }
-    _ = take holder
-    for (process, output) in waiting {
-      expect (process.wait_for_exit(1s), process.stdout()) == (0, output)
-    }
-  })
-}
-
-test "a reader needs no permission to write" with scenarios {
-  with_store(() => {
-    move_on_from_friday()
-    command = each("scan", "ranges", "snapshots", "get 1 --at friday", "scan --at friday")
-    stdout = db(command)
-    names = file_names()
-    scenarios.main_host().run_function(() => {
-      folder = io.Folder.open_to_edit("db")
-      for name in names { file_details.set_metadata(folder, name, mode: 0o444) }
-      file_details.set_metadata(folder, mode: 0o555)
-    })
-
-    expect run_command("db put 1 Bob").exit_code == 3
-    expect_no_change(command, CommandResult { stdout })
-  })
-}
-
-test "each command that has waited for 10 s says so" with scenarios {
-  with_store(() => {
-    _holder = scenarios.main_host().run_function(() => store.Store.open("db", :change))
-    waiting = ["put 1 Ada", "scan"].map(command => scenarios.start_command("db {command}"))
-    expect waiting[0].wait_for_exit(9s) is none
-    expect waiting.all(process => process.stderr() == "")
-    expect waiting[0].wait_for_exit(2s) is none
-    expect waiting.all(process => process.stderr().count("waiting for the lock on db") == 1)
   })
 }
 
