@@ -178,36 +178,6 @@ test "run changes nothing if a line after its first group is bad" with scenarios
   })
 }
 
-test "a new store has one range, of every card" with scenarios {
-  with_store(() => {
-    expect db("ranges") == """
-      RANGE  CARDS                  TRAFFIC  SIZE  IN LOG  FILES
-          1  0-9999999999999999999        -   0 B       0  -
-
-      No files are shared.
-
-      """
-  })
-}
-
-test "a full log is flushed, and the old one removed" with scenarios {
-  with_store(() => {
-    _ = db("--flush-bytes 100 put 1 Ada")
-    expect file_names() == ["000001.log", "manifest", "receipt", "traffic"]
-    _ = db("--flush-bytes 100 put 2 Bob")
-    expect file_names() == ["000002.sorted", "000003.log", "manifest", "receipt", "traffic"]
-  })
-}
-
-test "a log is flushed at 1 MiB unless another size is given" with scenarios {
-  with_store(() => {
-    _ = db("run", input: "put 1 {"x".repeat(1_048_000)}")
-    expect sorted_names() == []
-    _ = db("put 2 {"x".repeat(576)}")
-    expect sorted_names() == ["000002.sorted"]
-  })
-}
-
 test "a flush on a full disk uses the room that a killed merge left behind" with scenarios {
   with_store(() => {
     write_blocks([1, 2])
@@ -242,32 +212,9 @@ pub fn start_promotion() {
   _ = db("run", input: "get 7\nget 8\n".repeat(6))
 }
 
-test "a split follows the traffic, and a join undoes it, with no file rewritten" with scenarios {
-  with_store(() => {
-    start_promotion()
-    (files, records, whole) = (file_names(), db("scan"), db("ranges"))
-
-    expect db("split 1") == "split into 0-7 and 8-9999999999999999999\n"
-    expect db("ranges") == """
-      RANGE  CARDS                  TRAFFIC  SIZE  IN LOG  FILES
-          1  0-7                        65%  46 B       0  2
-          2  8-9999999999999999999      35%   7 B       0  2
-
-      SHARED FILE    RANGE  CLIPPED TO  SIZE
-      000002.sorted      1  1-7         46 B
-      000002.sorted      2  8-8          7 B
-
-      """
-    expect (file_names(), db("scan")) == (files, records)
-
-    expect db("join 7") == "joined 0-7 and 8-9999999999999999999\n"
-    expect (file_names(), db("scan"), db("ranges")) == (files, records, whole)
-  })
-}
-
 // Forgets the traffic, and then asks for only these two cards. So every cut between them divides
 // the traffic evenly.
-fn sample_only(low: Card, high: Card) {
+pub fn sample_only(low: Card, high: Card) {
   scenarios.remove_file("db/traffic")
   _ = db("run", input: "get {low}\nget {high}\n")
 }
@@ -276,126 +223,6 @@ fn sample_only(low: Card, high: Card) {
 pub fn write_blocks(members: [Card]) {
   for card in members { _ = db("put {card} {"x".repeat(5_000)}") }
   _ = db("flush")
-}
-
-test "where the traffic leaves a choice, a split halves the data in the range's clips"
-    with scenarios {
-  with_store(() => {
-    write_blocks([11, 12, 13, 14, 15, 16])
-    write_blocks([91, 92])
-    sample_only(0, 100)
-    expect db("split 0") == "split into 0-14 and 15-9999999999999999999\n"
-
-    // The first file's cards 15 and 16 belong to the other range now.
-    expect db("split 0") == "split into 0-12 and 13-14\n"
-  })
-}
-
-test "each range counts only its own cards in the log, and each of them once" with scenarios {
-  with_store(() => {
-    start_promotion()
-    _ = db("split 1")
-    _ = db("run", input: "put 0 a\nput 7 b\nput 7 c\ndelete 3\nput 8 d\n")
-    expect db("ranges").lines()[..3] == [
-      "RANGE  CARDS                  TRAFFIC  SIZE  IN LOG  FILES",
-      "    1  0-7                        68%  46 B       3  2",
-      "    2  8-9999999999999999999      32%   7 B       1  2",
-    ]
-  })
-}
-
-test "one card can't be split, and the last range can't be joined" with scenarios {
-  with_store(() => {
-    _ = db("run", input: "get 0\nget 1\n")
-    expect db("split 0") == "split into 0-0 and 1-9999999999999999999\n"
-    expect run_command("db split 0") == failure(1, "a range of one card can't be split")
-    expect run_command("db join 1") == failure(1, "the last range has no next one to join")
-  })
-}
-
-test "a shared file stays until the last range that refers to it is merged" with scenarios {
-  with_store(() => {
-    start_promotion()
-    records = db("scan")
-    _ = db("split 1")
-
-    _ = db("merge 8")
-    expect db("ranges").ends_with("No files are shared.\n")
-    expect sorted_names() == ["000002.sorted", "000004.sorted"]
-
-    for _ in 0..2 {
-      _ = db("merge")  // The second has nothing to do.
-      expect sorted_names() == ["000004.sorted", "000005.sorted"]
-    }
-
-    expect db("scan") == records
-  })
-}
-
-test "later writes alone lead to merges that end the sharing" with scenarios {
-  with_store(() => {
-    start_promotion()
-    _ = db("split 1")
-    for round in 1..=7 {
-      _ = db("--flush-bytes 1 run", input: "put 1 v{round}\nput 8 v{round}")
-    }
-
-    expect sorted_names().size == 15 and db("ranges").contains("SHARED FILE")
-
-    _ = db("--flush-bytes 1 run", input: "put 1 v8\nput 8 v8")
-    expect sorted_names().size == 2 and db("ranges").ends_with("No files are shared.\n")
-    expect db("scan") == "1 v8\n2 old\n3 old\n4 old\n5 old\n6 old\n7 old\n8 v8\n"
-  })
-}
-
-test "small new files are merged apart from a large one, and still hide its records"
-    with scenarios {
-  with_store(() => {
-    write_blocks([1, 2])
-    _ = db("--flush-bytes 1 delete 1")
-    for round in 1..=7 { _ = db("--flush-bytes 1 put 2 v{round}") }
-    expect sorted_names() == ["000002.sorted", "000020.sorted"]
-    expect db("scan") == "2 v7\n"
-  })
-}
-
-test "after a join, small files are merged apart from a large one that's newer" with scenarios {
-  with_store(() => {
-    sample_only(2, 3)
-    _ = db("split 0")
-    for round in 1..=8 { _ = db("--flush-bytes 1 put 3 v{round}") }
-    write_blocks([1, 2])
-    for command in ["join 1", "flush"] { _ = db(command) }
-    expect sorted_names() == ["000018.sorted", "000020.sorted"]
-    expect db("get 3") == "v8\n"
-  })
-}
-
-test "a joined range's size leaves out what a merge dropped from a shared file" with scenarios {
-  with_store(() => {
-    write_blocks([1, 2, 3, 4])
-    for command in ["split 1", "delete 1", "delete 2", "merge 1", "join 1"] { _ = db(command) }
-    expect db("ranges").lines()[1] == "    1  0-9999999999999999999     100%  9.8 KiB       0  2"
-  })
-}
-
-test "a join doesn't bring back a record that a merge dropped" with scenarios {
-  with_store(() => {
-    start_promotion()
-    for command in ["split 1", "delete 2", "put 3 new", "merge 1", "join 1"] { _ = db(command) }
-
-    // The first file still has the old 2 and 3, and the joined range refers to it for card 8.
-    expect sorted_names().has("000002.sorted")
-    expect run_command("db get 2").exit_code == 1
-    expect db("scan") == "1 old\n3 new\n4 old\n5 old\n6 old\n7 old\n8 old\n"
-  })
-}
-
-test "merging a store whose records are all deleted leaves no sorted file" with scenarios {
-  with_store(() => {
-    for command in ["put 1 Ada", "flush", "delete 1", "merge"] { _ = db(command) }
-    expect sorted_names() == []
-  })
 }
 
 // Returns the input of a `run` that reads these cards in turn.
@@ -407,108 +234,6 @@ pub fn gets(first: Int, last: Int, count: Size) -> Text {
 pub fn range_starts() -> List<Text> {
   table = db("ranges").cut_text("\n\n").0.lines()
   table[1..].map(row => "{(row.words().get(1) else panic("a row has its cards")).cut('-').0}")
-}
-
-test "balance splits until no range is busy" with scenarios {
-  with_store(() => {
-    _ = db("run", input: gets(1, 8, 104))
-    expect db("balance") == """
-      split into 0-4 and 5-9999999999999999999
-      split into 0-2 and 3-4
-      split into 5-6 and 7-9999999999999999999
-
-      """
-    expect db("balance") == ""
-  })
-}
-
-test "new ranges start on a multiple of 1,000, if the range has one" with scenarios {
-  members = [(1_200, "Ann"), (8_000, "Bob"), (20_600, "Cy"), (31_100, "Di")]
-  var input = ""
-  for points in 1..=25 {
-    for (card, name) in members { input.add("put {card} {name}, {points} points\n") }
-  }
-
-  with_store(() => {
-    _ = db("run", input: input)
-    expect db("balance") == """
-      split into 0-13999 and 14000-9999999999999999999
-      split into 0-4999 and 5000-13999
-      split into 14000-25999 and 26000-9999999999999999999
-
-      """
-    expect db("split 1200") == "split into 0-1999 and 2000-4999\n"
-    expect db("split 2000") == "split into 2000-2999 and 3000-4999\n"
-    expect db("split 2999") == "split into 2000-2499 and 2500-2999\n"
-    expect db("split 0") == "split into 0-999 and 1000-1999\n"
-    expect db("scan")
-      == "1200 Ann, 25 points\n8000 Bob, 25 points\n20600 Cy, 25 points\n31100 Di, 25 points\n"
-  })
-}
-
-test "a split is rounded from the middle of the data, and rewrites none of it" with scenarios {
-  with_store(() => {
-    write_blocks([1_100, 2_300, 4_599, 4_600, 7_000, 90_000])
-    sample_only(0, 100_000)
-    (files, records) = (file_names(), db("scan"))
-    expect db("split 0") == "split into 0-4999 and 5000-9999999999999999999\n"
-    expect (file_names(), db("scan")) == (files, records)
-  })
-}
-
-test "the store's own balance rounds its splits, and leaves the bounds that it had" with scenarios {
-  with_store(() => {
-    sample_only(14_299, 14_300)
-    _ = db("split 0")
-    _ = db("run", input: "get 1200\nget 8000\nget 20600\nget 31100\n".repeat(2_500))
-    expect range_starts() == ["0", "5000", "14300", "26000"]
-  })
-}
-
-// A cut at 4000 or 5000 would take nothing off the range, so the balance would never be done.
-test "a promotion within one batch is still divided evenly" with scenarios {
-  with_store(() => {
-    _ = db("run", input: gets(4_400, 4_799, 400))
-    _ = db("balance")
-    expect range_starts() == ["0", "4500", "4600", "4700"]
-  })
-}
-
-test "balance joins quiet neighbors, and leaves the others" with scenarios {
-  with_store(() => {
-    sample_only(1, 2)
-    _ = db("split 1")
-    sample_only(2, 3)
-    _ = db("split 2")
-    sample_only(3, 4)
-    _ = db("split 3")
-    _ = db("run", input: gets(1, 2, 100))
-    expect db("balance") == "joined 3-3 and 4-9999999999999999999\n"
-  })
-}
-
-test "a split that's made by hand lasts until the next balance is due" with scenarios {
-  with_store(() => {
-    _ = db("run", input: gets(1, 1, 10_000))
-    for _ in 0..2 { _ = db("split 9999999999999999999") }
-    _ = db("run", input: gets(1, 1, 9_999))
-    expect range_starts().size == 3
-    _ = db("run", input: gets(1, 1, 1))
-    expect range_starts().size == 2
-  })
-}
-
-test "the ranges follow a promotion by themselves" with scenarios {
-  with_store(() => {
-    _ = db("run", input: gets(1, 3, 9_999))
-    expect range_starts() == ["0"]
-    _ = run_command("db get 1")
-    expect range_starts() == ["0", "2", "3"]
-
-    _ = db("run", input: gets(101, 103, 80_000))
-    starts = range_starts()
-    expect starts.has("102") and starts.has("103") and not starts.has("2") and not starts.has("3")
-  })
 }
 
 // Returns puts to cards 10 to 99 in turn. By default they fill one group of a `run`.
@@ -573,47 +298,6 @@ pub fn check_finished_groups(result: CommandResult) -> Int {
   finished
 }
 
-// Gives each of the first cards a range, as an older version could for any count.
-fn divide_into(count: Size) {
-  var divided = saved_manifest()
-  for at in 0..count - 1 { divided.split(at, Card(at + 1)) }
-  scenarios.main_host().run_function(() => manifest.save(io.Folder.open_to_edit("db"), divided))
-}
-
-fn expect_split_refused(card: Card) {
-  expect_no_change("split {card}", failure(1, "a store can have at most 64 ranges"))
-}
-
-test "a split makes a 64th range, but no more until some are joined" with scenarios {
-  with_store(() => {
-    divide_into(63)
-    for command in ["put 100 Ada", "split 100"] { _ = db(command) }
-    expect range_starts().size == 64
-    expect_split_refused(each(0, 100))
-    for command in ["join 0", "split 100"] { _ = db(command) }
-  })
-}
-
-test "an older store with over 64 ranges can do all but split" with scenarios {
-  with_store(() => {
-    divide_into(70)
-    expect_split_refused(100)
-    for command in [
-      "put 5 Ada", "put 68 Bob", "flush", "put 100 Cy", "delete 5", "join 0", "merge",
-    ] {
-      _ = db(command)
-    }
-
-    expect (range_starts().size, db("get 68")) == (69, "Bob\n")
-
-    // A balance joins before it splits, so the limit never refuses it.
-    _ = db("run", input: gets(100, 107, 800))
-    expect db("balance").contains("split into")
-    expect range_starts().size < 20
-    expect db("scan") == "68 Bob\n100 Cy\n"
-  })
-}
-
 test "a store that the first version wrote has no snapshots, and can take one" with scenarios {
   with_store(() => {
     for (name, contents) in first_version { write_file("db/{name}", contents) }
@@ -659,57 +343,6 @@ pub fn crowd_three_ranges(command: Str = "snapshot monday") {
   _ = db("run", input: "put 0 new\nput 2 new\nput 4 new\n")
   _ = db(command)
   expect reference_counts() == [9, 9, 9]
-}
-
-test "the next write after a snapshot or a restore merges in every crowded range" with scenarios {
-  with_store(() => {
-    crowd_three_ranges(each("snapshot monday", "restore friday --from 9"))
-    write_file("requests", "get 0\n".repeat(each(0, 10_000)) + "put 1 Ada\n")
-    (write, record) = each(("put 1 Ada", "1 Ada\n"), ("delete 1", ""), ("run requests", "1 Ada\n"))
-    log = saved_manifest().log
-    _ = db(write)
-
-    expect reference_counts().all(count => count <= 2) and saved_manifest().log == log
-    expect db("scan") == "0 new\n{record}2 new\n3 old\n4 new\n5 old\n"
-    expect db("scan --at friday") == "0 old\n1 old\n2 old\n3 old\n4 old\n5 old\n"
-  })
-}
-
-test "other commands merge nothing after a snapshot, and leave that to the write" with scenarios {
-  with_store(() => {
-    crowd_three_ranges()
-    for command in ["get 1", "scan", "snapshot sunday", "restore monday", "drop monday"] {
-      _ = db(command)
-    }
-
-    _ = db("run", input: "get 1\n")
-    expect reference_counts() == [9, 9, 9]
-    _ = db("put 1 Ada")
-    expect reference_counts() == [1, 1, 1]
-  })
-}
-
-test "a write merges no range of 8 references, and none if the log has other writes"
-    with scenarios {
-  with_store(() => {
-    fill_three_ranges()
-    for command in ["snapshot friday", "put 1 Ada", "join 0", "put 1 Bob"] { _ = db(command) }
-    expect reference_counts() == [16, 8]
-  })
-}
-
-test "the clips that restores leave are merged too" with scenarios {
-  with_store(() => {
-    _ = db("run", input: puts("old", 90))
-    _ = db("snapshot friday")
-    _ = db("run", input: puts("new", 90))
-    for card in 20..40 by 2 { _ = db("restore friday --from {card} --to {card}") }
-    records = db("scan")
-    expect reference_counts()[0] > 8
-
-    _ = db("put 100 Ada")
-    expect reference_counts()[0] <= 8 and db("scan") == records + "100 Ada\n"
-  })
 }
 
 fn write_files(folder: Str, files: Files) {
