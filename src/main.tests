@@ -126,8 +126,8 @@ pub fn sample_only(low: Card, high: Card) {
 }
 
 // Writes a file in which each of these cards has a block of its own.
-pub fn write_blocks(members: [Card]) {
-  for card in members { _ = db("put {card} {"x".repeat(5_000)}") }
+pub fn write_blocks(written: [Card]) {
+  for card in written { _ = db("put {card} {"x".repeat(5_000)}") }
   _ = db("flush")
 }
 

@@ -1,12 +1,12 @@
 // The storage engine. A store is a folder with a manifest, a log and sorted files.
-part store/opening
-part store/requests
-part store/splits
-part store/upkeep
-part store/flushes
-part store/merges
-part store/saving
-part store/snapshots
+part store/opening    // making a store, and opening one
+part store/requests   // puts, gets, deletes and scans
+part store/splits     // splits, joins and balances
+part store/upkeep     // what the store does by itself
+part store/flushes    // moving the log into sorted files
+part store/merges     // rewriting references as one file
+part store/saving     // writing and removing files
+part store/snapshots  // snapshots and restores
 
 import file_trees
 import io

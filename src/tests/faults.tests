@@ -77,7 +77,8 @@ test "whatever fails, a write that sets off a merge after a snapshot is safe" wi
     for command in ["delete 2", "snapshot friday"] { _ = db(command) }
 
     // As with a flush, a merge that was missed waits until the log is next emptied. So trying the
-    // write again may leave another manifest. store.tests checks that the merge does catch up.
+    // write again may leave another manifest. ../store/upkeep.tests checks that the merge does
+    // catch up.
     check_all_or_nothing(
       "db delete 1",
       reads: ["db scan", "db scan --at friday"],

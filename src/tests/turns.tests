@@ -6,7 +6,7 @@ import ../main {
   crowd_three_ranges, db, expect_no_change, file_names, gets, move_on_from_friday, snapshot_reads,
   with_store,
 }
-import ../store
+import ../store { Access, Store }
 
 table Concurrent | arguments: Str {
   put            | "db put 1 Bob"
@@ -95,7 +95,7 @@ test "a write that merges after a snapshot takes turns with other commands" with
 test "a scan or a list of ranges doesn't wait for another reader" with scenarios {
   with_store(() => {
     _ = db("put 1 Ada")
-    _reader = scenarios.main_host().run_function(() => store.Store.open("db", :inspect))
+    _reader = scenarios.main_host().run_function(() => Store.open("db", :inspect))
     expect scenarios.start_command("db {each("scan", "ranges")}").wait_for_exit(1s) == 0
     expect scenarios.start_command("db flush").wait_for_exit(1s) is none
   })
@@ -103,7 +103,7 @@ test "a scan or a list of ranges doesn't wait for another reader" with scenarios
 
 test "a scan that starts later doesn't get ahead of a waiting put" with scenarios {
   with_store(() => {
-    reader = scenarios.main_host().run_function(() => store.Store.open("db", :inspect))
+    reader = scenarios.main_host().run_function(() => Store.open("db", :inspect))
     put = scenarios.start_command("db put 1 Ada")
     expect put.wait_for_exit(1s) is none
     later = scenarios.start_command("db scan")
@@ -116,12 +116,12 @@ test "a scan that starts later doesn't get ahead of a waiting put" with scenario
 }
 
 test "waiting commands go in the order that they came, and a killed one holds nobody up" (
-  first: store.Access,
+  first: Access,
   visitors: Visitors,
 ) with scenarios {
   with_store(() => {
     _ = db("put 1 old")
-    holder = scenarios.main_host().run_function(() => store.Store.open("db", first))
+    holder = scenarios.main_host().run_function(() => Store.open("db", first))
     var waiting = List<(scenarios.HostProcess, Text)>(), doomed = List<scenarios.HostProcess>()
     var details = "old", must_wait = first is :change
     for at, visitor in visitors {
@@ -152,7 +152,7 @@ test "waiting commands go in the order that they came, and a killed one holds no
 
 test "each command that has waited for 10 s says so" with scenarios {
   with_store(() => {
-    _holder = scenarios.main_host().run_function(() => store.Store.open("db", :change))
+    _holder = scenarios.main_host().run_function(() => Store.open("db", :change))
     waiting = ["put 1 Ada", "scan"].map(command => scenarios.start_command("db {command}"))
     expect waiting[0].wait_for_exit(9s) is none
     expect waiting.all(process => process.stderr() == "")
