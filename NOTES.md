@@ -37,7 +37,6 @@
 - A write, a snapshot, a restore or a drop that's reported as failed by the disk may still have been made.
 - A scan shows the store as it was at its start, and holds nobody up while it prints.
 - A command that's suspended while it waits, as by Ctrl-Z, keeps its place, and holds up those behind it.
-- Copy a store only while no command is changing it, or the copy may be reported as damaged.
 
 ### Traffic, splits and joins
 - Each `put`, `get` and `delete` counts as traffic, and a `scan` doesn't, nor anything to do with a
@@ -72,8 +71,8 @@
 - A log that has lost its end is reported only if `receipt` shows that. From a power cut until the next
   write, the receipt may be missing or behind, and such a loss then looks like a crash. Removing the
   receipt accepts the loss. A damaged one counts as missing, and isn't reported.
-- `snapshots` and reads with `--at` don't need the log, so they work if it's damaged. `snapshot`, `restore`
-  and `drop` need it.
+- `snapshots` and reads with `--at` don't need the log, so they work if it's damaged. `snapshot` and `drop`
+  need it.
 - `snapshots` counts whole files by their sizes on the disk, without reading them. A missing one counts as
   nothing, so the names can still be listed in a damaged store.
 - A restore checks the index of each of the snapshot's files that reaches into its span, and each block

@@ -135,6 +135,24 @@ A balance needs a sample of 100 requests. So if an older store with over a thous
 sample, `run` that many gets first. A snapshot's files are never merged, so if it has too many,
 scan it in parts with `--from` and `--to`.
 
+**Damage isn't always found, and can get in the way of other work.**
+- `merge` stops at the first damaged range, and leaves the later ones unmerged. `merge CARD` still works on
+  a sound range, and a flush and the upkeep merge the sound ranges before they report the damage.
+- A sorted file that's cut short stops `ranges`. If its range is busy, it also stops a balance, though
+  `split` still works on other ranges.
+- `snapshot` doesn't check the store's files. So if one has been lost or damaged, a later `drop` of an older
+  snapshot can remove the last sound copy of a record, with no warning.
+- A sorted file with the same name from another store is read as this one's. So when you put a file back,
+  make sure that it comes from this store's own backup.
+- A damaged log blocks `restore`, though `scan --at` still gets a snapshot's records out.
+
+**A copy made with hard links is no backup.** After `cp -al`, the two stores share their log, so a write to
+either one changes both. Make a real copy, and only while no command is changing the store, or the copy may
+be reported as damaged.
+
+**`drop` needs a little free room on the disk,** since it saves the manifest before it removes any file. On
+a disk that's quite full, it exits with 3 and keeps the snapshot.
+
 Stores from every older version open. Once this version has saved a store's manifest, older versions
 report that as damaged, so they can't remove a snapshot's files, or yours.
 
@@ -256,8 +274,8 @@ A *reference* lets a range read one sorted file, and its *clip* is the cards tha
 - That a changed byte in any file but the receipt, a log that has lost its end, a missing log or a
   missing sorted file is reported, and that a store from the first version still reads.
 - That details are stored exactly as they were given, or refused.
-- That a load in card order rewrites each record only a few times, that damage in one range stops no
-  merge in another, and that a flush gets back the room that a killed run left.
+- That a load in card order rewrites each record only a few times, that damage in one range doesn't stop
+  a flush or the upkeep from merging another, and that a flush gets back the room that a killed run left.
 - That `run` answers every `get` in order across its groups, and changes nothing if any line is bad.
 - That `run` goes on past a damaged or missing sorted file with one warning, and stops for any other
   failure. Whichever change to the disk fails, its answers and the line that it names match what
