@@ -140,6 +140,8 @@ Get is cli.Cli { at as "--at NAME" }
 Scan is cli.Cli { at as "--at NAME" }
 
 fn span_between(from: Card, to: Card) -> Span {
+  claim if from <= to { succeeds and result.first == from and result.last == to } else { fails }
+
   if from > to { fail cli.invalid("loyalty", "--from is above --to") }
   Span { first: from, last: to }
 }
